@@ -1,0 +1,23 @@
+# Notes
+
+## Open questions
+The spec is silent on these. Each has been decided as it says here.
+- **Should a finished board be rejected when a newer calibration finds no spare slot?** It is, just
+  as a half-written one would be, since it can't hold the calibration that's now known to be right.
+- **May a rejected board's serial number go to its replacement?** No. A serial number stays with the
+  first board that it was meant for, even if no bit of it was ever written.
+- **Which calibration is the newer one?** Whichever the operator gave last. A calibration carries no
+  date, so repeating an old command brings its calibration back, at the cost of a slot.
+- **Is a slot spoiled by a stray validity mark over an unfinished record?** No. The record can still
+  be completed correctly, and isn't presented until it's whole, so no spare is spent on it.
+
+## Rules that must always hold
+1. The station never needs a set bit to be cleared, and never clears one.
+2. A board never presents a partial record as valid. Wherever the station is killed, the board
+   presents what it did before, nothing, or the whole of the intended record.
+3. No serial number is valid on two boards.
+4. A spare slot is used only when the current one can't be completed correctly, and a board is
+   rejected only when no slot can.
+5. No bit is set until the intention is safely in the register.
+6. The register matches the boards. It calls a board programmed or rejected only once the board
+   shows that, and after a kill, recovering the board makes the two agree.
