@@ -104,3 +104,10 @@ pub proof fn record_never_becomes_another(later: Slot, record: Record) {
 
   claim later.valid_record() is none or later.valid_record() == record
 }
+
+pub proof fn covering_is_transitive(high: Slot, middle: Slot, low: Slot) {
+  require high.covers(middle), middle.covers(low)
+
+  claim high.covers(low)
+  claim if high == low { middle == low }
+}
