@@ -1,0 +1,23 @@
+// A simulated factory, for the tests that run the real main.
+import server/scenarios { CommandResult, read_file_bytes, write_file }
+import ./layout { ChipId, Image }
+import ./memory { Memory }
+
+// Puts a board with this memory in a file. Its chip's number is the file's one letter, in ASCII.
+pub fn put_board(name: Str, memory: Memory = Memory {}) {
+  write_file(name, layout.encode(Image { chip: ChipId(u64(name[0])), memory }))
+}
+
+pub fn bytes_of(name: Str) -> List<u8> { read_file_bytes(name) else panic("{name} is missing") }
+
+pub fn memory_in(name: Str) -> Memory {
+  (layout.decode(bytes_of(name)) else panic("{name} isn't a board")).memory
+}
+
+pub fn printed(line: Str, exit_code: Int = 0) -> CommandResult {
+  CommandResult { exit_code, stdout: "{line}\n" }
+}
+
+pub fn stopped(exit_code: Int, message: Str) -> CommandResult {
+  CommandResult { exit_code, stderr: "station: {message}\n" }
+}

@@ -1,0 +1,55 @@
+// Where each bit of a board is in the file that stands for it. README.md has the same as a table.
+import ./memory { Field, Memory, Slot, slot_count }
+
+// The chip's maker gives each one a different number, which can't be written.
+pub type ChipId = distinct u64
+
+pub data Image { chip: ChipId, memory: Memory }
+
+const magic = "SCOOTOTP"
+const header_size = 16
+const slot_size = 34
+pub const image_size = header_size + slot_count * slot_size + 1
+
+// A mark is written as one bit, so a kill can't leave half of one. Any bit in its byte counts.
+fn mark_byte(is_set: Bool) -> u8 {
+  if is_set { 1 } else { 0 }
+}
+
+pub fn encode(image: Image) -> List<u8> {
+  var bytes = copy magic.bytes
+  bytes.put_be64(u64(image.chip))
+  for slot in image.memory.slots {
+    for field in [slot.serial, slot.calibration] {
+      bytes.put_be64(field.bits)
+      bytes.put_be64(field.inverse)
+    }
+
+    bytes.push(mark_byte(slot.is_marked_valid))
+    bytes.push(mark_byte(slot.is_cancelled))
+  }
+
+  bytes.push(mark_byte(image.memory.is_rejected))
+  bytes
+}
+
+fn decode_slot(bytes: [u8]) -> Slot? {
+  Slot {
+    serial: Field { bits: try bytes.be64(0), inverse: try bytes.be64(8) },
+    calibration: Field { bits: try bytes.be64(16), inverse: try bytes.be64(24) },
+    is_marked_valid: (try bytes.get(32)) != 0,
+    is_cancelled: (try bytes.get(33)) != 0,
+  }
+}
+
+// Returns none if the bytes aren't a board's. The writable part may hold any bits at all.
+pub fn decode(bytes: [u8]) -> Image? {
+  if bytes.size != image_size or not bytes.starts_with(magic) { return none }
+
+  var memory = Memory { is_rejected: bytes[image_size - 1] != 0 }
+  for index in 0..slot_count {
+    memory.slots[index] = try decode_slot(bytes[header_size + index * slot_size..])
+  }
+
+  Image { chip: ChipId(try bytes.be64(magic.size)), memory }
+}
