@@ -1,0 +1,88 @@
+import ./samples { memory_of, record_of }
+
+const first = record_of(1001, 0xf0)
+const newer = record_of(1001, 0x0f)
+
+fn board_of(chip: u64, slots: [Slot] = []) -> Image {
+  Image { chip: ChipId(chip), memory: memory_of(slots) }
+}
+
+fn rejected_board(chip: u64) -> Image {
+  Image { chip: ChipId(chip), memory: Memory { is_rejected: true } }
+}
+
+fn Register.status_of(self, chip: u64) -> Status? { @entries.get(ChipId(chip))?.status }
+
+// Chip 1 is on its way to `first`.
+fn pending() -> Register {
+  var register = Register.new()
+  register.intend(board_of(1), first)
+  register
+}
+
+fn programmed() -> Register {
+  var register = pending()
+  register.confirm(board_of(1, [Slot.finished(first)]))
+  register
+}
+
+fn rejected() -> Register {
+  var register = pending()
+  register.confirm(rejected_board(1))
+  register
+}
+
+expect pending().status_of(1) == :pending(none)
+expect programmed().status_of(1) == :programmed(0)
+expect rejected().status_of(1) == :rejected
+
+test "a serial number stays with its chip, whatever became of it" {
+  var register = each(pending(), programmed(), rejected())
+  expect register.intend(board_of(2), newer) fails :serial_taken(ChipId(1))
+  expect register.intend(board_of(1), record_of(1002, 0xf0)) fails :other_serial(Serial(1001))
+}
+
+test "a board from another register is refused" {
+  var register = Register.new()
+  board = each(board_of(1, [Slot.finished(first)]), rejected_board(1))
+  expect register.intend(board, first) fails :foreign
+}
+
+test "a board that presents another serial number than its entry's is refused" {
+  var register = pending()
+  expect register.intend(board_of(1, [Slot.finished(record_of(7, 7))]), first) fails :contradicted
+}
+
+test "a blank twin of a finished chip is refused, even during a recalibration" {
+  var recalibrating = programmed()
+  recalibrating.intend(board_of(1, [Slot.finished(first)]), newer)
+  expect recalibrating.status_of(1) == :pending(Identity { slot: 0, record: first })
+
+  var register = each(programmed(), rejected(), recalibrating)
+  expect register.intend(board_of(1), each(first, newer)) fails :contradicted
+}
+
+test "a finished board that has gained a stray bit is pending again" {
+  var register = programmed(), damaged = Slot.finished(first)
+  damaged.calibration.bits |= 1
+  register.intend(board_of(1, [damaged]), first)
+  expect register.status_of(1) is some(:pending(_))
+}
+
+test "asking again for what's finished changes nothing" {
+  var register = programmed()
+  register.intend(board_of(1, [Slot.finished(first)]), first)
+  expect register == programmed()
+
+  register = rejected()
+  register.intend(rejected_board(1), newer)
+  expect register == rejected()
+}
+
+test "a board isn't confirmed until it presents the latest intention" {
+  var register = pending()
+  unmarked = Slot { ..Slot.finished(first), is_marked_valid: false }
+  slot = each(Slot {}, unmarked, Slot.finished(newer))
+  expect register.confirm(board_of(1, [slot])) fails :contradicted
+  expect register.confirm(board_of(2, [Slot.finished(first)])) fails :no_intention
+}
