@@ -2,12 +2,15 @@
 import cli
 import io
 import ./board
+import ./register_file
 import ./report
 
 // Writes scooter identities to simulated write-once memory.
 type Command =
-  | blank(board: cli.File)  // make a blank board
-  | show(board: cli.File)   // print a board's slots and the identity that it presents
+  | blank(board: cli.File)    // make a blank board
+  | show(board: cli.File)     // print a board's slots and the identity that it presents
+  | init(register: cli.File)  // make an empty production register
+  | list(register: cli.File)  // print the register as CSV
 
 Command is cli.Cli
 
@@ -21,6 +24,8 @@ fn run(command: Command) -> Exit {
   match command {
     :blank(file) => Console.print("chip: {report.chip_text(board.create(file.path()))}")
     :show(file) => Console.print(report.board_text(board.inspect(file.path())))
+    :init(file) => register_file.create(file.path())
+    :list(file) => Console.print(report.register_text(register_file.load(file.path())))
   }
 
   :done

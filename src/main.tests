@@ -4,11 +4,12 @@ import ./factory { bytes_of, memory_in, printed, put_board, stopped }
 import ./memory { Field, Memory, Slot }
 import ./samples { memory_of, record_of }
 
-// Starts with the blank boards a and b.
+// Starts with the blank boards a and b, and the empty register r.
 fn in_factory(scene: fn()) {
   scenarios.run(main, autostart: false, () => {
     put_board("a")
     put_board("b")
+    expect run_command("init r").exit_code == 0
     scene()
   })
 }
@@ -56,5 +57,13 @@ test "a file that's missing or isn't a board is reported" with scenarios {
     write_file("notes", "hello")
     expect run_command("show notes") == stopped(4, `"notes" isn't a board`)
     expect run_command("show c") == stopped(4, `"c": no such file or folder`)
+  })
+}
+
+test "a new register is empty, and isn't replaced by another" with scenarios {
+  in_factory(() => {
+    expect run_command("list r") == printed("serial,chip,calibration,status,slot")
+    expect run_command("init r") == stopped(4, `"r": it already exists`)
+    expect run_command("list a") == stopped(4, `"a" isn't a register, or is damaged`)
   })
 }

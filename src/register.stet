@@ -1,4 +1,5 @@
 // The production register: which serial number each chip was given, and how far it has got.
+import bytes { Bytes }
 import ./layout { ChipId, Image }
 import ./memory { Identity, Memory, Record, Serial, Slot, SlotIndex }
 
@@ -18,6 +19,8 @@ pub type Register { pub readonly entries: Map<ChipId, Entry>, owners: Map<Serial
   claim every method {
     every chip, entry in old @entries { @serial_of(chip) == entry.record.serial }
   }
+
+pub Register is Bytes { is_saved = true }
 
 pub type Refusal =
   | serial_taken(by: ChipId)

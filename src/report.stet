@@ -1,6 +1,7 @@
 // The wording of what the station prints. People count slots from 1.
 import ./layout { ChipId, Image }
 import ./memory { Calibration, Memory, Record, Slot }
+import ./register { Register }
 
 pub fn chip_text(chip: ChipId) -> Text { u64(chip).hex(16) }
 
@@ -27,4 +28,20 @@ pub fn board_text(image: Image) -> Text {
   var text = "chip: {chip_text(image.chip)}\n"
   for index, slot in image.memory.slots { text.add("slot {index + 1}: {slot_text(slot)}\n") }
   text + "identity: {identity_text(image.memory)}"
+}
+
+// The register as CSV, in the order that the boards first came to the station.
+pub fn register_text(register: Register) -> Text {
+  var text = "serial,chip,calibration,status,slot"
+  for chip, entry in register.entries {
+    record = entry.record
+    text.add("\n{u64(record.serial)},{chip_text(chip)},{calibration_text(record.calibration)},")
+    text.add(match entry.status {
+      :pending(_) => "pending,"
+      :programmed(slot) => "programmed,{slot + 1}"
+      :rejected => "rejected,"
+    })
+  }
+
+  text
 }

@@ -1,0 +1,45 @@
+// Keeps the register in one file, which is replaced whole at each change.
+//
+// A log would be cheaper to add to, but its reader can't tell a torn last line from a damaged one,
+// and to drop a damaged one would free a serial number that a board may hold.
+import bytes
+import crc
+import io
+import ./register { Register }
+
+pub data NotARegister { name: Text }
+
+pub NotARegister is Shown {
+  fn text(self) -> LogLine { "{@name} isn't a register, or is damaged" }
+}
+
+const magic = "SCOOTREG"
+
+fn encode(register: Register) -> List<u8> {
+  body = bytes.encode(register)
+  concat([magic, crc.crc32(0, body).be_bytes(), body])
+}
+
+fn decode(saved: [u8]) -> Register? {
+  rest = try saved.strip_prefix(magic)
+  checksum = try rest.be32(0)
+  body = rest[4..]
+  if crc.crc32(0, body) == checksum { bytes.try_decode<Register>(body) } else { none }
+}
+
+pub fn create(path: Path) { io.save_new(path, encode(Register.new())) }
+
+pub fn load(path: Path) -> Register {
+  decode(io.read(path)) else fail NotARegister { name: path.display() }
+}
+
+// Returns once the change is on the disk. Stations that share the file take turns here. A missing
+// file isn't taken for an empty register, or a mistyped name would free every serial number.
+pub fn update<E>(path: Path, change: readonly fn(edit Register) fails E) {
+  io.update(path, contents => {
+    saved = contents else fail io.error(path, :missing)
+    var register = decode(saved) else fail NotARegister { name: path.display() }
+    change(edit register)
+    encode(register)
+  })
+}
