@@ -3,10 +3,18 @@ import io
 import ./layout { ChipId, Image, image_size }
 import ./memory { Memory }
 
-pub data NotABoard { name: Text }
+// A board that this station has to itself until it's dropped. `image` is what it last read.
+pub type Board { file: io.File, pub readonly image: Image }
 
-pub NotABoard is Shown {
-  fn text(self) -> LogLine { "{@name} isn't a board" }
+pub type Fault = not_a_board(name: Text) | wrong_read_back(name: Text)
+
+pub Fault is Shown {
+  fn text(self) -> LogLine {
+    match self {
+      :not_a_board(name) => "{name} isn't a board"
+      :wrong_read_back(name) => "{name} doesn't read back as it was written"
+    }
+  }
 }
 
 // Makes a blank board, as the chip's maker would. It never replaces a file.
@@ -23,7 +31,56 @@ pub fn inspect(path: Path) -> Image {
   read_image(file)
 }
 
+// Waits until no other station has the board. The system frees the lock if this one is killed.
+pub fn open(path: Path) -> Board {
+  file = io.open_to_write(path, create: false)
+  file.lock()
+  image = read_image(file)
+  Board { file, image }
+}
+
+// Makes sure that the bits that read as set are on the disk, before anything relies on them. A sync
+// isn't enough: if an earlier run's sync failed, Linux forgets that they still have to be written.
+pub fn Board.settle(self) {
+  set_bits(@file, 0, List.filled(image_size, u8(0)))
+  @file.sync()
+}
+
+// Sets the missing bits one at a time, as a real programmer does, and reads the board back.
+pub fn Board.burn(edit self, target: Memory) {
+  proved require target.covers(@image.memory)
+  claim @image.chip == old @image.chip
+  claim if succeeds { @image.memory == target and io.File.sync returned _ }
+
+  expected = Image { chip: @image.chip, memory: target }
+  present = layout.encode(@image)
+  for at, byte in layout.encode(expected) {
+    for index in reverse 0..8 {
+      bit = u8(1) << index
+      if (byte & ~present[at] & bit) != 0 { set_bits(@file, at, [bit]) }
+    }
+  }
+
+  @file.sync()
+  if read_image(@file) != expected { fail Fault.wrong_read_back(@file.name) }
+  @image = expected
+}
+
+// The only write to a board. Like the hardware, it has no way to clear a bit.
+fn set_bits(file: io.File, at: Size, bits: [u8]) {
+  claim before io.File.write_at(_, start, written) {
+    start == at and any io.File.read_exact(_, from, _) returned some(present) {
+      from == at
+        and present.size == written.size
+        and every i in 0..present.size { (present[i] & ~written[i]) == 0 }
+    }
+  }
+
+  present = file.read_exact(at, bits.size) else fail Fault.not_a_board(file.name)
+  file.write_at(at, List.filled_by(present.size, i => present[i] | bits[i]))
+}
+
 fn read_image(file: io.File) -> Image {
-  if file.size() != image_size { fail NotABoard { name: file.name } }
-  layout.decode(file.read_all()) else fail NotABoard { name: file.name }
+  if file.size() != image_size { fail Fault.not_a_board(file.name) }
+  layout.decode(file.read_all()) else fail Fault.not_a_board(file.name)
 }
