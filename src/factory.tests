@@ -1,5 +1,5 @@
 // A simulated factory, for the tests that run the real main.
-import server/scenarios { CommandResult, read_file_bytes, write_file }
+import server/scenarios { CommandResult, read_file_bytes, run_command, write_file }
 import ./layout { ChipId, Image }
 import ./memory { Memory }
 
@@ -20,4 +20,14 @@ pub fn printed(line: Str, exit_code: Int = 0) -> CommandResult {
 
 pub fn stopped(exit_code: Int, message: Str) -> CommandResult {
   CommandResult { exit_code, stderr: "station: {message}\n" }
+}
+
+// The command that programs a board under the register r.
+pub fn program(name: Str, serial: u64, calibration: u64) -> Text {
+  "program r {name} --serial {serial} --calibration {calibration.hex(16)}"
+}
+
+// The register's rows, without the header.
+pub fn rows() -> List<Text> {
+  run_command("list r").stdout.lines()[1..].map(row => Text(row))
 }

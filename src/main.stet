@@ -1,23 +1,51 @@
 // The station's command line and exit codes.
 import cli
+import codec
 import io
+import system
 import ./board
+import ./memory { Calibration, Record, Serial }
+import ./register { Refusal }
 import ./register_file
 import ./report
+import ./station { Outcome }
 
 // Writes scooter identities to simulated write-once memory.
 type Command =
-  | blank(board: cli.File)    // make a blank board
-  | show(board: cli.File)     // print a board's slots and the identity that it presents
+  | blank(board: cli.File)  // make a blank board
+  | show(board: cli.File)  // print a board's slots and the identity that it presents
   | init(register: cli.File)  // make an empty production register
   | list(register: cli.File)  // print the register as CSV
+  | program(register: cli.File, board: cli.File, Program)  // give a board an identity
+
+data Program {
+  serial: u64,                     // the board's serial number
+  calibration: CalibrationDigits,  // its calibration, as 16 hex digits
+}
+
+// Leading zeros can't be left out, so that a dropped digit is noticed before it's burned.
+type CalibrationDigits = Text
+  where it.size == 16 and it.bytes.all(digit => digit.to_digit(16) is not none),
+    "needs 16 hex digits"
 
 Command is cli.Cli
+Program is cli.Cli { serial as "--serial N", calibration as "--calibration HEX" }
 
 // A wrong command line exits with 2.
 table Exit | code: u8 {
   done     | 0
+  unfit    | 1
+  refused  | 3
   trouble  | 4
+}
+
+fn calibration_of(digits: CalibrationDigits) -> Calibration {
+  Calibration(codec.from_hex(digits)?.be64(0) else panic("16 hex digits are 8 bytes"))
+}
+
+fn announce(outcome: Outcome) -> Exit {
+  Console.print(report.outcome_text(outcome))
+  if outcome.decision is :reject { :unfit } else { :done }
 }
 
 fn run(command: Command) -> Exit {
@@ -26,6 +54,11 @@ fn run(command: Command) -> Exit {
     :show(file) => Console.print(report.board_text(board.inspect(file.path())))
     :init(file) => register_file.create(file.path())
     :list(file) => Console.print(report.register_text(register_file.load(file.path())))
+    :program(register, file, options) => {
+      calibration = calibration_of(options.calibration)
+      record = Record { serial: Serial(options.serial), calibration }
+      return announce(station.program(register.path(), file.path(), record))
+    }
   }
 
   :done
@@ -33,6 +66,14 @@ fn run(command: Command) -> Exit {
 
 fn main() -> u8 {
   command = cli.read<Command>("station") catch e { return cli.report(e) }
-  exit = run(command) catch e { return io.report(Exit.trouble.code, "station: {e}") }
+  exit = run(command) catch e {
+    if e is Refusal(refusal) {
+      message = system.unquoted_line(report.refusal_text(refusal))
+      return io.report(Exit.refused.code, "station: {message}")
+    }
+
+    return io.report(Exit.trouble.code, "station: {e}")
+  }
+
   exit.code
 }

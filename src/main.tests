@@ -1,6 +1,6 @@
 // These tests run the real main on a simulated machine.
 import server/scenarios { run_command, write_file }
-import ./factory { bytes_of, memory_in, printed, put_board, stopped }
+import ./factory { bytes_of, memory_in, printed, program, put_board, rows, stopped }
 import ./memory { Field, Memory, Slot }
 import ./samples { memory_of, record_of }
 
@@ -65,5 +65,91 @@ test "a new register is empty, and isn't replaced by another" with scenarios {
     expect run_command("list r") == printed("serial,chip,calibration,status,slot")
     expect run_command("init r") == stopped(4, `"r": it already exists`)
     expect run_command("list a") == stopped(4, `"a" isn't a register, or is damaged`)
+  })
+}
+
+test "a blank board is programmed, and asking again changes nothing" with scenarios {
+  in_factory(() => {
+    expect run_command("program r a --serial 1001 --calibration FEDCBA98765432f0")
+      == printed("complete slot 1: serial 1001, calibration fedcba98765432f0")
+    expect memory_in("a") == memory_of([Slot.finished(record_of(1001, 0xfedcba98765432f0))])
+    expect rows() == ["1001,0000000000000061,fedcba98765432f0,programmed,1"]
+
+    before = (bytes_of("a"), bytes_of("r"))
+    expect run_command(program("a", 1001, 0xfedcba98765432f0))
+      == printed("keep slot 1: serial 1001, calibration fedcba98765432f0")
+    expect (bytes_of("a"), bytes_of("r")) == before
+  })
+}
+
+test "each newer calibration takes a spare, until the board is rejected" with scenarios {
+  in_factory(() => {
+    expect run_command(program("a", 1001, 1)).exit_code == 0
+    for slot in 2..=4 {
+      expect run_command(program("a", 1001, u64(slot))) == printed(
+        "cancel slot {slot - 1}, use slot {slot}: serial 1001, calibration {slot.hex(16)}"
+      )
+      expect rows() == ["1001,0000000000000061,{slot.hex(16)},programmed,{slot}"]
+    }
+
+    expect run_command(program("a", 1001, 5))
+      == printed("reject the board: it can't take serial 1001, calibration 0000000000000005", 1)
+    expect run_command("show a").stdout.ends_with("identity: none, rejected\n")
+    expect run_command(program("a", 1001, 4)).exit_code == 1
+    expect rows() == ["1001,0000000000000061,0000000000000005,rejected,"]
+  })
+}
+
+test "stray bits cost a slot only if the record doesn't have them" with scenarios {
+  in_factory(() => {
+    stray = Slot { calibration: Field { bits: 1 } }
+    put_board("a", memory_of([stray, stray]))
+    put_board("b", memory_of([stray, stray]))
+    expect run_command(program("a", 1, 3))
+      == printed("complete slot 1: serial 1, calibration 0000000000000003")
+    expect run_command(program("b", 2, 2))
+      == printed("cancel slots 1 to 2, use slot 3: serial 2, calibration 0000000000000002")
+  })
+}
+
+table Refused | command: Str           | message: Str {
+  taken       | "b --serial 1001"      | "that serial number belongs to chip 0000000000000061"
+  renumbered  | "a --serial 1002"      | "this board was given serial 1001"
+  twin        | "a-twin --serial 1001" | "this board's bits contradict the register's entry for its chip"
+  foreign     | "c --serial 7"         | "this board has an identity or a reject mark, but isn't in the register"
+}
+
+test "a refusal changes no board and no register" (refused: Refused) with scenarios {
+  in_factory(() => {
+    put_board("a-twin")
+    put_board("c", memory_of([Slot.finished(record_of(7, 1))]))
+    expect run_command(program("a", 1001, 1)).exit_code == 0
+
+    files = ["r", "a", "a-twin", "b", "c"]
+    before = files.map(name => bytes_of(name))
+    expect run_command("program r {refused.command} --calibration 0000000000000001")
+      == stopped(3, refused.message)
+    expect files.map(name => bytes_of(name)) == before
+  })
+}
+
+test "nothing is burned without a sound register and a sound record" with scenarios {
+  in_factory(() => {
+    for options in [
+      "--serial 1 --calibration 000000000000001",
+      "--serial 1 --calibration 00000000000000001",
+      "--serial 1 --calibration 000000000000000g",
+      "--serial -1 --calibration 0000000000000001",
+      "--serial 18446744073709551616 --calibration 0000000000000001",
+    ] {
+      expect run_command("program r a {options}").exit_code == 2
+    }
+
+    expect run_command("program typo a --serial 1 --calibration 0000000000000001")
+      == stopped(4, `"typo": no such file or folder`)
+    expect run_command("program a a --serial 1 --calibration 0000000000000001").exit_code == 4
+    write_file("r", "")
+    expect run_command(program("a", 1, 1)) == stopped(4, `"r" isn't a register, or is damaged`)
+    expect memory_in("a") == Memory {}
   })
 }

@@ -1,7 +1,8 @@
 // The wording of what the station prints. People count slots from 1.
 import ./layout { ChipId, Image }
 import ./memory { Calibration, Memory, Record, Slot }
-import ./register { Register }
+import ./register { Refusal, Register }
+import ./station { Outcome }
 
 pub fn chip_text(chip: ChipId) -> Text { u64(chip).hex(16) }
 
@@ -44,4 +45,28 @@ pub fn register_text(register: Register) -> Text {
   }
 
   text
+}
+
+pub fn outcome_text(outcome: Outcome) -> Text {
+  action = match outcome.decision {
+    :keep(slot) => "keep slot {slot + 1}"
+    :complete(slot) => "complete slot {slot + 1}"
+    :supersede(current, spare) if spare == current + 1 => {
+      "cancel slot {current + 1}, use slot {spare + 1}"
+    }
+    :supersede(current, spare) => "cancel slots {current + 1} to {spare}, use slot {spare + 1}"
+    :reject => return "reject the board: it can't take {record_text(outcome.record)}"
+  }
+
+  "{action}: {record_text(outcome.record)}"
+}
+
+pub fn refusal_text(refusal: Refusal) -> Text {
+  match refusal {
+    :serial_taken(owner) => "that serial number belongs to chip {chip_text(owner)}"
+    :other_serial(serial) => "this board was given serial {u64(serial)}"
+    :no_intention => "this board isn't in the register"
+    :foreign => "this board has an identity or a reject mark, but isn't in the register"
+    :contradicted => "this board's bits contradict the register's entry for its chip"
+  }
 }

@@ -1,0 +1,53 @@
+// Takes a board through the three stages: save the intention, burn, and confirm.
+//
+// The board is locked throughout, and the register only while it's changed, so stations that share
+// a register can burn at the same time.
+import ./board { Board }
+import ./layout { Image }
+import ./memory { Record }
+import ./plan { Decision }
+import ./register { Register }
+import ./register_file
+
+pub data Outcome { decision: Decision, record: Record }
+
+pub fn program(register_path: Path, board_path: Path, record: Record) -> Outcome {
+  var held = board.open(board_path)
+  finish(register_path, edit held, record)
+}
+
+fn finish(register_path: Path, edit held: Board, record: Record) -> Outcome {
+  // No bit is set until the register has accepted this record for this chip, and has been saved.
+  claim before Board.burn(burned, _) {
+    any save_intention(_, image, saved) returned _ {
+      image.chip == burned.image.chip and saved == record
+    }
+  }
+
+  // Every burn is the plan's next step.
+  claim before Board.burn(burned, target) { plan.next_step(burned.image.memory, record) == target }
+
+  // The register hears of the end only once the board's bits are on the disk.
+  claim before save_result(_, _) { Board.settle returned _ and Board.burn never failed }
+  claim if succeeds {
+    (held.image.memory.is_rejected or held.image.memory.identity()?.record == record)
+      and any save_result(_, image) returned _ { image == held.image }
+  }
+
+  save_intention(register_path, held.image, record)
+  decision = plan.decide(held.image.memory, record)
+
+  held.settle()
+  while plan.next_step(held.image.memory, record) is some(target) { held.burn(target) }
+
+  save_result(register_path, held.image)
+  Outcome { decision, record }
+}
+
+fn save_intention(register_path: Path, image: Image, record: Record) {
+  register_file.update(register_path, (edit register) => register.intend(image, record))
+}
+
+fn save_result(register_path: Path, image: Image) {
+  register_file.update(register_path, (edit register) => register.confirm(image))
+}
