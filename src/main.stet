@@ -17,10 +17,15 @@ type Command =
   | init(register: cli.File)  // make an empty production register
   | list(register: cli.File)  // print the register as CSV
   | program(register: cli.File, board: cli.File, Program)  // give a board an identity
+  | recover(register: cli.File, board: cli.File, Recover)  // finish a board after a kill
 
 data Program {
   serial: u64,                     // the board's serial number
   calibration: CalibrationDigits,  // its calibration, as 16 hex digits
+}
+
+data Recover {
+  calibration: CalibrationDigits?,  // a newer calibration than the one that was intended
 }
 
 // Leading zeros can't be left out, so that a dropped digit is noticed before it's burned.
@@ -30,6 +35,7 @@ type CalibrationDigits = Text
 
 Command is cli.Cli
 Program is cli.Cli { serial as "--serial N", calibration as "--calibration HEX" }
+Recover is cli.Cli { calibration as "--calibration HEX" }
 
 // A wrong command line exits with 2.
 table Exit | code: u8 {
@@ -58,6 +64,10 @@ fn run(command: Command) -> Exit {
       calibration = calibration_of(options.calibration)
       record = Record { serial: Serial(options.serial), calibration }
       return announce(station.program(register.path(), file.path(), record))
+    }
+    :recover(register, file, options) => {
+      newer = options.calibration.map(digits => calibration_of(digits))
+      return announce(station.recover(register.path(), file.path(), newer))
     }
   }
 

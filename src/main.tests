@@ -1,5 +1,6 @@
 // These tests run the real main on a simulated machine.
-import server/scenarios { run_command, write_file }
+import tasks
+import server/scenarios { check_concurrent, power_loss, run_command, write_file }
 import ./factory { bytes_of, memory_in, printed, program, put_board, rows, stopped }
 import ./memory { Field, Memory, Slot }
 import ./samples { memory_of, record_of }
@@ -151,5 +152,107 @@ test "nothing is burned without a sound register and a sound record" with scenar
     write_file("r", "")
     expect run_command(program("a", 1, 1)) == stopped(4, `"r" isn't a register, or is damaged`)
     expect memory_in("a") == Memory {}
+  })
+}
+
+test "only a board with a saved intention can be recovered" with scenarios {
+  in_factory(() => {
+    expect run_command("recover r a") == stopped(3, "this board isn't in the register")
+    expect run_command(program("a", 1001, 1)).exit_code == 0
+    expect run_command("recover r a")
+      == printed("keep slot 1: serial 1001, calibration 0000000000000001")
+    expect run_command("recover r a --calibration 0000000000000002")
+      == printed("cancel slot 1, use slot 2: serial 1001, calibration 0000000000000002")
+  })
+}
+
+// Runs a command under faults, and checks that board a loses no bit.
+fn interrupt(command: Str) -> Int {
+  before = bytes_of("a")
+  exit_code = simulate(() => run_command(command)).exit_code
+  for at, byte in bytes_of("a") { expect (before[at] & ~byte) == 0 }
+  exit_code
+}
+
+test "whatever fails, the board is finished in its first slot, and no other gets its serial"
+    with scenarios {
+  in_factory(() => {
+    record = record_of(1001, 0xf0)
+    finished = memory_of([Slot.finished(record)])
+    exit_code = interrupt(program("a", 1001, 0xf0))
+
+    left = memory_in("a")
+    expect left.identity() is none or left == finished
+    if exit_code == 0 or rows().any(row => row.contains("programmed")) { expect left == finished }
+
+    if left == Memory {} {
+      // Until a bit is set, a power cut may still undo the intention.
+      expect run_command(program("a", 1001, 0xf0)).exit_code == 0
+    } else {
+      expect run_command(program("b", 1001, 0xf0)).exit_code == 3
+      expect run_command("recover r a").exit_code == 0
+    }
+
+    power_loss()
+    expect memory_in("a") == finished
+    expect rows() == ["1001,0000000000000061,00000000000000f0,programmed,1"]
+  })
+}
+
+test "whatever fails, a recalibration takes one spare" with scenarios {
+  in_factory(() => {
+    older = record_of(1001, 1)
+    newer = record_of(1001, 2)
+    expect run_command(program("a", 1001, 1)).exit_code == 0
+    _ = interrupt("recover r a --calibration 0000000000000002")
+
+    shown = memory_in("a").identity()?.record
+    expect shown is none or shown == older or shown == newer
+    if rows()[0].ends_with("programmed,1") { expect shown == older }
+    if rows()[0].ends_with("programmed,2") { expect shown == newer }
+
+    expect run_command("recover r a --calibration 0000000000000002").exit_code == 0
+    power_loss()
+    expect memory_in("a")
+      == memory_of([Slot { ..Slot.finished(older), is_cancelled: true }, Slot.finished(newer)])
+    expect rows() == ["1001,0000000000000061,0000000000000002,programmed,2"]
+  })
+}
+
+test "whatever fails, a spoiled board ends up rejected, on its own face and in the register"
+    with scenarios {
+  in_factory(() => {
+    put_board("a", memory_of([Slot { calibration: Field { bits: 1 } }; 4]))
+    _ = interrupt(program("a", 1001, 2))
+    if rows().any(row => row.contains("rejected")) { expect memory_in("a").is_rejected }
+
+    expect run_command(program("a", 1001, 2)).exit_code == 1
+    power_loss()
+    expect memory_in("a").is_rejected
+    expect rows() == ["1001,0000000000000061,0000000000000002,rejected,"]
+  })
+}
+
+// What a second station may do while the first gives board a serial 1 and calibration 1.
+table Rival     | command: Str {
+  same_serial   | "program r b --serial 1 --calibration 0000000000000001"
+  same_board    | "program r a --serial 2 --calibration 0000000000000001"
+  recalibration | "recover r a --calibration 0000000000000002"
+  reader        | "show a"
+}
+
+test "two stations at once act as if one ran after the other" (rival: Rival) with scenarios {
+  in_factory(() => check_concurrent(program("a", 1, 1), rival.command))
+}
+
+test "of three stations, two that want the same serial don't both get it" with scenarios {
+  in_factory(() => {
+    put_board("c")
+    commands = [program("a", 1, 1), program("b", 1, 1), program("c", 2, 1)]
+    codes = simulate(only: [], () => tasks.map_index(3, i => run_command(commands[i]).exit_code))
+
+    expect codes == [0, 3, 0] or codes == [3, 0, 0]
+    expect memory_in(if codes[0] == 0 { "b" } else { "a" }) == Memory {}
+    expect rows().size == 2 and rows().all(row => row.ends_with("programmed,1"))
   })
 }

@@ -4,15 +4,24 @@
 // a register can burn at the same time.
 import ./board { Board }
 import ./layout { Image }
-import ./memory { Record }
+import ./memory { Calibration, Record }
 import ./plan { Decision }
-import ./register { Register }
+import ./register { Refusal }
 import ./register_file
 
 pub data Outcome { decision: Decision, record: Record }
 
 pub fn program(register_path: Path, board_path: Path, record: Record) -> Outcome {
   var held = board.open(board_path)
+  finish(register_path, edit held, record)
+}
+
+// Finishes the saved intention, with the newer calibration in place of its own if there is one.
+pub fn recover(register_path: Path, board_path: Path, newer: Calibration?) -> Outcome {
+  var held = board.open(board_path)
+  register = register_file.load(register_path)
+  intended = register.entries.get(held.image.chip)?.record else fail Refusal.no_intention
+  record = Record { ..intended, calibration: newer else intended.calibration }
   finish(register_path, edit held, record)
 }
 
