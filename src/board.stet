@@ -1,10 +1,20 @@
 // The simulated board: a file that stands for a controller's write-once memory.
 import io
+import tasks
 import ./layout { ChipId, Image, image_size }
 import ./memory { Memory }
 
+// How the simulated programmer behaves. `pulse` is the time that a bit takes, and with `kill_after`
+// the station dies once it has set that many.
+pub data Programmer { pulse: Duration = 0s, kill_after: Size? = none }
+
 // A board that this station has to itself until it's dropped. `image` is what it last read.
-pub type Board { file: io.File, pub readonly image: Image }
+pub type Board {
+  file: io.File,
+  programmer: Programmer,
+  bits_set: Size = 0,
+  pub readonly image: Image,
+}
 
 pub type Fault = not_a_board(name: Text) | wrong_read_back(name: Text)
 
@@ -32,11 +42,11 @@ pub fn inspect(path: Path) -> Image {
 }
 
 // Waits until no other station has the board. The system frees the lock if this one is killed.
-pub fn open(path: Path) -> Board {
+pub fn open(path: Path, programmer: Programmer = Programmer {}) -> Board {
   file = io.open_to_write(path, create: false)
   file.lock()
   image = read_image(file)
-  Board { file, image }
+  Board { file, programmer, image }
 }
 
 // Makes sure that the bits that read as set are on the disk, before anything relies on them. A sync
@@ -57,13 +67,26 @@ pub fn Board.burn(edit self, target: Memory) {
   for at, byte in layout.encode(expected) {
     for index in reverse 0..8 {
       bit = u8(1) << index
-      if (byte & ~present[at] & bit) != 0 { set_bits(@file, at, [bit]) }
+      if (byte & ~present[at] & bit) != 0 { @pulse(at, bit) }
     }
   }
 
   @file.sync()
   if read_image(@file) != expected { fail Fault.wrong_read_back(@file.name) }
   @image = expected
+}
+
+fn Board.pulse(edit self, at: Size, bit: u8) {
+  @die_if_due()
+  if @programmer.pulse > 0s { _ = tasks.sleep(@programmer.pulse) }
+  set_bits(@file, at, [bit])
+  @bits_set += 1
+  @die_if_due()
+}
+
+// Ends the program with no sync and no cleanup, and with the code that a shell gives for SIGKILL.
+fn Board.die_if_due(self) {
+  if @programmer.kill_after == @bits_set { tasks.quit(137) }
 }
 
 // The only write to a board. Like the hardware, it has no way to clear a bit.

@@ -3,7 +3,7 @@ import cli
 import codec
 import io
 import system
-import ./board
+import ./board { Programmer }
 import ./memory { Calibration, Record, Serial }
 import ./register { Refusal }
 import ./register_file
@@ -22,10 +22,14 @@ type Command =
 data Program {
   serial: u64,                     // the board's serial number
   calibration: CalibrationDigits,  // its calibration, as 16 hex digits
+  pulse: Duration = 0s,            // how long each bit takes to set
+  kill_after: Size?,               // die as if killed, after setting N bits
 }
 
 data Recover {
   calibration: CalibrationDigits?,  // a newer calibration than the one that was intended
+  pulse: Duration = 0s,             // how long each bit takes to set
+  kill_after: Size?,                // die as if killed, after setting N bits
 }
 
 // Leading zeros can't be left out, so that a dropped digit is noticed before it's burned.
@@ -63,11 +67,13 @@ fn run(command: Command) -> Exit {
     :program(register, file, options) => {
       calibration = calibration_of(options.calibration)
       record = Record { serial: Serial(options.serial), calibration }
-      return announce(station.program(register.path(), file.path(), record))
+      programmer = Programmer { pulse: options.pulse, kill_after: options.kill_after }
+      return announce(station.program(register.path(), file.path(), record, programmer))
     }
     :recover(register, file, options) => {
       newer = options.calibration.map(digits => calibration_of(digits))
-      return announce(station.recover(register.path(), file.path(), newer))
+      programmer = Programmer { pulse: options.pulse, kill_after: options.kill_after }
+      return announce(station.recover(register.path(), file.path(), newer, programmer))
     }
   }
 

@@ -256,3 +256,73 @@ test "of three stations, two that want the same serial don't both get it" with s
     expect rows().size == 2 and rows().all(row => row.ends_with("programmed,1"))
   })
 }
+
+test "after a kill at any bit, nothing is presented early and no spare is spent" with scenarios {
+  in_factory(() => {
+    finished = memory_of([Slot.finished(record_of(1001, 0xf0))])
+    bits = each(0..=129)  // A record sets 128, and its mark one.
+    expect run_command("{program("a", 1001, 0xf0)} --kill-after {bits}").exit_code == 137
+    expect (memory_in("a").identity() is none) == (bits < 129)
+    expect rows() == ["1001,0000000000000061,00000000000000f0,pending,"]
+    expect run_command(program("b", 1001, 0xf0)).exit_code == 3
+
+    expect run_command("recover r a").exit_code == 0
+    expect memory_in("a") == finished
+  })
+}
+
+// One run of the station, with a calibration from a few that overlap in every way.
+type Attempt { calibration: u8, kill_after: KillPoint? } where calibration <= 3
+
+// Kills fall around the start of the work, the calibration's own bits, and the end.
+type KillPoint = Int where 0 <= it <= 2 or 63 <= it <= 67 or 126 <= it <= 130
+
+// A model of one slot's bytes, from README.md's table. It shares nothing with the program.
+fn model_record(calibration: u8) -> List<u8> {
+  serial: List<u8> = [0, 0, 0, 0, 0, 0, 0x03, 0xe9]
+  measured: List<u8> = [0, 0, 0, 0, 0, 0, 0, calibration]
+  serial + serial.map(byte => ~byte) + measured + measured.map(byte => ~byte) + [1, 0]
+}
+
+fn model_slot(file: [u8], index: Int) -> [u8] { file[16 + 34 * index..50 + 34 * index] }
+
+// The first slot in which no bit would have to be cleared, unless the board is rejected.
+fn model_choice(file: [u8], wanted: [u8]) -> Int? {
+  if file[152] != 0 { return none }
+  for index in 0..4 {
+    slot = model_slot(file, index)
+    if every at in 0..34 { (slot[at] | wanted[at]) == wanted[at] } { return index }
+  }
+
+  none
+}
+
+test "any history of kills and calibrations matches a model" (attempts: [Attempt; 7])
+    with scenarios {
+  in_factory(() => {
+    for attempt in attempts {
+      before = bytes_of("a")
+      wanted = model_record(attempt.calibration)
+      choice = model_choice(before, wanted)
+
+      kill = if attempt.kill_after is some(n) { " --kill-after {n}" } else { "" }
+      exit_code = run_command(program("a", 1001, attempt.calibration) + kill).exit_code
+      after = bytes_of("a")
+
+      for at, byte in after { expect (before[at] & ~byte) == 0 }
+      for spare in ((choice else -1) + 1)..4 {
+        expect model_slot(after, spare) == model_slot(before, spare)
+      }
+
+      if exit_code == 137 {
+        expect attempt.kill_after is not none and rows()[0].ends_with("pending,")
+      } else if choice is some(index) {
+        expect exit_code == 0 and model_slot(after, index) == wanted
+        expect every earlier in 0..index { model_slot(after, earlier)[33] == 1 }
+        expect rows()[0].ends_with("0{attempt.calibration},programmed,{index + 1}")
+      } else {
+        expect exit_code == 1 and after[152] == 1 and rows()[0].ends_with("rejected,")
+      }
+    }
+  })
+}

@@ -2,7 +2,7 @@
 //
 // The board is locked throughout, and the register only while it's changed, so stations that share
 // a register can burn at the same time.
-import ./board { Board }
+import ./board { Board, Programmer }
 import ./layout { Image }
 import ./memory { Calibration, Record }
 import ./plan { Decision }
@@ -11,14 +11,24 @@ import ./register_file
 
 pub data Outcome { decision: Decision, record: Record }
 
-pub fn program(register_path: Path, board_path: Path, record: Record) -> Outcome {
-  var held = board.open(board_path)
+pub fn program(
+  register_path: Path,
+  board_path: Path,
+  record: Record,
+  programmer: Programmer,
+) -> Outcome {
+  var held = board.open(board_path, programmer)
   finish(register_path, edit held, record)
 }
 
 // Finishes the saved intention, with the newer calibration in place of its own if there is one.
-pub fn recover(register_path: Path, board_path: Path, newer: Calibration?) -> Outcome {
-  var held = board.open(board_path)
+pub fn recover(
+  register_path: Path,
+  board_path: Path,
+  newer: Calibration?,
+  programmer: Programmer,
+) -> Outcome {
+  var held = board.open(board_path, programmer)
   register = register_file.load(register_path)
   intended = register.entries.get(held.image.chip)?.record else fail Refusal.no_intention
   record = Record { ..intended, calibration: newer else intended.calibration }

@@ -22,6 +22,42 @@ expect_exit 0 "$PROGRAM" blank a.otp
 expect_exit 0 "$PROGRAM" show a.otp
 expect_text out 'identity: none'
 
+# A kill part of the way through the calibration, and then a newer one that doesn't fit its bits.
+expect_exit 0 "$PROGRAM" init register
+expect_exit 137 "$PROGRAM" program register a.otp --serial 1001 --calibration 01f4ffe20a8c0000 \
+  --kill-after 70
+expect_exit 0 "$PROGRAM" show a.otp
+expect_text out 'slot 1: incomplete'
+expect_text out 'identity: none'
+expect_exit 0 "$PROGRAM" recover register a.otp --calibration 0208ffe20a8c0000
+expect_text out 'cancel slot 1, use slot 2: serial 1001, calibration 0208ffe20a8c0000'
+
+# A real SIGKILL, once the first bit is set. The dead station's lock mustn't hold up the next one.
+expect_exit 0 "$PROGRAM" blank b.otp
+cp b.otp b.blank
+"$PROGRAM" program register b.otp --serial 1002 --calibration 01f4ffe20a8c0000 --pulse 500ms &
+station=$!
+while cmp -s b.otp b.blank && kill -0 "$station"; do sleep 0.05; done
+kill -KILL "$station"
+expect_exit 137 wait "$station"
+expect_exit 0 "$PROGRAM" recover register b.otp
+expect_text out 'complete slot 1: serial 1002, calibration 01f4ffe20a8c0000'
+
+# Sixteen stations at once, with two boards for each serial number.
+for n in $(seq 16); do
+  expect_exit 0 "$PROGRAM" blank "race$n.otp"
+done
+for n in $(seq 16); do
+  "$PROGRAM" program register "race$n.otp" --serial $((n % 8)) --calibration 01f4ffe20a8c0000 \
+    > "race$n.log" 2>&1 &
+done
+wait
+for n in $(seq 16); do "$PROGRAM" show "race$n.otp"; done |
+  sed -n 's/^identity: serial \([0-9]*\),.*/\1/p' | sort > serials
+seq 0 7 | diff - serials
+expect_exit 0 "$PROGRAM" list register
+[ "$(grep -c ',programmed,' out)" = 10 ]
+
 expect_exit 4 "$PROGRAM" show missing
 expect_text err 'no such file or folder'
 
