@@ -16,6 +16,9 @@ pub type Board {
   pub readonly image: Image,
 }
 
+// A board that no station can write to until this is dropped.
+pub type Inspected { file: io.File, pub readonly image: Image }
+
 pub type Fault = not_a_board(name: Text) | wrong_read_back(name: Text)
 
 pub Fault is Shown {
@@ -35,10 +38,11 @@ pub fn create(path: Path) -> ChipId {
 }
 
 // Waits until no station is writing to the board, and reads it.
-pub fn inspect(path: Path) -> Image {
+pub fn inspect(path: Path) -> Inspected {
   file = io.open(path)
   file.lock(shared: true)
-  read_image(file)
+  image = read_image(file)
+  Inspected { file, image }
 }
 
 // Waits until no other station has the board. The system frees the lock if this one is killed.

@@ -14,7 +14,7 @@ test "a burn survives a power cut" {
   }
 
   Disk.restart(each(0..10))
-  expect inspect("a") == Image { chip, memory: finished }
+  expect inspect("a").image == Image { chip, memory: finished }
 }
 
 test "a burn keeps a bit that appeared behind its back, and reports it" {
@@ -37,7 +37,7 @@ test "settling saves the bits that a failed sync left only in the cache" {
 
   open("a").settle()
   Disk.restart(each(0..10))
-  expect inspect("a").memory == finished
+  expect inspect("a").image.memory == finished
 }
 
 test "opening a missing board doesn't make a file" {

@@ -10,6 +10,17 @@ import ./register_file
 import ./report
 import ./station { Outcome }
 
+// No command can write to a board in any way but one, which can't clear a bit.
+claim never uses files except [
+  files.read,
+  io.save_new,
+  io.open_to_write,
+  io.File.lock,
+  io.File.sync,
+  board.set_bits,
+  register_file.update,
+]
+
 // Writes scooter identities to simulated write-once memory.
 type Command =
   | blank(board: cli.File)  // make a blank board
@@ -18,6 +29,8 @@ type Command =
   | list(register: cli.File)  // print the register as CSV
   | program(register: cli.File, board: cli.File, Program)  // give a board an identity
   | recover(register: cli.File, board: cli.File, Recover)  // finish a board after a kill
+  // check that a board is finished as the register says
+  | verify(register: cli.File, board: cli.File)
 
 data Program {
   serial: u64,                     // the board's serial number
@@ -61,7 +74,7 @@ fn announce(outcome: Outcome) -> Exit {
 fn run(command: Command) -> Exit {
   match command {
     :blank(file) => Console.print("chip: {report.chip_text(board.create(file.path()))}")
-    :show(file) => Console.print(report.board_text(board.inspect(file.path())))
+    :show(file) => Console.print(report.board_text(board.inspect(file.path()).image))
     :init(file) => register_file.create(file.path())
     :list(file) => Console.print(report.register_text(register_file.load(file.path())))
     :program(register, file, options) => {
@@ -74,6 +87,11 @@ fn run(command: Command) -> Exit {
       newer = options.calibration.map(digits => calibration_of(digits))
       programmer = Programmer { pulse: options.pulse, kill_after: options.kill_after }
       return announce(station.recover(register.path(), file.path(), newer, programmer))
+    }
+    :verify(register, file) => {
+      verdict = station.verify(register.path(), file.path())
+      Console.print(report.verdict_text(verdict))
+      if verdict is not :good(_) { return :unfit }
     }
   }
 

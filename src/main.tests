@@ -166,6 +166,33 @@ test "only a board with a saved intention can be recovered" with scenarios {
   })
 }
 
+test "verify passes a board only while it's finished and matches the register" with scenarios {
+  in_factory(() => {
+    expect run_command("verify r a") == printed("unfit: it isn't in the register", 1)
+    expect run_command(program("a", 1001, 1)).exit_code == 0
+    expect run_command("verify r a") == printed("good: serial 1001, calibration 0000000000000001")
+
+    // The board still presents the older calibration here.
+    expect run_command("{program("a", 1001, 2)} --kill-after 0").exit_code == 137
+    expect run_command("verify r a")
+      == printed("unfit: its programming was interrupted, and has to be recovered", 1)
+    expect run_command("recover r a").exit_code == 0
+    expect run_command("verify r a") == printed("good: serial 1001, calibration 0000000000000002")
+
+    var damaged = memory_in("a")
+    damaged.slots[1].serial.bits |= 2
+    put_board("a", damaged)
+    expect run_command("verify r a") == printed("unfit: its bits don't match the register", 1)
+    expect run_command("recover r a")
+      == printed("cancel slot 2, use slot 3: serial 1001, calibration 0000000000000002")
+    expect run_command("verify r a").exit_code == 0
+
+    put_board("a", Memory { ..memory_in("a"), is_rejected: true })
+    expect run_command("recover r a").exit_code == 1
+    expect run_command("verify r a") == printed("unfit: it was rejected", 1)
+  })
+}
+
 // Runs a command under faults, and checks that board a loses no bit.
 fn interrupt(command: Str) -> Int {
   before = bytes_of("a")
@@ -238,6 +265,7 @@ table Rival     | command: Str {
   same_serial   | "program r b --serial 1 --calibration 0000000000000001"
   same_board    | "program r a --serial 2 --calibration 0000000000000001"
   recalibration | "recover r a --calibration 0000000000000002"
+  verifier      | "verify r a"
   reader        | "show a"
 }
 

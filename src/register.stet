@@ -29,6 +29,8 @@ pub type Refusal =
   | foreign       // The board was finished or rejected under some other register.
   | contradicted  // The board can't be the one that its entry describes.
 
+pub type Verdict = good(Identity) | unregistered | pending | rejected | contradicted
+
 pub fn Register.new() -> Register { Register { entries: Map(), owners: Map() } }
 
 pub fn Register.serial_of(self, chip: ChipId) -> Serial? { @entries.get(chip)?.record.serial }
@@ -51,7 +53,7 @@ fn Entry.could_describe(self, memory: Memory) -> Bool {
 }
 
 // Whether the work is over, and the board shows exactly what the entry says.
-pub fn Entry.matches(self, memory: Memory) -> Bool {
+fn Entry.matches(self, memory: Memory) -> Bool {
   match @status {
     :pending(_) => false
     :programmed(slot) => memory.identity() == Identity { slot, record: @record }
@@ -123,6 +125,25 @@ pub fn Register.confirm(edit self, board: Image) {
   }
 
   @entries[board.chip] = Entry { record: entry.record, status }
+}
+
+// Compares a board with its entry. Only a good board may be shipped.
+pub fn Register.verdict(self, board: Image) -> Verdict {
+  claim every identity: Identity {
+    (result == :good(identity))
+      == (board.memory.identity() == identity
+        and @entries.get(board.chip)
+          == Entry { record: identity.record, status: :programmed(identity.slot) })
+  }
+
+  entry = @entries.get(board.chip) else return :unregistered
+  match entry.status {
+    :pending(_) if entry.could_describe(board.memory) => :pending
+    :programmed(slot) if entry.matches(board.memory) =>
+      :good(Identity { slot, record: entry.record })
+    :rejected if entry.matches(board.memory) => :rejected
+    else => :contradicted
+  }
 }
 
 // The board presents no serial number but the one that the register gave it.

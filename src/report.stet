@@ -1,7 +1,7 @@
 // The wording of what the station prints. People count slots from 1.
 import ./layout { ChipId, Image }
 import ./memory { Calibration, Memory, Record, Slot }
-import ./register { Refusal, Register }
+import ./register { Refusal, Register, Verdict }
 import ./station { Outcome }
 
 pub fn chip_text(chip: ChipId) -> Text { u64(chip).hex(16) }
@@ -68,5 +68,15 @@ pub fn refusal_text(refusal: Refusal) -> Text {
     :no_intention => "this board isn't in the register"
     :foreign => "this board has an identity or a reject mark, but isn't in the register"
     :contradicted => "this board's bits contradict the register's entry for its chip"
+  }
+}
+
+pub fn verdict_text(verdict: Verdict) -> Text {
+  match verdict {
+    :good(identity) => "good: {record_text(identity.record)}"
+    :unregistered => "unfit: it isn't in the register"
+    :pending => "unfit: its programming was interrupted, and has to be recovered"
+    :rejected => "unfit: it was rejected"
+    :contradicted => "unfit: its bits don't match the register"
   }
 }

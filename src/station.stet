@@ -6,7 +6,7 @@ import ./board { Board, Programmer }
 import ./layout { Image }
 import ./memory { Calibration, Record }
 import ./plan { Decision }
-import ./register { Refusal }
+import ./register { Refusal, Verdict }
 import ./register_file
 
 pub data Outcome { decision: Decision, record: Record }
@@ -33,6 +33,11 @@ pub fn recover(
   intended = register.entries.get(held.image.chip)?.record else fail Refusal.no_intention
   record = Record { ..intended, calibration: newer else intended.calibration }
   finish(register_path, edit held, record)
+}
+
+pub fn verify(register_path: Path, board_path: Path) -> Verdict {
+  inspected = board.inspect(board_path)
+  register_file.load(register_path).verdict(inspected.image)
 }
 
 fn finish(register_path: Path, edit held: Board, record: Record) -> Outcome {
