@@ -99,7 +99,8 @@ fn run(command: Command) -> Exit {
 }
 
 fn main() -> u8 {
-  command = cli.read<Command>("station") catch e { return cli.report(e) }
+  // With two serial numbers on one line, there's no safe guess at which to burn.
+  command = cli.read<Command>("station", reject_repeats: true) catch e { return cli.report(e) }
   exit = run(command) catch e {
     if e is Refusal(refusal) {
       message = system.unquoted_line(report.refusal_text(refusal))

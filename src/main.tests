@@ -140,6 +140,7 @@ test "nothing is burned without a sound register and a sound record" with scenar
       "--serial 1 --calibration 000000000000001",
       "--serial 1 --calibration 00000000000000001",
       "--serial 1 --calibration 000000000000000g",
+      "--serial 1 --serial 2 --calibration 0000000000000001",
       "--serial -1 --calibration 0000000000000001",
       "--serial 18446744073709551616 --calibration 0000000000000001",
     ] {
