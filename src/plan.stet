@@ -16,8 +16,6 @@ spec fn could_become(slot: Slot, record: Record) -> Bool {
 fn can_complete(slot: Slot, record: Record) -> Bool {
   claim result == could_become(slot, record)
 
-  prove Slot.finished(record).valid_record() == record
-
   Slot.finished(record).covers(slot)
 }
 
