@@ -104,7 +104,7 @@ pub fn next_step(memory: Memory, record: Record) -> Memory? {
 }
 
 // `torn` is what a kill may leave of a step: any of its bits, from none to all.
-spec fn is_torn_step(memory: Memory, record: Record, torn: Memory) -> Bool {
+pub spec fn is_torn_step(memory: Memory, record: Record, torn: Memory) -> Bool {
   next_step(memory, record) is some(next) and torn.covers(memory) and next.covers(torn)
 }
 
@@ -141,12 +141,14 @@ pub proof fn kill_never_presents_a_wrong_record(memory: Memory, record: Record, 
       if shown.slot == chosen {
         prove shown.record == record
       } else {
+        // Cancelling hasn't reached this slot yet, so the board presented it before the step too.
         prove every index in 0..shown.slot { next.slots[index] == memory.slots[index] }
         prove every index in 0..shown.slot { memory.slots[index].is_cancelled }
         prove torn.slots[shown.slot] == memory.slots[shown.slot]
         prove memory.identity() == shown
       }
     } else {
+      // The step sets only the reject mark, and that hasn't taken.
       prove next.slots == memory.slots
       prove every index in 0..shown.slot { memory.slots[index].is_cancelled }
       prove memory.identity() == shown

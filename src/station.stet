@@ -2,11 +2,12 @@
 //
 // The board is locked throughout, and the register only while it's changed, so stations that share
 // a register can burn at the same time.
+import io
 import ./board { Board, Programmer }
 import ./layout { Image }
-import ./memory { Calibration, Record }
+import ./memory { Calibration, Memory, Record }
 import ./plan { Decision }
-import ./register { Refusal, Verdict }
+import ./register { Refusal, Register, Verdict, accounts_for }
 import ./register_file
 
 pub data Outcome { decision: Decision, record: Record }
@@ -69,9 +70,29 @@ fn finish(register_path: Path, edit held: Board, record: Record) -> Outcome {
 }
 
 fn save_intention(register_path: Path, image: Image, record: Record) {
+  claim if succeeds { io.update returned _ and Register.intend never failed }
+
   register_file.update(register_path, (edit register) => register.intend(image, record))
 }
 
 fn save_result(register_path: Path, image: Image) {
+  claim if succeeds { io.update returned _ and Register.confirm never failed }
+
   register_file.update(register_path, (edit register) => register.confirm(image))
+}
+
+// `Register.intend` establishes the first two conditions, and this shows that burning keeps them.
+// So `no_serial_is_valid_on_two_boards` applies wherever a station is killed.
+pub proof fn register_accounts_for_a_killed_board(
+  register: Register,
+  image: Image,
+  record: Record,
+  torn: Memory,
+) {
+  require accounts_for(register, image), register.serial_of(image.chip) == record.serial
+  require plan.is_torn_step(image.memory, record, torn)
+
+  claim accounts_for(register, Image { chip: image.chip, memory: torn })
+
+  plan.kill_never_presents_a_wrong_record(image.memory, record, torn)
 }
