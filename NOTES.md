@@ -21,3 +21,18 @@ The spec is silent on these. Each has been decided as it says here.
 5. No bit is set until the intention is safely in the register.
 6. The register matches the boards. It calls a board programmed or rejected only once the board
    shows that, and after a kill, recovering the board makes the two agree.
+
+## Other rules
+- A board that's given a newer calibration has its old slot cancelled first, so it presents no
+  identity until the spare is finished.
+- A finished board that has since gained a stray bit fails `verify`, and `recover` treats it like a
+  half-written one.
+- A board that has an identity or a reject mark, but isn't in the register, is refused untouched.
+- A board is refused if it lacks bits that the register knows its chip has, or presents another
+  serial number than its entry's.
+- A rejection is final, and later commands don't change the board's entry.
+- A station that's killed before it has saved its intention leaves nothing to recover, so `recover`
+  refuses the board, and `program` has to be repeated.
+- Only `init` makes a register, and neither it nor `blank` replaces a file.
+- An option that's given twice is refused.
+- A command waits as long as another station has its board or is changing the register.
