@@ -72,6 +72,18 @@ fn announce(outcome: Outcome) -> Exit {
 }
 
 fn run(command: Command) -> Exit {
+  // The numbers that the station is given are those on the command line.
+  claim before station.program(_, _, record, _) {
+    command is :program(_, _, options)
+      and u64(record.serial) == options.serial
+      and record.calibration == calibration_of(options.calibration)
+  }
+
+  claim before station.recover(_, _, newer, _) {
+    command is :recover(_, _, options)
+      and newer == options.calibration.map(digits => calibration_of(digits))
+  }
+
   match command {
     :blank(file) => Console.print("chip: {report.chip_text(board.create(file.path()))}")
     :show(file) => Console.print(report.board_text(board.inspect(file.path()).image))

@@ -2,7 +2,7 @@
 import tasks
 import server/scenarios { check_concurrent, power_loss, run_command, write_file }
 import ./factory { bytes_of, memory_in, printed, program, put_board, rows, stopped }
-import ./memory { Field, Memory, Slot }
+import ./memory { Field, Identity, Memory, Slot }
 import ./samples { memory_of, record_of }
 
 // Starts with the blank boards a and b, and the empty register r.
@@ -81,6 +81,40 @@ test "a blank board is programmed, and asking again changes nothing" with scenar
       == printed("keep slot 1: serial 1001, calibration fedcba98765432f0")
     expect (bytes_of("a"), bytes_of("r")) == before
   })
+}
+
+// Gives board a this identity and then another calibration, and looks at all that reports them.
+fn expect_numbers_kept(serial: u64, calibration: u64) {
+  in_factory(() => {
+    expect run_command("{program("a", serial, calibration)} --kill-after 0").exit_code == 137
+    expect rows() == ["{serial},0000000000000061,{calibration.hex(16)},pending,"]
+
+    for slot, (command, wanted) in [
+      (Text("recover r a"), calibration),
+      ("recover r a --calibration {(~calibration).hex(16)}", ~calibration),
+      (program("a", serial, calibration), calibration),
+    ] {
+      described = "serial {serial}, calibration {wanted.hex(16)}"
+      expect run_command(command).stdout.ends_with("slot {slot + 1}: {described}\n")
+      expect memory_in("a").identity() == Identity { slot, record: record_of(serial, wanted) }
+      expect rows() == ["{serial},0000000000000061,{wanted.hex(16)},programmed,{slot + 1}"]
+      expect run_command("show a").stdout.ends_with("identity: {described}\n")
+      expect run_command("verify r a") == printed("good: {described}")
+    }
+
+    // The whole number is taken, and one that differs only in its top bit isn't.
+    expect run_command(program("b", serial, calibration)).exit_code == 3
+    expect run_command(program("b", serial ^ (1 << 63), calibration)).exit_code == 0
+  })
+}
+
+test "the board, the register and the reports agree on large numbers" with scenarios {
+  expect_numbers_kept(each(0, 4294967301, 1 << 63, u64.max_value()), 0xfedcba9876543210)
+}
+
+test "the board, the register and the reports agree on any numbers" (serial: u64, calibration: u64)
+    with scenarios {
+  expect_numbers_kept(serial, calibration)
 }
 
 test "each newer calibration takes a spare, until the board is rejected" with scenarios {

@@ -37,6 +37,9 @@ pub fn load(path: Path) -> Register {
 // file isn't taken for an empty register, or a mistyped name would free every serial number.
 pub fn update<E>(path: Path, change: readonly fn(edit Register) fails E) {
   io.update(path, contents => {
+    // What's written is the register that was last encoded, which is the one that claims name.
+    claim if succeeds { last encode(_) returned encoded and result == encoded }
+
     saved = contents else fail io.error(path, :missing)
     var register = decode(saved) else fail NotARegister { name: path.display() }
     change(edit register)

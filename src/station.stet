@@ -18,6 +18,8 @@ pub fn program(
   record: Record,
   programmer: Programmer,
 ) -> Outcome {
+  claim before finish(_, _, finished) { finished == record }
+
   var held = board.open(board_path, programmer)
   finish(register_path, edit held, record)
 }
@@ -29,6 +31,14 @@ pub fn recover(
   newer: Calibration?,
   programmer: Programmer,
 ) -> Outcome {
+  claim before finish(_, board, record) {
+    last register_file.load(path) returned register
+      and path == register_path
+      and register.entries.get(board.image.chip) is some(entry)
+      and record.serial == entry.record.serial
+      and record.calibration == (newer else entry.record.calibration)
+  }
+
   var held = board.open(board_path, programmer)
   register = register_file.load(register_path)
   intended = register.entries.get(held.image.chip)?.record else fail Refusal.no_intention
@@ -44,8 +54,8 @@ pub fn verify(register_path: Path, board_path: Path) -> Verdict {
 fn finish(register_path: Path, edit held: Board, record: Record) -> Outcome {
   // No bit is set until the register has accepted this record for this chip, and has been saved.
   claim before Board.burn(burned, _) {
-    any save_intention(_, image, saved) returned _ {
-      image.chip == burned.image.chip and saved == record
+    any save_intention(path, image, saved) returned _ {
+      path == register_path and image.chip == burned.image.chip and saved == record
     }
   }
 
@@ -56,7 +66,12 @@ fn finish(register_path: Path, edit held: Board, record: Record) -> Outcome {
   claim before save_result(_, _) { Board.settle returned _ and Board.burn never failed }
   claim if succeeds {
     (held.image.memory.is_rejected or held.image.memory.identity()?.record == record)
-      and any save_result(_, image) returned _ { image == held.image }
+      and any save_result(path, image) returned _ { path == register_path and image == held.image }
+  }
+
+  // The operator is told of the record that was burned, and of the decision that it came from.
+  claim if succeeds {
+    result == Outcome { decision: plan.decide(old held.image.memory, record), record }
   }
 
   save_intention(register_path, held.image, record)
@@ -69,14 +84,38 @@ fn finish(register_path: Path, edit held: Board, record: Record) -> Outcome {
   Outcome { decision, record }
 }
 
+spec fn is_last_saved_in(register_path: Path) -> Bool {
+  last io.update(path, _, _, _) returned _ and path == register_path
+}
+
 fn save_intention(register_path: Path, image: Image, record: Record) {
   claim if succeeds { io.update returned _ and Register.intend never failed }
+
+  // The register that's saved has this very record for the chip, unless the board is rejected, and
+  // so won't be burned.
+  claim if succeeds {
+    is_last_saved_in(register_path)
+      and last register_file.encode(saved) returned _
+      and saved.serial_of(image.chip) == record.serial
+      and accounts_for(saved, image)
+      and (image.memory.is_rejected or saved.entries.get(image.chip)?.record == record)
+  }
 
   register_file.update(register_path, (edit register) => register.intend(image, record))
 }
 
 fn save_result(register_path: Path, image: Image) {
   claim if succeeds { io.update returned _ and Register.confirm never failed }
+
+  // By the register that's saved, this very board is good, or else is rejected and shows it.
+  claim if succeeds {
+    is_last_saved_in(register_path)
+      and last register_file.encode(saved) returned _
+      and match image.memory.identity() {
+        some(shown) => saved.verdict(image) == :good(shown)
+        none => image.memory.is_rejected and saved.entries.get(image.chip)?.status == :rejected
+      }
+  }
 
   register_file.update(register_path, (edit register) => register.confirm(image))
 }
