@@ -29,7 +29,9 @@ The spec is silent on these. Each has been decided as it says here.
   half-written one.
 - A board that has an identity or a reject mark, but isn't in the register, is refused untouched.
 - A board is refused if it lacks bits that the register knows its chip has, or presents another
-  serial number than its entry's.
+  serial number than its entry's. The known bits are those of the identity that it was last
+  finished with, and the cancel marks of the slots before that one. For a rejected board, they're
+  just the reject mark.
 - A rejection is final, and later commands don't change the board's entry.
 - A station that's killed before it has saved its intention leaves nothing to recover, so `recover`
   refuses the board, and `program` has to be repeated.

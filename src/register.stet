@@ -50,6 +50,7 @@ fn Entry.could_describe(self, memory: Memory) -> Bool {
   if @status is :rejected { return memory.is_rejected }
   known = @last_identity() else return true
   memory.slots[known.slot].covers(Slot.finished(known.record))
+    and every earlier in 0..known.slot { memory.slots[earlier].is_cancelled }
 }
 
 // Whether the work is over, and the board shows exactly what the entry says.

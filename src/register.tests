@@ -1,3 +1,4 @@
+import ./memory { slot_count }
 import ./samples { memory_of, record_of }
 
 const first = record_of(1001, 0xf0)
@@ -60,6 +61,24 @@ test "a blank twin of a finished chip is refused, even during a recalibration" {
 
   var register = each(programmed(), rejected(), recalibrating)
   expect register.intend(board_of(1), each(first, newer)) fails :contradicted
+}
+
+// The slots of a board that presents `first` from this one.
+fn finished_in(slot: SlotIndex) -> List<Slot> {
+  List.filled(slot, Slot { is_cancelled: true }) + [Slot.finished(first)]
+}
+
+fn programmed_in(slot: SlotIndex) -> Register {
+  var register = pending()
+  register.confirm(board_of(1, finished_in(slot)))
+  register
+}
+
+test "a board that lacks a cancel mark that its chip is known to have is refused" {
+  slot = each(1..slot_count)
+  var register = programmed_in(slot), twin = finished_in(slot)
+  twin[each(0..slot)].is_cancelled = false
+  expect register.intend(board_of(1, twin), first) fails :contradicted
 }
 
 test "a finished board that has gained a stray bit is pending again" {
