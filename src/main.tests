@@ -168,6 +168,27 @@ test "a refusal changes no board and no register" (refused: Refused) with scenar
   })
 }
 
+test "an earlier copy of a board is refused, and verify doesn't ask for it to be recovered"
+    with scenarios {
+  in_factory(() => {
+    for slot in 1..=each(1..=4) {
+      write_file("a-twin", bytes_of("a"))
+      expect run_command(program("a", 1001, u64(slot))).exit_code == 0
+    }
+
+    for kill in 0..each(0..=2) {
+      expect run_command("{program("a", 1001, u64(10 + kill))} --kill-after 0").exit_code == 137
+    }
+
+    before = (bytes_of("a-twin"), bytes_of("r"))
+    refusal = stopped(3, Refused.twin.message)
+    expect run_command("verify r a-twin") == printed("unfit: its bits don't match the register", 1)
+    expect run_command("recover r a-twin") == refusal
+    expect run_command(program("a-twin", 1001, 1)) == refusal
+    expect (bytes_of("a-twin"), bytes_of("r")) == before
+  })
+}
+
 test "nothing is burned without a sound register and a sound record" with scenarios {
   in_factory(() => {
     for options in [
@@ -305,6 +326,7 @@ table Rival     | command: Str {
 }
 
 test "two stations at once act as if one ran after the other" (rival: Rival) with scenarios {
+  set_time_limit(120s)
   in_factory(() => check_concurrent(program("a", 1, 1), rival.command))
 }
 

@@ -1,7 +1,7 @@
 // The production register: which serial number each chip was given, and how far it has got.
 import bytes { Bytes }
 import ./layout { ChipId, Image }
-import ./memory { Identity, Memory, Record, Serial, Slot, SlotIndex }
+import ./memory { Identity, Memory, Record, Serial, Slot, SlotIndex, record_never_becomes_another }
 
 pub type Status =
   | pending(earlier: Identity?)  // `earlier` is what the board had when it was last finished.
@@ -20,6 +20,25 @@ pub type Register { pub readonly entries: Map<ChipId, Entry>, owners: Map<Serial
     every chip, entry in old @entries { @serial_of(chip) == entry.record.serial }
   }
 
+  // A rejection is final.
+  claim every method {
+    every chip, entry in old @entries {
+      if entry.status is :rejected { @entries.get(chip) == entry }
+    }
+  }
+
+  // However many runs are interrupted, the identity that a chip was finished with is remembered
+  // until the chip is finished in a later slot, or is rejected.
+  claim every method {
+    every chip, entry in old @entries {
+      if known_identity(entry) is some(was) and @entries.get(chip) is some(now) {
+        now.status is :rejected
+          or known_identity(now) == was
+          or (now.status is :programmed(slot) and slot > was.slot)
+      }
+    }
+  }
+
 pub Register is Bytes { is_saved = true }
 
 pub type Refusal =
@@ -35,6 +54,29 @@ pub fn Register.new() -> Register { Register { entries: Map(), owners: Map() } }
 
 pub fn Register.serial_of(self, chip: ChipId) -> Serial? { @entries.get(chip)?.record.serial }
 
+// The spec functions below say what NOTES.md asks for, and mustn't call the code that they judge.
+spec fn known_identity(entry: Entry) -> Identity? {
+  if entry.status is :programmed(slot) { return Identity { slot, record: entry.record } }
+  if entry.status is :pending(earlier) { earlier } else { none }
+}
+
+// Whether some board that presented this identity could have become this one, by gaining bits.
+spec fn could_have_presented(memory: Memory, identity: Identity) -> Bool {
+  any past: Memory { past.identity() == identity and memory.covers(past) }
+}
+
+// Whether the board could be the chip that the entry is for.
+spec fn is_consistent(entry: Entry, memory: Memory) -> Bool {
+  (if memory.identity() is some(shown) { shown.record.serial == entry.record.serial })
+    and (if entry.status is :rejected { memory.is_rejected })
+    and (if known_identity(entry) is some(known) { could_have_presented(memory, known) })
+}
+
+// Whether the board is in the register, and may be worked on.
+pub spec fn is_recoverable(register: Register, board: Image) -> Bool {
+  register.entries.get(board.chip) is some(entry) and is_consistent(entry, board.memory)
+}
+
 fn Entry.last_identity(self) -> Identity? {
   match @status {
     :pending(earlier) => earlier
@@ -46,11 +88,43 @@ fn Entry.last_identity(self) -> Identity? {
 // A board may gain bits, by a kill or by damage, but can't lose any. So one that lacks bits that it
 // was known to have is another board with the same chip ID, and mustn't get the serial number too.
 fn Entry.could_describe(self, memory: Memory) -> Bool {
+  claim result == is_consistent(self, memory)
+
   if memory.identity() is some(shown) and shown.record.serial != @record.serial { return false }
   if @status is :rejected { return memory.is_rejected }
   known = @last_identity() else return true
+  proof least_bits_of_an_identity(memory, known)
   memory.slots[known.slot].covers(Slot.finished(known.record))
     and every earlier in 0..known.slot { memory.slots[earlier].is_cancelled }
+}
+
+// The memory with no reject mark, and with just the identity's bits in its slot.
+spec fn rolled_back(memory: Memory, identity: Identity) -> Memory {
+  var past = Memory { slots: memory.slots }
+  past.slots[identity.slot] = Slot.finished(identity.record)
+  past
+}
+
+proof fn least_bits_of_an_identity(memory: Memory, identity: Identity) {
+  claim could_have_presented(memory, identity)
+    == (memory.slots[identity.slot].covers(Slot.finished(identity.record))
+      and every earlier in 0..identity.slot { memory.slots[earlier].is_cancelled })
+
+  past = rolled_back(memory, identity)
+  if memory.slots[identity.slot].covers(Slot.finished(identity.record))
+      and every earlier in 0..identity.slot { memory.slots[earlier].is_cancelled } {
+    prove past.identity() == identity and memory.covers(past)
+  }
+}
+
+// A board that has only gained bits can't present another record from the same slot, or an earlier.
+proof fn identity_only_moves_on(memory: Memory, known: Identity) {
+  require could_have_presented(memory, known)
+
+  claim if memory.identity() is some(shown) { shown == known or shown.slot > known.slot }
+
+  least_bits_of_an_identity(memory, known)
+  record_never_becomes_another(memory.slots[known.slot], known.record)
 }
 
 // Whether the work is over, and the board shows exactly what the entry says.
@@ -85,9 +159,24 @@ pub fn Register.intend(edit self, board: Image, record: Record) {
     other == board.chip or @entries.get(other) == (old @entries).get(other)
   }
 
-  // A new blank board can always have a new serial number.
-  claim if board.memory == Memory {} and not (old @entries).has(board.chip) {
-    succeeds == not (old @owners).has(record.serial)
+  // A chip that's in the register is refused just if it's another board, or another serial number
+  // is asked for. A new one is refused just if it's been used elsewhere, or the number is taken.
+  claim succeeds
+    == if (old @entries).has(board.chip) {
+      is_recoverable(old self, board) and (old self).serial_of(board.chip) == record.serial
+    } else {
+      not board.memory.is_rejected
+        and board.memory.identity() is none
+        and not (old @owners).has(record.serial)
+    }
+
+  // The entry is left pending, unless the board shows already that the work is done.
+  claim if succeeds {
+    is_recoverable(self, board) and @entries.get(board.chip) is some(entry) and match entry.status {
+      :pending(_) => true
+      :programmed(slot) => board.memory.identity() == Identity { slot, record }
+      :rejected => board.memory.is_rejected
+    }
   }
 
   if @refusal(board, record.serial) is some(reason) { fail reason }
@@ -116,9 +205,17 @@ pub fn Register.confirm(edit self, board: Image) {
     other == board.chip or @entries.get(other) == (old @entries).get(other)
   }
 
+  // It's refused only if the board is another, or isn't finished with the latest intention.
+  claim succeeds
+    == (is_recoverable(old self, board)
+      and (board.memory.is_rejected
+        or board.memory.identity()?.record == (old @entries).get(board.chip)?.record))
+  claim @entries.get(board.chip)?.record == (old @entries).get(board.chip)?.record
+
   entry = @entries.get(board.chip) else fail Refusal.no_intention
   if not entry.could_describe(board.memory) { fail Refusal.contradicted }
 
+  proof if known_identity(entry) is some(known) { identity_only_moves_on(board.memory, known) }
   status: Status = match board.memory.identity() {
     some(shown) if shown.record == entry.record => :programmed(shown.slot)
     none if board.memory.is_rejected => :rejected
@@ -136,6 +233,13 @@ pub fn Register.verdict(self, board: Image) -> Verdict {
         and @entries.get(board.chip)
           == Entry { record: identity.record, status: :programmed(identity.slot) })
   }
+
+  // The operator is told to recover a board only if `intend` will accept it.
+  claim (result is :pending)
+    == (@entries.get(board.chip)?.status is some(:pending(_)) and is_recoverable(self, board))
+  claim (result is :rejected)
+    == (@entries.get(board.chip)?.status == :rejected and board.memory.is_rejected)
+  claim (result is :unregistered) == not @entries.has(board.chip)
 
   entry = @entries.get(board.chip) else return :unregistered
   match entry.status {

@@ -81,6 +81,28 @@ test "a board that lacks a cancel mark that its chip is known to have is refused
   expect register.intend(board_of(1, twin), first) fails :contradicted
 }
 
+test "a board that lacks any one bit of its identity is refused, in any slot, after any kills" {
+  slot = each(0..slot_count)
+  board = board_of(1, finished_in(slot))
+  var register = programmed_in(slot)
+  for kill in 0..each(0..=3) { register.intend(board, record_of(1001, u64(kill))) }
+
+  var lacking = [Slot.finished(first); 5]
+  lacking[0].serial.bits ^= 1
+  lacking[1].serial.inverse ^= 2
+  lacking[2].calibration.bits ^= 0x10
+  lacking[3].calibration.inverse ^= 1
+  lacking[4].is_marked_valid = false
+  for damaged in lacking {
+    var twin = copy board
+    twin.memory.slots[slot] = damaged
+    expect register.verdict(twin) == :contradicted
+    expect register.intend(twin, first) fails :contradicted
+  }
+
+  expect register.intend(board, first) succeeds
+}
+
 test "a finished board that has gained a stray bit is pending again" {
   var register = programmed(), damaged = Slot.finished(first)
   damaged.calibration.bits |= 1
