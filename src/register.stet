@@ -1,7 +1,10 @@
 // The production register: which serial number each chip was given, and how far it has got.
 import bytes { Bytes }
 import ./layout { ChipId, Image }
-import ./memory { Identity, Memory, Record, Serial, Slot, SlotIndex, record_never_becomes_another }
+import ./memory {
+  Identity, Memory, Record, Serial, Slot, SlotIndex, covering_is_transitive,
+  record_never_becomes_another,
+}
 
 pub type Status =
   | pending(earlier: Identity?)  // `earlier` is what the board had when it was last finished.
@@ -263,5 +266,21 @@ pub proof fn no_serial_is_valid_on_two_boards(register: Register, first: Image, 
 
   claim if first.memory.identity() is some(one) and second.memory.identity() is some(other) {
     one.record.serial != other.record.serial
+  }
+}
+
+// Gaining bits can't get a board refused, unless they make it present another serial number.
+pub proof fn stays_recoverable(register: Register, board: Image, later: Image) {
+  require is_recoverable(register, board), accounts_for(register, later)
+  require later.chip == board.chip, later.memory.covers(board.memory)
+
+  claim is_recoverable(register, later)
+
+  if register.entries.get(board.chip) is some(entry) and known_identity(entry) is some(known) {
+    least_bits_of_an_identity(board.memory, known)
+    least_bits_of_an_identity(later.memory, known)
+    slot = known.slot
+    finished = Slot.finished(known.record)
+    covering_is_transitive(later.memory.slots[slot], board.memory.slots[slot], finished)
   }
 }

@@ -7,7 +7,7 @@ import ./board { Board, Programmer }
 import ./layout { Image }
 import ./memory { Calibration, Memory, Record }
 import ./plan { Decision }
-import ./register { Refusal, Register, Verdict, accounts_for }
+import ./register { Refusal, Register, Verdict, accounts_for, is_recoverable, stays_recoverable }
 import ./register_file
 
 pub data Outcome { decision: Decision, record: Record }
@@ -97,7 +97,7 @@ fn save_intention(register_path: Path, image: Image, record: Record) {
     is_last_saved_in(register_path)
       and last register_file.encode(saved) returned _
       and saved.serial_of(image.chip) == record.serial
-      and accounts_for(saved, image)
+      and is_recoverable(saved, image)
       and (image.memory.is_rejected or saved.entries.get(image.chip)?.record == record)
   }
 
@@ -134,4 +134,21 @@ pub proof fn register_accounts_for_a_killed_board(
   claim accounts_for(register, Image { chip: image.chip, memory: torn })
 
   plan.kill_never_presents_a_wrong_record(image.memory, record, torn)
+}
+
+// `save_intention` establishes the first two conditions here too. So the next run's `intend`
+// accepts whatever a kill has left, and `confirm` accepts the board that the last step leaves.
+pub proof fn killed_board_can_be_recovered(
+  register: Register,
+  image: Image,
+  record: Record,
+  torn: Memory,
+) {
+  require is_recoverable(register, image), register.serial_of(image.chip) == record.serial
+  require plan.is_torn_step(image.memory, record, torn)
+
+  claim is_recoverable(register, Image { chip: image.chip, memory: torn })
+
+  register_accounts_for_a_killed_board(register, image, record, torn)
+  stays_recoverable(register, image, Image { chip: image.chip, memory: torn })
 }
