@@ -342,12 +342,15 @@ test "of three stations, two that want the same serial don't both get it" with s
   })
 }
 
+// How many bits are set in board a's writable bytes.
+fn bit_count() -> Int { bytes_of("a")[16..].sum(byte => Int(byte.count_ones())) }
+
 test "after a kill at any bit, nothing is presented early and no spare is spent" with scenarios {
   in_factory(() => {
     finished = memory_of([Slot.finished(record_of(1001, 0xf0))])
     bits = each(0..=129)  // A record sets 128, and its mark one.
     expect run_command("{program("a", 1001, 0xf0)} --kill-after {bits}").exit_code == 137
-    expect (memory_in("a").identity() is none) == (bits < 129)
+    expect bit_count() == bits and (memory_in("a").identity() is none) == (bits < 129)
     expect rows() == ["1001,0000000000000061,00000000000000f0,pending,"]
     expect run_command(program("b", 1001, 0xf0)).exit_code == 3
 
@@ -356,8 +359,61 @@ test "after a kill at any bit, nothing is presented early and no spare is spent"
   })
 }
 
+test "recover can be killed at any bit of a half-written slot, and be run again" with scenarios {
+  in_factory(() => {
+    expect run_command("{program("a", 1001, 0xf0)} --kill-after 70").exit_code == 137
+    bits = each(0..=59)
+    expect run_command("recover r a --kill-after {bits}").exit_code == 137
+    expect bit_count() == 70 + bits and (memory_in("a").identity() is none) == (bits < 59)
+    expect rows() == ["1001,0000000000000061,00000000000000f0,pending,"]
+
+    // This limit is one more than the bits that are left, so it isn't reached.
+    expect run_command("recover r a --kill-after {60 - bits}").exit_code == 0
+    expect memory_in("a") == memory_of([Slot.finished(record_of(1001, 0xf0))])
+  })
+}
+
+test "recover can be killed at any bit of a recalibration, which still takes one spare"
+    with scenarios {
+  in_factory(() => {
+    older = record_of(1001, 1)
+    newer = record_of(1001, 2)
+    expect run_command(program("a", 1001, 1)).exit_code == 0
+
+    bits = each(0..=130)  // The cancel mark is first, and then the spare takes 129.
+    expect run_command("recover r a --calibration 0000000000000002 --kill-after {bits}").exit_code
+      == 137
+    expect bit_count() == 129 + bits
+    expect memory_in("a").identity()?.record == match bits {
+      0 => older
+      130 => newer
+      else => none
+    }
+
+    expect rows() == ["1001,0000000000000061,0000000000000002,pending,"]
+
+    expect run_command("recover r a").exit_code == 0
+    expect memory_in("a")
+      == memory_of([Slot { ..Slot.finished(older), is_cancelled: true }, Slot.finished(newer)])
+    expect rows() == ["1001,0000000000000061,0000000000000002,programmed,2"]
+  })
+}
+
+test "each bit takes one pulse, in program and in recover" with scenarios {
+  in_factory(() => {
+    start = Clock.monotonic()
+    expect run_command("{program("a", 1001, 1)} --pulse 1s --kill-after 9").exit_code == 137
+    expect (Clock.monotonic() - start).seconds() == 9
+    expect run_command("recover r a --pulse 100ms").exit_code == 0
+    expect (Clock.monotonic() - start).seconds() == 9 + 12
+  })
+}
+
 // One run of the station, with a calibration from a few that overlap in every way.
-type Attempt { calibration: u8, kill_after: KillPoint? } where calibration <= 3
+type Attempt { verb: Verb, calibration: u8, kill_after: KillPoint? } where calibration <= 3
+
+// `resume` is a recover with no calibration. The first attempt is always a program.
+type Verb = program | recover | resume
 
 // Kills fall around the start of the work, the calibration's own bits, and the end.
 type KillPoint = Int where 0 <= it <= 2 or 63 <= it <= 67 or 126 <= it <= 130
@@ -385,13 +441,23 @@ fn model_choice(file: [u8], wanted: [u8]) -> Int? {
 test "any history of kills and calibrations matches a model" (attempts: [Attempt; 7])
     with scenarios {
   in_factory(() => {
-    for attempt in attempts {
+    var calibration: u8 = 0
+    for number, attempt in attempts {
+      verb: Verb = if number == 0 { :program } else { attempt.verb }
+      if verb is not :resume { calibration = attempt.calibration }
+      command = match verb {
+        :program => program("a", 1001, calibration)
+        :recover => "recover r a --calibration {calibration.hex(16)}"
+        :resume => "recover r a"
+      }
+
       before = bytes_of("a")
-      wanted = model_record(attempt.calibration)
+      bits_before = bit_count()
+      wanted = model_record(calibration)
       choice = model_choice(before, wanted)
 
       kill = if attempt.kill_after is some(n) { " --kill-after {n}" } else { "" }
-      exit_code = run_command(program("a", 1001, attempt.calibration) + kill).exit_code
+      exit_code = run_command(command + kill).exit_code
       after = bytes_of("a")
 
       for at, byte in after { expect (before[at] & ~byte) == 0 }
@@ -399,12 +465,15 @@ test "any history of kills and calibrations matches a model" (attempts: [Attempt
         expect model_slot(after, spare) == model_slot(before, spare)
       }
 
+      bits_set = bit_count() - bits_before
+      if attempt.kill_after is some(n) and exit_code != 137 { expect bits_set < max(n, 1) }
+
       if exit_code == 137 {
-        expect attempt.kill_after is not none and rows()[0].ends_with("pending,")
+        expect attempt.kill_after == bits_set and rows()[0].ends_with("pending,")
       } else if choice is some(index) {
         expect exit_code == 0 and model_slot(after, index) == wanted
         expect every earlier in 0..index { model_slot(after, earlier)[33] == 1 }
-        expect rows()[0].ends_with("0{attempt.calibration},programmed,{index + 1}")
+        expect rows()[0].ends_with("0{calibration},programmed,{index + 1}")
       } else {
         expect exit_code == 1 and after[152] == 1 and rows()[0].ends_with("rejected,")
       }
