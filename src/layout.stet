@@ -1,5 +1,5 @@
 // Where each bit of a board is in the file that stands for it. README.md has the same as a table.
-import ./memory { Field, Memory, Slot, slot_count }
+import ./memory { Field, Memory, Slot, SlotIndex, slot_count }
 
 // The chip's maker gives each one a different number, which can't be written.
 pub type ChipId = distinct u64
@@ -11,12 +11,34 @@ const header_size = 16
 const slot_size = 34
 pub const image_size = header_size + slot_count * slot_size + 1
 
+// What the bytes stand for. The numbers are README.md's, so that a slip in the code isn't here too.
+pub spec fn slot_in(bytes: [u8], index: SlotIndex) -> Slot {
+  at = 16 + 34 * index
+  Slot {
+    serial: Field { bits: bytes.be64(at) else 0, inverse: bytes.be64(at + 8) else 0 },
+    calibration: Field { bits: bytes.be64(at + 16) else 0, inverse: bytes.be64(at + 24) else 0 },
+    is_marked_valid: (bytes.get(at + 32) else 0) != 0,
+    is_cancelled: (bytes.get(at + 33) else 0) != 0,
+  }
+}
+
+pub spec fn is_board(bytes: [u8]) -> Bool { bytes.size == 153 and bytes.starts_with("SCOOTOTP") }
+
+pub spec fn stands_for(bytes: [u8], image: Image) -> Bool {
+  is_board(bytes)
+    and bytes.be64(8) == u64(image.chip)
+    and (every index in 0..4 { slot_in(bytes, index) == image.memory.slots[index] })
+    and (bytes[152] != 0) == image.memory.is_rejected
+}
+
 // A mark is written as one bit, so a kill can't leave half of one. Any bit in its byte counts.
 fn mark_byte(is_set: Bool) -> u8 {
   if is_set { 1 } else { 0 }
 }
 
 pub fn encode(image: Image) -> List<u8> {
+  claim stands_for(result, image)
+
   var bytes = copy magic.bytes
   bytes.put_be64(u64(image.chip))
   for slot in image.memory.slots {
@@ -44,6 +66,9 @@ fn decode_slot(bytes: [u8]) -> Slot? {
 
 // Returns none if the bytes aren't a board's. The writable part may hold any bits at all.
 pub fn decode(bytes: [u8]) -> Image? {
+  claim (result is not none) == is_board(bytes)
+  claim if result is some(image) { stands_for(bytes, image) }
+
   if bytes.size != image_size or not bytes.starts_with(magic) { return none }
 
   var memory = Memory { is_rejected: bytes[image_size - 1] != 0 }
@@ -53,3 +78,5 @@ pub fn decode(bytes: [u8]) -> Image? {
 
   Image { chip: ChipId(try bytes.be64(magic.size)), memory }
 }
+
+pub proof fn image_reads_back(image: Image) { claim decode(encode(image)) == image }
