@@ -56,6 +56,10 @@ pub fn open(path: Path, programmer: Programmer = Programmer {}) -> Board {
 // Makes sure that the bits that read as set are on the disk, before anything relies on them. A sync
 // isn't enough: if an earlier run's sync failed, Linux forgets that they still have to be written.
 pub fn Board.settle(self) {
+  claim before set_bits(_, _, bits) {
+    every byte in bits { byte == 0 }
+  }
+
   set_bits(@file, 0, List.filled(image_size, u8(0)))
   @file.sync()
 }
@@ -65,6 +69,12 @@ pub fn Board.burn(edit self, target: Memory) {
   proved require target.covers(@image.memory)
   claim @image.chip == old @image.chip
   claim if succeeds { @image.memory == target and io.File.sync returned _ }
+
+  // No bit is set that the target doesn't have, so a kill leaves a `layout.is_torn_write`.
+  claim before set_bits(_, at, bits) {
+    wanted = layout.encode(Image { chip: old @image.chip, memory: target })
+    bits.size == 1 and at < wanted.size and (bits[0] & ~wanted[at]) == 0
+  }
 
   expected = Image { chip: @image.chip, memory: target }
   present = layout.encode(@image)
@@ -101,6 +111,14 @@ fn set_bits(file: io.File, at: Size, bits: [u8]) {
         and present.size == written.size
         and every i in 0..present.size { (present[i] & ~written[i]) == 0 }
     }
+  }
+
+  // Nor does it set any bit but those that it's given.
+  claim before io.File.write_at(_, _, written) {
+    last io.File.read_exact(_, _, _) returned some(present)
+      and written.size == bits.size
+      and present.size == bits.size
+      and every i in 0..bits.size { written[i] == (present[i] | bits[i]) }
   }
 
   present = file.read_exact(at, bits.size) else fail Fault.not_a_board(file.name)

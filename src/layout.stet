@@ -80,3 +80,55 @@ pub fn decode(bytes: [u8]) -> Image? {
 }
 
 pub proof fn image_reads_back(image: Image) { claim decode(encode(image)) == image }
+
+// `torn` has every bit of `before`, and no others but some of `wanted`'s.
+pub spec fn is_torn_write(before: [u8], wanted: [u8], torn: [u8]) -> Bool {
+  before.size == wanted.size and torn.size == before.size and every at in 0..torn.size {
+    (before[at] & ~torn[at]) == 0 and (torn[at] & ~(before[at] | wanted[at])) == 0
+  }
+}
+
+// The plan's proofs are about a Memory, and a kill tears bytes. This carries them over to the file.
+pub proof fn torn_file_is_a_torn_memory(before: [u8], was: Image, target: Memory, torn: [u8]) {
+  require stands_for(before, was), target.covers(was.memory)
+  require is_torn_write(before, encode(Image { chip: was.chip, memory: target }), torn)
+
+  claim decode(torn) is some(left)
+    and left.chip == was.chip
+    and left.memory.covers(was.memory)
+    and target.covers(left.memory)
+
+  wanted = encode(Image { chip: was.chip, memory: target })
+  prove every at in 0..8 { before[at] == wanted[at] and torn[at] == before[at] }
+  prove is_board(torn)
+  torn_word(before, wanted, torn, 8)
+  prove torn.be64(8) == before.be64(8)
+  prove every index in 0..4 {
+    slot_in(torn, index).covers(was.memory.slots[index])
+      and target.slots[index].covers(slot_in(torn, index))
+  } by {
+    torn_slot(before, wanted, torn, index)
+  }
+}
+
+proof fn torn_slot(before: [u8], wanted: [u8], torn: [u8], index: SlotIndex) {
+  require is_torn_write(before, wanted, torn), torn.size == image_size
+  require slot_in(wanted, index).covers(slot_in(before, index))
+
+  claim slot_in(torn, index).covers(slot_in(before, index))
+  claim slot_in(wanted, index).covers(slot_in(torn, index))
+
+  at = header_size + index * slot_size
+  torn_word(before, wanted, torn, at)
+  torn_word(before, wanted, torn, at + 8)
+  torn_word(before, wanted, torn, at + 16)
+  torn_word(before, wanted, torn, at + 24)
+}
+
+proof fn torn_word(before: [u8], wanted: [u8], torn: [u8], at: Int) {
+  require is_torn_write(before, wanted, torn), 0 <= at <= torn.size - 8
+  require (before.load_be64(at) & ~wanted.load_be64(at)) == 0
+
+  claim (before.load_be64(at) & ~torn.load_be64(at)) == 0
+  claim (torn.load_be64(at) & ~wanted.load_be64(at)) == 0
+}
