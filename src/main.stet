@@ -21,6 +21,11 @@ claim never uses files except [
   register_file.update,
 ]
 
+// Nor can a new command get round the claims of the functions that burn and save.
+claim never uses board.set_bits except [board.Board.burn, board.Board.settle]
+claim never uses board.Board.burn except [station.finish]
+claim never uses register_file.update except [station.save_intention, station.save_result]
+
 // Writes scooter identities to simulated write-once memory.
 type Command =
   | blank(board: cli.File)  // make a blank board

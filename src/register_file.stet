@@ -27,6 +27,8 @@ fn decode(saved: [u8]) -> Register? {
   if crc.crc32(0, body) == checksum { bytes.try_decode<Register>(body) } else { none }
 }
 
+pub proof fn register_reads_back(register: Register) { claim decode(encode(register)) == register }
+
 pub fn create(path: Path) { io.save_new(path, encode(Register.new())) }
 
 pub fn load(path: Path) -> Register {
@@ -37,7 +39,8 @@ pub fn load(path: Path) -> Register {
 // file isn't taken for an empty register, or a mistyped name would free every serial number.
 pub fn update<E>(path: Path, change: readonly fn(edit Register) fails E) {
   io.update(path, contents => {
-    // What's written is the register that was last encoded, which is the one that claims name.
+    // The callers' claims name `decode` and `encode`, and these tie those calls to the file.
+    claim before decode(decoded) { contents == decoded }
     claim if succeeds { last encode(_) returned encoded and result == encoded }
 
     saved = contents else fail io.error(path, :missing)

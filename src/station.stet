@@ -4,7 +4,7 @@
 // a register can burn at the same time.
 import io
 import ./board { Board, Programmer }
-import ./layout { Image }
+import ./layout { ChipId, Image }
 import ./memory { Calibration, Memory, Record }
 import ./plan { Decision }
 import ./register { Refusal, Register, Verdict, accounts_for, is_recoverable, stays_recoverable }
@@ -88,8 +88,19 @@ spec fn is_last_saved_in(register_path: Path) -> Bool {
   last io.update(path, _, _, _) returned _ and path == register_path
 }
 
+// The register is the one that was just read from the file, but for this chip's entry, which still
+// has its serial number. So no save can free a number that a board may hold.
+spec fn keeps_what_was_read(saved: Register, chip: ChipId) -> Bool {
+  last register_file.decode(_) returned some(was)
+    and (if was.entries.has(chip) { saved.serial_of(chip) == was.serial_of(chip) })
+    and every other: ChipId {
+      other == chip or saved.entries.get(other) == was.entries.get(other)
+    }
+}
+
 fn save_intention(register_path: Path, image: Image, record: Record) {
   claim if succeeds { io.update returned _ and Register.intend never failed }
+  claim before register_file.encode(saved) { keeps_what_was_read(saved, image.chip) }
 
   // The register that's saved has this very record for the chip, unless the board is rejected, and
   // so won't be burned.
@@ -106,6 +117,7 @@ fn save_intention(register_path: Path, image: Image, record: Record) {
 
 fn save_result(register_path: Path, image: Image) {
   claim if succeeds { io.update returned _ and Register.confirm never failed }
+  claim before register_file.encode(saved) { keeps_what_was_read(saved, image.chip) }
 
   // By the register that's saved, this very board is good, or else is rejected and shows it.
   claim if succeeds {
