@@ -39,6 +39,8 @@ pub fn create(path: Path) -> ChipId {
 
 // Waits until no station is writing to the board, and reads it.
 pub fn inspect(path: Path) -> Inspected {
+  claim before read_image(_) { io.File.lock returned _ }
+
   file = io.open(path)
   file.lock(shared: true)
   image = read_image(file)
@@ -47,6 +49,8 @@ pub fn inspect(path: Path) -> Inspected {
 
 // Waits until no other station has the board. The system frees the lock if this one is killed.
 pub fn open(path: Path, programmer: Programmer = Programmer {}) -> Board {
+  claim before read_image(_) { io.File.lock(shared: false) returned _ }
+
   file = io.open_to_write(path, create: false)
   file.lock()
   image = read_image(file)

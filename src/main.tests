@@ -330,6 +330,23 @@ test "two stations at once act as if one ran after the other" (rival: Rival) wit
   in_factory(() => check_concurrent(program("a", 1, 1), rival.command))
 }
 
+// What two stations may do to board a once it's in the register, with calibration 1.
+table Rework  | command: Str {
+  resume      | "recover r a"
+  recalibrate | "recover r a --calibration 0000000000000002"
+  reprogram   | "program r a --serial 1 --calibration 0000000000000003"
+  inspect     | "verify r a"
+}
+
+test "a recalibration waits for any other work on its board, and isn't undone by it"
+    with scenarios {
+  set_time_limit(120s)
+  in_factory(() => {
+    expect run_command("{program("a", 1, 1)}{each("", " --kill-after 127")}").stderr == ""
+    check_concurrent(each(Rework.resume, :reprogram, :inspect).command, Rework.recalibrate.command)
+  })
+}
+
 test "of three stations, two that want the same serial don't both get it" with scenarios {
   in_factory(() => {
     put_board("c")

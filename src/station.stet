@@ -31,10 +31,12 @@ pub fn recover(
   newer: Calibration?,
   programmer: Programmer,
 ) -> Outcome {
-  claim before finish(_, board, record) {
+  // Until the board is locked, another station may still save a newer intention for it.
+  claim before register_file.load(_) { board.open returned _ }
+  claim before finish(_, opened, record) {
     last register_file.load(path) returned register
       and path == register_path
-      and register.entries.get(board.image.chip) is some(entry)
+      and register.entries.get(opened.image.chip) is some(entry)
       and record.serial == entry.record.serial
       and record.calibration == (newer else entry.record.calibration)
   }
