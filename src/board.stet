@@ -40,6 +40,7 @@ pub fn create(path: Path) -> ChipId {
 // Waits until no station is writing to the board, and reads it.
 pub fn inspect(path: Path) -> Inspected {
   claim before read_image(_) { io.File.lock returned _ }
+  claim if succeeds { was_last_read(result.image) }
 
   file = io.open(path)
   file.lock(shared: true)
@@ -50,6 +51,7 @@ pub fn inspect(path: Path) -> Inspected {
 // Waits until no other station has the board. The system frees the lock if this one is killed.
 pub fn open(path: Path, programmer: Programmer = Programmer {}) -> Board {
   claim before read_image(_) { io.File.lock(shared: false) returned _ }
+  claim if succeeds { was_last_read(result.image) }
 
   file = io.open_to_write(path, create: false)
   file.lock()
@@ -73,6 +75,12 @@ pub fn Board.burn(edit self, target: Memory) {
   proved require target.covers(@image.memory)
   claim @image.chip == old @image.chip
   claim if succeeds { @image.memory == target and io.File.sync returned _ }
+
+  // The step counts only if the whole board reads back as the target, once its bits are synced.
+  claim if succeeds { was_last_read(@image) }
+  claim before read_image(_) {
+    after set_bits(_, _, _) returned _ { io.File.sync returned _ }
+  }
 
   // No bit is set that the target doesn't have, so a kill leaves a `layout.is_torn_write`.
   claim before set_bits(_, at, bits) {
@@ -127,6 +135,10 @@ fn set_bits(file: io.File, at: Size, bits: [u8]) {
 
   present = file.read_exact(at, bits.size) else fail Fault.not_a_board(file.name)
   file.write_at(at, List.filled_by(present.size, i => present[i] | bits[i]))
+}
+
+spec fn was_last_read(image: Image) -> Bool {
+  last io.File.read_all(_, _) returned bytes and layout.stands_for(bytes, image)
 }
 
 fn read_image(file: io.File) -> Image {

@@ -27,6 +27,31 @@ test "a burn keeps a bit that appeared behind its back, and reports it" {
   expect read_image(board.file).memory.slots[0].calibration.bits == 0xf1
 }
 
+test "a burn reports a stray bit anywhere on the board" {
+  _ = create("a")
+  var board = open("a")
+  at = each(16..image_size)
+  io.open_to_write("a").write_at(at, [0x80])
+
+  // Byte 49 is the mark that's being burned, and any bit in it counts as that mark.
+  cancelled = memory_of([Slot { is_cancelled: true }])
+  if at == 49 {
+    expect board.burn(cancelled) succeeds
+  } else {
+    expect board.burn(cancelled) fails :wrong_read_back("a")
+  }
+}
+
+test "a burn reports a bit that didn't take, and goes no further" {
+  _ = create("a")
+  var board = open("a")
+  Disk.write_at.answer_next(:done)
+  expect board.burn(finished) fails :wrong_read_back("a")
+  expect board.image.memory == Memory {}
+}
+
+expect "{Fault.wrong_read_back("a.otp")}" == `"a.otp" doesn't read back as it was written`
+
 test "settling saves the bits that a failed sync left only in the cache" {
   _ = create("a")
   {

@@ -57,6 +57,8 @@ test "a file that's missing or isn't a board is reported" with scenarios {
   in_factory(() => {
     write_file("notes", "hello")
     expect run_command("show notes") == stopped(4, `"notes" isn't a board`)
+    write_file("padding", "x".repeat(153))
+    expect run_command(program("padding", 1, 1)) == stopped(4, `"padding" isn't a board`)
     expect run_command("show c") == stopped(4, `"c": no such file or folder`)
   })
 }

@@ -21,6 +21,10 @@ fn encode(register: Register) -> List<u8> {
 }
 
 fn decode(saved: [u8]) -> Register? {
+  claim if result is not none {
+    saved.size >= 12 and saved.be32(8) == crc.crc32(0, saved[12..])
+  }
+
   rest = try saved.strip_prefix(magic)
   checksum = try rest.be32(0)
   body = rest[4..]

@@ -61,6 +61,9 @@ fn finish(register_path: Path, edit held: Board, record: Record) -> Outcome {
     }
   }
 
+  // Nor is any set before the bits that the plan builds on are on the disk.
+  claim before Board.burn(_, _) { Board.settle returned _ }
+
   // Every burn is the plan's next step.
   claim before Board.burn(burned, target) { plan.next_step(burned.image.memory, record) == target }
 
