@@ -24,6 +24,22 @@ test "each new board is blank, and has its own chip ID" with scenarios {
   })
 }
 
+// Boards are told apart only by their chip IDs, so a shorter one would soon be repeated.
+test "every bit of a chip ID varies, and is printed" with scenarios {
+  in_factory(() => {
+    var ones: u64 = 0, zeros: u64 = 0
+    for number in 0..40 {
+      made = run_command("blank c{number}")
+      chip = bytes_of("c{number}").be64(8) else panic("a board has a chip ID")
+      expect made == printed("chip: {chip.hex(16)}")
+      ones |= chip
+      zeros |= ~chip
+    }
+
+    expect ones == u64.max_value() and zeros == u64.max_value()
+  })
+}
+
 test "a board can't be blanked again" with scenarios {
   in_factory(() => {
     before = bytes_of("a")
@@ -50,6 +66,15 @@ test "show describes each kind of slot" with scenarios {
       identity: serial 1001, calibration 00000000000000f0
       """)
     expect run_command("show b").stdout.ends_with("slot 4: blank\nidentity: none\n")
+  })
+}
+
+test "show doesn't call a slot blank if it has any bit" with scenarios {
+  in_factory(() => {
+    var bytes = bytes_of("a")
+    bytes[16 + each(0, 8, 16, 24, 32)] = 1
+    write_file("a", bytes)
+    expect run_command("show a").stdout.lines()[1] == "slot 1: incomplete"
   })
 }
 
@@ -106,6 +131,8 @@ fn expect_numbers_kept(serial: u64, calibration: u64) {
 
     // The whole number is taken, and one that differs only in its top bit isn't.
     expect run_command(program("b", serial, calibration)).exit_code == 3
+    expect run_command(program("a", serial ^ (1 << 63), calibration))
+      == stopped(3, "this board was given serial {serial}")
     expect run_command(program("b", serial ^ (1 << 63), calibration)).exit_code == 0
   })
 }
@@ -146,6 +173,25 @@ test "stray bits cost a slot only if the record doesn't have them" with scenario
       == printed("complete slot 1: serial 1, calibration 0000000000000003")
     expect run_command(program("b", 2, 2))
       == printed("cancel slots 1 to 2, use slot 3: serial 2, calibration 0000000000000002")
+
+    put_board("c", memory_of([Slot { is_cancelled: true }, stray, stray]))
+    expect run_command(program("c", 3, 2))
+      == printed("cancel slots 2 to 3, use slot 4: serial 3, calibration 0000000000000002")
+  })
+}
+
+test "the list has every board, in the order that they first came" with scenarios {
+  in_factory(() => {
+    put_board("c", memory_of([Slot { is_cancelled: true }; 4]))
+    expect run_command(program("b", 3, 1)).exit_code == 0
+    expect run_command(program("c", 1, 1)).exit_code == 1
+    expect run_command("{program("a", 2, 1)} --kill-after 1").exit_code == 137
+    expect run_command(program("b", 3, 2)).exit_code == 0
+    expect rows() == [
+      "3,0000000000000062,0000000000000002,programmed,2",
+      "1,0000000000000063,0000000000000001,rejected,",
+      "2,0000000000000061,0000000000000001,pending,",
+    ]
   })
 }
 
@@ -204,6 +250,7 @@ test "nothing is burned without a sound register and a sound record" with scenar
       expect run_command("program r a {options}").exit_code == 2
     }
 
+    expect run_command("recover r a --calibration 000000000000001").exit_code == 2
     expect run_command("program typo a --serial 1 --calibration 0000000000000001")
       == stopped(4, `"typo": no such file or folder`)
     expect run_command("program a a --serial 1 --calibration 0000000000000001").exit_code == 4

@@ -44,6 +44,9 @@ pub fn decide(memory: Memory, record: Record) -> Decision {
     :reject => memory.is_rejected or every slot in memory.slots { not could_become(slot, record) }
   }
 
+  claim (result is :keep(_)) == (memory.identity()?.record == record)
+  claim if memory.is_rejected { result is :reject }
+
   slot = choose_slot(memory, record) else return :reject
   current = memory.current_slot() else panic("a slot that can be completed isn't cancelled")
   if current != slot { return :supersede(current, slot) }
