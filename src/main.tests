@@ -331,6 +331,19 @@ test "whatever fails, the board is finished in its first slot, and no other gets
   })
 }
 
+// The second run may find the intention in the register, where the first left it unsynced.
+test "however a save was interrupted, the next run sets no bit until the intention will last"
+    with scenarios {
+  in_factory(() => {
+    _ = interrupt("{program("a", 1001, 0xf0)} --kill-after 0")
+    expect run_command("{program("a", 1001, 0xf0)} --kill-after 129").exit_code == 137
+
+    power_loss()
+    expect rows() == ["1001,0000000000000061,00000000000000f0,pending,"]
+    expect run_command(program("b", 1001, 0xf0)).exit_code == 3
+  })
+}
+
 test "whatever fails, a recalibration takes one spare" with scenarios {
   in_factory(() => {
     older = record_of(1001, 1)
