@@ -1,10 +1,7 @@
 // The production register: which serial number each chip was given, and how far it has got.
 import bytes { Bytes }
 import ./layout { ChipId, Image }
-import ./memory {
-  Identity, Memory, Record, Serial, Slot, SlotIndex, covering_is_transitive,
-  record_never_becomes_another,
-}
+import ./memory { Identity, Memory, Record, Serial, Slot, SlotIndex, record_never_becomes_another }
 
 pub type Status =
   | pending(earlier: Identity?)  // `earlier` is what the board had when it was last finished.
@@ -126,7 +123,6 @@ proof fn identity_only_moves_on(memory: Memory, known: Identity) {
 
   claim if memory.identity() is some(shown) { shown == known or shown.slot > known.slot }
 
-  least_bits_of_an_identity(memory, known)
   record_never_becomes_another(memory.slots[known.slot], known.record)
 }
 
@@ -279,8 +275,5 @@ pub proof fn stays_recoverable(register: Register, board: Image, later: Image) {
   if register.entries.get(board.chip) is some(entry) and known_identity(entry) is some(known) {
     least_bits_of_an_identity(board.memory, known)
     least_bits_of_an_identity(later.memory, known)
-    slot = known.slot
-    finished = Slot.finished(known.record)
-    covering_is_transitive(later.memory.slots[slot], board.memory.slots[slot], finished)
   }
 }
