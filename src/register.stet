@@ -20,6 +20,11 @@ pub type Register { pub readonly entries: Map<ChipId, Entry>, owners: Map<Serial
     every chip, entry in old @entries { @serial_of(chip) == entry.record.serial }
   }
 
+  // A serial number is taken only by being given to a chip.
+  claim every method {
+    every serial, chip in @owners { (old @owners).has(serial) or @serial_of(chip) == serial }
+  }
+
   // A rejection is final.
   claim every method {
     every chip, entry in old @entries {
