@@ -31,7 +31,7 @@ The spec is silent on these. Each has been decided as it says here.
 - A board is refused if it lacks bits that the register knows its chip has, or presents another
   serial number than its entry's. The known bits are those of the identity that it was last
   finished with, and the cancel marks of the slots before that one. For a rejected board, they're
-  just the reject mark.
+  just the reject mark, and for one that has never been finished there are none.
 - A rejection is final, and later commands don't change the board's entry.
 - A station that's killed before it has saved its intention leaves nothing to recover, so `recover`
   refuses the board, and `program` has to be repeated.

@@ -78,8 +78,10 @@ that isn't cancelled, and accepts it if it's marked valid and both inverses are 
 
 ## What's proved
 These hold for any bits on a board, and for any subset of a step's bits that a kill may leave.
-- No step of the plan needs a bit cleared, and the only write to a board keeps every bit that it has
-  just read there.
+
+**The board**
+- No step of the plan needs a bit cleared. The only write to a board keeps every bit that it has
+  just read there, and adds none but the step's.
 - A record that lacks any bit is never valid, and stray bits can't turn a valid record into another.
   After a kill, a board presents what it did before, nothing, or the whole intended record.
 - A slot is cancelled only if no further bits could make it valid with the intended record. A spare
@@ -87,16 +89,38 @@ These hold for any bits on a board, and for any subset of a step's bits that a k
   all four. A kill doesn't change which slot that record gets.
 - The validity mark is set only over the whole record, and a run that succeeds leaves the board
   presenting that record, or rejected.
-- The register never gives a serial number to two chips, or changes a chip's. Burning never makes a
-  board present any number but its own, so no two boards of one register present the same.
-- Nothing is burned until the call that saves the intention has succeeded. An entry becomes
-  programmed or rejected only if the bits that were read back show that, and `verify`'s comparison
-  passes exactly the boards that present what a programmed entry says.
+- A board's file is read and written as the table above says, so these rules hold of its bytes too.
+
+**The register**
+- It never gives a serial number to two chips, or changes a chip's. Burning never makes a board
+  present any number but its own, so no two boards of one register present the same.
+- Nothing is burned until a register that has this very record for this chip has been saved. That's
+  the record that `program` was given, or for `recover` the saved one, with any newer calibration.
+- A save keeps every other chip's entry, and the register's file reads back as it was written.
+- An entry becomes programmed or rejected only if the bits that were read back show that, and a
+  rejection is final.
+- The register refuses a new board just if it has an identity or a reject mark, or the serial number
+  has been given out. It refuses a board that it knows just if another serial number is asked for or
+  presented, or the board lacks bits that its chip was last finished with (NOTES.md says which).
+  That holds in any slot, and no number of interrupted runs makes it forget those bits.
+- No kill leaves a board that the register will refuse to recover.
+- `verify`'s comparison passes exactly the boards that present what a programmed entry says. It asks
+  for a recovery just if the entry is pending and the register would accept the board.
+
+**Where the proofs stop.** They start from the command line once it's parsed, and end at the calls
+that read, write and sync a file. They take it that a file holds what was written, that nothing but
+a station changes it, and that each board has its own chip ID.
+
+## What's checked at run time
+Each step is synced and then read back whole, and the register's checksum is tested whenever it's
+read. It's proved that both checks are made. The register's rule that no two entries share a serial
+number is also tested whenever it's read.
 
 ## What's only tested
-- How boards and the register are written as bytes, the locks, the command line and the messages.
-- That the intention really is on the disk first, and that recovery makes the board and the register
-  agree. Simulations try kills, power cuts, failing disks and rival stations, a model checks random
-  histories of kills and calibrations, and a script uses a real SIGKILL.
-
-Each step's read-back, and the register's checksum, are checked at run time.
+- Parsing the command line, including a calibration's hex digits, which files each command opens,
+  `--kill-after` and `--pulse`, the messages, the exit codes, and that chip IDs are random.
+- That the locks keep stations apart. Races are tried on blank, half-written and finished boards.
+- That what's saved survives a power cut, and that recovery runs to its end, where the board and the
+  register agree. Simulations try kills, power cuts and failing disks, `program` and `recover` are
+  each killed at every bit, a model checks random histories of both, and a script uses a real
+  SIGKILL.
