@@ -1,6 +1,6 @@
 // These tests run the real main on a simulated machine.
 import tasks
-import server/scenarios { check_concurrent, power_loss, run_command, write_file }
+import server/scenarios { CommandResult, check_concurrent, power_loss, run_command, write_file }
 import ./factory { bytes_of, memory_in, printed, program, put_board, rows, stopped }
 import ./memory { Field, Identity, Memory, Slot }
 import ./samples { memory_of, record_of }
@@ -485,6 +485,29 @@ test "each bit takes one pulse, in program and in recover" with scenarios {
     expect (Clock.monotonic() - start).seconds() == 9
     expect run_command("recover r a --pulse 100ms").exit_code == 0
     expect (Clock.monotonic() - start).seconds() == 9 + 12
+  })
+}
+
+// Runs a command on board a, and puts these bytes in its file during the pulse after `bits` bits.
+fn swap_during(command: Str, bits: Int, other: [u8]) -> CommandResult {
+  (ended, _) = tasks.all(
+    () => run_command("{command} --pulse 1s"),
+    () => {
+      _ = tasks.sleep(1s * bits + 500ms)
+      write_file("a", other)
+    },
+  )
+
+  ended
+}
+
+test "a finished board that's put in place of one that's being burned is left alone"
+    with scenarios {
+  in_factory(() => {
+    expect run_command(program("b", 2, 7)).exit_code == 0
+    expect swap_during(program("a", 1, 0xf0), 40, bytes_of("b")).exit_code == 4
+    expect bytes_of("a") == bytes_of("b")
+    expect run_command("verify r a") == printed("good: serial 2, calibration 0000000000000007")
   })
 }
 
