@@ -62,6 +62,7 @@ pub fn open(path: Path, programmer: Programmer = Programmer {}) -> Board {
 // Makes sure that the bits that read as set are on the disk, before anything relies on them. A sync
 // isn't enough: if an earlier run's sync failed, Linux forgets that they still have to be written.
 pub fn Board.settle(self) {
+  claim before io.File.write_at(_, _, _) { was_just_seen(@image) }
   claim before set_bits(_, _, bits) {
     every byte in bits { byte == 0 }
   }
@@ -81,6 +82,9 @@ pub fn Board.burn(edit self, target: Memory) {
   claim before read_image(_) {
     after set_bits(_, _, _) returned _ { io.File.sync returned _ }
   }
+
+  // A board that takes this one's place gets none of its bits.
+  claim before io.File.write_at(_, _, _) { was_just_seen(old @image) }
 
   // No bit is set that the target doesn't have, so a kill leaves a `layout.is_torn_write`.
   claim before set_bits(_, at, bits) {
@@ -135,6 +139,15 @@ fn set_bits(file: io.File, at: Size, bits: [u8]) {
 
   present = file.read_exact(at, bits.size) else fail Fault.not_a_board(file.name)
   file.write_at(at, List.filled_by(present.size, i => present[i] | bits[i]))
+}
+
+// The latest look at the file showed this very chip, with every bit that it's known to have.
+spec fn was_just_seen(known: Image) -> Bool {
+  last io.File.read_exact(_, from, _) returned some(bytes)
+    and from == 0
+    and layout.decode(bytes) is some(seen)
+    and seen.chip == known.chip
+    and seen.memory.covers(known.memory)
 }
 
 spec fn was_last_read(image: Image) -> Bool {

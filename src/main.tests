@@ -1,6 +1,8 @@
 // These tests run the real main on a simulated machine.
 import tasks
-import server/scenarios { CommandResult, check_concurrent, power_loss, run_command, write_file }
+import server/scenarios {
+  CommandResult, check_concurrent, power_loss, read_file_bytes, run_command, write_file,
+}
 import ./factory { bytes_of, memory_in, printed, program, put_board, rows, stopped }
 import ./memory { Field, Identity, Memory, Slot }
 import ./samples { memory_of, record_of }
@@ -508,6 +510,26 @@ test "a finished board that's put in place of one that's being burned is left al
     expect swap_during(program("a", 1, 0xf0), 40, bytes_of("b")).exit_code == 4
     expect bytes_of("a") == bytes_of("b")
     expect run_command("verify r a") == printed("good: serial 2, calibration 0000000000000007")
+  })
+}
+
+// A recalibration sets a cancel mark, a record and its mark, or after slot 4 just the reject mark.
+test "whatever board is swapped in, during any step, it gets no bit and nothing is confirmed" (
+  memory: Memory,
+) with scenarios {
+  in_factory(() => {
+    (slot, bits) = each((0, 0), (0, 1), (0, 128), (0, 129), (3, 0))
+    for calibration in 0..=slot {
+      expect run_command(program("a", 1, u64(calibration))).exit_code == 0
+    }
+
+    // The other board is another chip, or a blank copy of this one.
+    if each(true, false) { put_board("b", memory) } else { put_board("a-twin") }
+    other = read_file_bytes("a-twin") else bytes_of("b")
+
+    expect swap_during(program("a", 1, 9), bits, other).exit_code == 4
+    expect bytes_of("a") == other
+    expect rows() == ["1,0000000000000061,0000000000000009,pending,"]
   })
 }
 
