@@ -32,6 +32,8 @@ The spec is silent on these. Each has been decided as it says here.
   serial number than its entry's. The known bits are those of the identity that it was last
   finished with, and the cancel marks of the slots before that one. For a rejected board, they're
   just the reject mark, and for one that has never been finished there are none.
+- A station stops with exit 4, before its next bit, if the board's file turns into another chip's or
+  loses a bit that it had when the step began.
 - A rejection is final, and later commands don't change the board's entry.
 - A station that's killed before it has saved its intention leaves nothing to recover, so `recover`
   refuses the board, and `program` has to be repeated.

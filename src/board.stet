@@ -19,12 +19,13 @@ pub type Board {
 // A board that no station can write to until this is dropped.
 pub type Inspected { file: io.File, pub readonly image: Image }
 
-pub type Fault = not_a_board(name: Text) | wrong_read_back(name: Text)
+pub type Fault = not_a_board(name: Text) | swapped(name: Text) | wrong_read_back(name: Text)
 
 pub Fault is Shown {
   fn text(self) -> LogLine {
     match self {
       :not_a_board(name) => "{name} isn't a board"
+      :swapped(name) => "{name} is no longer the board that was being programmed"
       :wrong_read_back(name) => "{name} doesn't read back as it was written"
     }
   }
@@ -63,11 +64,11 @@ pub fn open(path: Path, programmer: Programmer = Programmer {}) -> Board {
 // isn't enough: if an earlier run's sync failed, Linux forgets that they still have to be written.
 pub fn Board.settle(self) {
   claim before io.File.write_at(_, _, _) { was_just_seen(@image) }
-  claim before set_bits(_, _, bits) {
+  claim before set_bits(_, _, _, bits) {
     every byte in bits { byte == 0 }
   }
 
-  set_bits(@file, 0, List.filled(image_size, u8(0)))
+  set_bits(@file, @image, 0, List.filled(image_size, u8(0)))
   @file.sync()
 }
 
@@ -80,14 +81,14 @@ pub fn Board.burn(edit self, target: Memory) {
   // The step counts only if the whole board reads back as the target, once its bits are synced.
   claim if succeeds { was_last_read(@image) }
   claim before read_image(_) {
-    after set_bits(_, _, _) returned _ { io.File.sync returned _ }
+    after set_bits(_, _, _, _) returned _ { io.File.sync returned _ }
   }
 
   // A board that takes this one's place gets none of its bits.
   claim before io.File.write_at(_, _, _) { was_just_seen(old @image) }
 
   // No bit is set that the target doesn't have, so a kill leaves a `layout.is_torn_write`.
-  claim before set_bits(_, at, bits) {
+  claim before set_bits(_, _, at, bits) {
     wanted = layout.encode(Image { chip: old @image.chip, memory: target })
     bits.size == 1 and at < wanted.size and (bits[0] & ~wanted[at]) == 0
   }
@@ -109,7 +110,7 @@ pub fn Board.burn(edit self, target: Memory) {
 fn Board.pulse(edit self, at: Size, bit: u8) {
   @die_if_due()
   if @programmer.pulse > 0s { _ = tasks.sleep(@programmer.pulse) }
-  set_bits(@file, at, [bit])
+  set_bits(@file, @image, at, [bit])
   @bits_set += 1
   @die_if_due()
 }
@@ -119,13 +120,17 @@ fn Board.die_if_due(self) {
   if @programmer.kill_after == @bits_set { tasks.quit(137) }
 }
 
-// The only write to a board. Like the hardware, it has no way to clear a bit.
-fn set_bits(file: io.File, at: Size, bits: [u8]) {
+// The only write to a board. Like the hardware, it has no way to clear a bit. A lock doesn't stop
+// another board being copied into the file, so it first checks that this is still the `known` one.
+fn set_bits(file: io.File, known: Image, at: Size, bits: [u8]) {
+  require at <= image_size - bits.size
+
+  claim before io.File.write_at(_, _, _) { was_just_seen(known) }
   claim before io.File.write_at(_, start, written) {
     start == at and any io.File.read_exact(_, from, _) returned some(present) {
-      from == at
-        and present.size == written.size
-        and every i in 0..present.size { (present[i] & ~written[i]) == 0 }
+      from == 0
+        and at + written.size <= present.size
+        and every i in 0..written.size { (present[at + i] & ~written[i]) == 0 }
     }
   }
 
@@ -133,12 +138,17 @@ fn set_bits(file: io.File, at: Size, bits: [u8]) {
   claim before io.File.write_at(_, _, written) {
     last io.File.read_exact(_, _, _) returned some(present)
       and written.size == bits.size
-      and present.size == bits.size
-      and every i in 0..bits.size { written[i] == (present[i] | bits[i]) }
+      and at + bits.size <= present.size
+      and every i in 0..bits.size { written[i] == (present[at + i] | bits[i]) }
   }
 
-  present = file.read_exact(at, bits.size) else fail Fault.not_a_board(file.name)
-  file.write_at(at, List.filled_by(present.size, i => present[i] | bits[i]))
+  present = file.read_exact(0, image_size) else fail Fault.not_a_board(file.name)
+  seen = layout.decode(present) else fail Fault.not_a_board(file.name)
+  if seen.chip != known.chip or not seen.memory.covers(known.memory) {
+    fail Fault.swapped(file.name)
+  }
+
+  file.write_at(at, List.filled_by(bits.size, i => present[at + i] | bits[i]))
 }
 
 // The latest look at the file showed this very chip, with every bit that it's known to have.

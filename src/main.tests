@@ -507,7 +507,8 @@ test "a finished board that's put in place of one that's being burned is left al
     with scenarios {
   in_factory(() => {
     expect run_command(program("b", 2, 7)).exit_code == 0
-    expect swap_during(program("a", 1, 0xf0), 40, bytes_of("b")).exit_code == 4
+    expect swap_during(program("a", 1, 0xf0), 40, bytes_of("b"))
+      == stopped(4, `"a" is no longer the board that was being programmed`)
     expect bytes_of("a") == bytes_of("b")
     expect run_command("verify r a") == printed("good: serial 2, calibration 0000000000000007")
   })
