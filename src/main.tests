@@ -1,7 +1,8 @@
 // These tests run the real main on a simulated machine.
+import file_details
 import tasks
 import server/scenarios {
-  CommandResult, check_concurrent, power_loss, read_file_bytes, run_command, write_file,
+  CommandResult, check_concurrent, main_host, power_loss, read_file_bytes, run_command, write_file,
 }
 import ./factory { bytes_of, memory_in, printed, program, put_board, rows, stopped }
 import ./memory { Field, Identity, Memory, Slot }
@@ -259,6 +260,15 @@ test "nothing is burned without a sound register and a sound record" with scenar
     write_file("r", "")
     expect run_command(program("a", 1, 1)) == stopped(4, `"r" isn't a register, or is damaged`)
     expect memory_in("a") == Memory {}
+  })
+}
+
+test "two hard links to a register don't each give out the same serial number" with scenarios {
+  in_factory(() => {
+    main_host().run_function(() => file_details.make_hard_link("r", "r2"))
+    _ = run_command(program("a", 1001, 1))
+    _ = run_command("program r2 b --serial 1001 --calibration 0000000000000001")
+    expect memory_in("a").identity() is none or memory_in("b").identity() is none
   })
 }
 
