@@ -272,6 +272,39 @@ test "two hard links to a register don't each give out the same serial number" w
   })
 }
 
+type Link = symbolic | through_folder | hard
+
+// Gives the register r a second name, and returns that.
+fn link_register(link: Link) -> Text {
+  main_host().run_function(() => match link {
+    :symbolic => file_details.make_symlink("r", "r2")
+    :through_folder => file_details.make_symlink(".", "here")
+    :hard => file_details.make_hard_link("r", "r2")
+  })
+
+  if link is :through_folder { "here/r" } else { "r2" }
+}
+
+test "whatever command is run by either name of a register, both names list the same boards" (
+  link: Link,
+) with scenarios {
+  in_factory(() => {
+    expect run_command("{program("a", 1, 1)}{each("", " --kill-after 70")}").stderr == ""
+    second_name = link_register(link)
+    name = each("r", second_name)
+    ended = run_command(
+      each(
+        "program {name} b --serial 2 --calibration 0000000000000001",
+        "recover {name} a",
+        "recover {name} a --calibration 0000000000000002",
+      )
+    )
+
+    expect run_command("list {second_name}") == run_command("list r")
+    if link is not :hard { expect ended.exit_code == 0 }
+  })
+}
+
 test "only a board with a saved intention can be recovered" with scenarios {
   in_factory(() => {
     expect run_command("recover r a") == stopped(3, "this board isn't in the register")
