@@ -38,5 +38,7 @@ The spec is silent on these. Each has been decided as it says here.
 - A station that's killed before it has saved its intention leaves nothing to recover, so `recover`
   refuses the board, and `program` has to be repeated.
 - Only `init` makes a register, and neither it nor `blank` replaces a file.
+- `program` and `recover` stop with exit 4 while the register has a second hard link, even one that
+  a backup made. Symbolic links are fine, and `list` and `verify` still work.
 - An option that's given twice is refused.
 - A command waits as long as another station has its board or is changing the register.

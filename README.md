@@ -60,8 +60,8 @@ change rewrites the register, so with 500,000 boards in it (24 MB), the next tak
 130 MB of memory.
 
 Serial numbers are unique within one register, and boards are told apart by their chip IDs. So a
-copy or a hard link of the register, or an old backup, can issue a number again, and a copy of a
-board's file counts as the same board.
+copy of the register, or an old backup, can issue a number again, and a copy of a board's file
+counts as the same board.
 
 ## A board's file
 It has 153 bytes, and its numbers are big-endian.

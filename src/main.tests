@@ -1,5 +1,6 @@
 // These tests run the real main on a simulated machine.
 import file_details
+import io
 import tasks
 import server/scenarios {
   CommandResult, check_concurrent, main_host, power_loss, read_file_bytes, run_command, write_file,
@@ -266,9 +267,16 @@ test "nothing is burned without a sound register and a sound record" with scenar
 test "two hard links to a register don't each give out the same serial number" with scenarios {
   in_factory(() => {
     main_host().run_function(() => file_details.make_hard_link("r", "r2"))
-    _ = run_command(program("a", 1001, 1))
-    _ = run_command("program r2 b --serial 1001 --calibration 0000000000000001")
-    expect memory_in("a").identity() is none or memory_in("b").identity() is none
+    by_second_name = "program r2 b --serial 1001 --calibration 0000000000000001"
+    expect run_command(program("a", 1001, 1)) == stopped(
+      4,
+      `"r" has another hard link, which a save would leave behind. Use a symbolic link`,
+    )
+    expect run_command(by_second_name).exit_code == 4
+    expect memory_in("a") == Memory {} and memory_in("b") == Memory {}
+
+    main_host().run_function(() => io.remove("r"))
+    expect run_command(by_second_name).exit_code == 0
   })
 }
 

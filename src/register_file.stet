@@ -4,6 +4,7 @@
 // and to drop a damaged one would free a serial number that a board may hold.
 import bytes
 import crc
+import file_details
 import io
 import ./register { Register }
 
@@ -11,6 +12,14 @@ pub data NotARegister { name: Text }
 
 pub NotARegister is Shown {
   fn text(self) -> LogLine { "{@name} isn't a register, or is damaged" }
+}
+
+pub data HardLinked { name: Text }
+
+pub HardLinked is Shown {
+  fn text(self) -> LogLine {
+    "{@name} has another hard link, which a save would leave behind. Use a symbolic link"
+  }
 }
 
 const magic = "SCOOTREG"
@@ -39,6 +48,13 @@ pub fn load(path: Path) -> Register {
   decode(io.read(path)) else fail NotARegister { name: path.display() }
 }
 
+// A save replaces the file under one name. Any other would keep the old entries, and could give out
+// the same serial numbers again.
+fn check_single_name(path: Path) {
+  metadata = file_details.metadata(path, follow: true) else fail io.error(path, :missing)
+  if metadata.links > 1 { fail HardLinked { name: path.display() } }
+}
+
 // Returns once the change is on the disk. Stations that share the file take turns here. A missing
 // file isn't taken for an empty register, or a mistyped name would free every serial number.
 pub fn update<E>(path: Path, change: readonly fn(edit Register) fails E) {
@@ -49,6 +65,7 @@ pub fn update<E>(path: Path, change: readonly fn(edit Register) fails E) {
 
     saved = contents else fail io.error(path, :missing)
     var register = decode(saved) else fail NotARegister { name: path.display() }
+    check_single_name(path)
     change(edit register)
     encode(register)
   })
