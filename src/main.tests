@@ -168,6 +168,21 @@ test "each newer calibration takes a spare, until the board is rejected" with sc
   })
 }
 
+test "a board that's killed at its reject mark is listed with the calibration that it couldn't take"
+    with scenarios {
+  in_factory(() => {
+    for calibration in 1..=4 {
+      expect run_command(program("a", 1001, u64(calibration))).exit_code == 0
+    }
+
+    expect run_command("{program("a", 1001, 5)} --kill-after 1").exit_code == 137
+    expect memory_in("a").is_rejected
+
+    expect run_command(program("a", 1001, 4)).exit_code == 1
+    expect rows() == ["1001,0000000000000061,0000000000000005,rejected,"]
+  })
+}
+
 test "stray bits cost a slot only if the record doesn't have them" with scenarios {
   in_factory(() => {
     stray = Slot { calibration: Field { bits: 1 } }
