@@ -159,6 +159,12 @@ pub fn Register.intend(edit self, board: Image, record: Record) {
   }
 
   claim if succeeds and not board.memory.is_rejected { @entries.get(board.chip)?.record == record }
+
+  // A board is rejected from the moment that its mark is set, whether or not that was confirmed.
+  claim if board.memory.is_rejected {
+    @entries.get(board.chip)?.record == (old @entries).get(board.chip)?.record
+  }
+
   claim every other: ChipId {
     other == board.chip or @entries.get(other) == (old @entries).get(other)
   }
