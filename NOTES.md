@@ -34,7 +34,8 @@ The spec is silent on these. Each has been decided as it says here.
   just the reject mark, and for one that has never been finished there are none.
 - A station stops with exit 4, before its next bit, if the board's file turns into another chip's or
   loses a bit that it had when the step began.
-- A rejection is final, and later commands don't change the board's entry.
+- A rejection is final once the board has the reject mark. Later commands don't change the serial
+  number or the calibration in its entry.
 - A station that's killed before it has saved its intention leaves nothing to recover, so `recover`
   refuses the board, and `program` has to be repeated.
 - Only `init` makes a register, and neither it nor `blank` replaces a file.

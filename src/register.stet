@@ -151,7 +151,7 @@ fn Register.refusal(self, board: Image, serial: Serial) -> Refusal? {
   :serial_taken(try @owners.get(serial))
 }
 
-// Notes that the board should hold this record. A rejected board's entry stays as it is.
+// Notes that the board should hold this record. A rejected board keeps the record that it has.
 pub fn Register.intend(edit self, board: Image, record: Record) {
   claim if fails { identical(self, old self) }
   claim if succeeds {
@@ -191,17 +191,18 @@ pub fn Register.intend(edit self, board: Image, record: Record) {
 
   if @refusal(board, record.serial) is some(reason) { fail reason }
 
-  var earlier: Identity? = none
+  var intended = record, earlier: Identity? = none
   if @entries.get(board.chip) is some(entry) {
     if entry.matches(board.memory) and (entry.status is :rejected or entry.record == record) {
       return
     }
 
+    if board.memory.is_rejected { intended = entry.record }
     earlier = entry.last_identity()
   }
 
   @owners[record.serial] = board.chip
-  @entries[board.chip] = Entry { record, status: :pending(earlier) }
+  @entries[board.chip] = Entry { record: intended, status: :pending(earlier) }
 }
 
 // Notes how the work ended, from what was read back from the board.
