@@ -68,6 +68,12 @@ pub fn Board.settle(self) {
     every byte in bits { byte == 0 }
   }
 
+  // The whole board is written again, and then synced.
+  claim if succeeds {
+    (any set_bits(_, _, at, bits) returned _ { at == 0 and bits.size == image_size })
+      and after set_bits(_, _, _, _) returned _ { io.File.sync returned _ }
+  }
+
   set_bits(@file, @image, 0, List.filled(image_size, u8(0)))
   @file.sync()
 }

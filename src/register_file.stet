@@ -45,6 +45,8 @@ pub proof fn register_reads_back(register: Register) { claim decode(encode(regis
 pub fn create(path: Path) { io.save_new(path, encode(Register.new())) }
 
 pub fn load(path: Path) -> Register {
+  claim if succeeds { last decode(_) returned some(decoded) and result == decoded }
+
   decode(io.read(path)) else fail NotARegister { name: path.display() }
 }
 

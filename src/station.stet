@@ -49,6 +49,12 @@ pub fn recover(
 }
 
 pub fn verify(register_path: Path, board_path: Path) -> Verdict {
+  claim before register_file.load(_) { board.inspect returned _ }
+  claim if succeeds {
+    last register_file.load(_) returned register
+      and any board.inspect(_) returned seen { result == register.verdict(seen.image) }
+  }
+
   inspected = board.inspect(board_path)
   register_file.load(register_path).verdict(inspected.image)
 }
@@ -66,6 +72,11 @@ fn finish(register_path: Path, edit held: Board, record: Record) -> Outcome {
 
   // Every burn is the plan's next step.
   claim before Board.burn(burned, target) { plan.next_step(burned.image.memory, record) == target }
+
+  // The register is told only of bits that were read from the board.
+  claim before save_result(_, image) {
+    image == old held.image or any Board.burn(burned, _) returned _ { burned.image == image }
+  }
 
   // The register hears of the end only once the board's bits are on the disk.
   claim before save_result(_, _) { Board.settle returned _ and Board.burn never failed }
