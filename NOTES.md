@@ -7,9 +7,23 @@ The spec is silent on these. Each has been decided as it says here.
 - **May a rejected board's serial number go to its replacement?** No. A serial number stays with the
   first board that it was meant for, even if no bit of it was ever written.
 - **Which calibration is the newer one?** Whichever the operator gave last. A calibration carries no
-  date, so repeating an old command brings its calibration back, at the cost of a slot.
+  date, so repeating an old command brings its calibration back, at the cost of a slot, or of a good
+  board that has no spare. The alternative is that only `recover --calibration` may change one.
 - **Is a slot spoiled by a stray validity mark over an unfinished record?** No. The record can still
   be completed correctly, and isn't presented until it's whole, so no spare is spent on it.
+- **Can two boards have the same chip ID?** It's taken that they can't. If a board's file is copied
+  while it's blank, and the first is killed before it's confirmed, the copy gets the same serial
+  number, and both can pass `verify`. Saving progress before the validity mark would narrow that,
+  for a third save on each board, but no check of the bits can tell two exact copies apart.
+- **Must a restored backup or a copy of the register be noticed?** It isn't, so it gives out again
+  any serial number that it doesn't have. Noticing would take a counter that's kept somewhere else.
+- **Should a half-written board that isn't in the register be refused?** No, its bits count as stray
+  ones. So a board that was killed under one register, even during a recalibration, can get a new
+  serial number from another, and then the first can't recover it. The alternative is to refuse any
+  unknown board that has a whole serial number in a slot.
+- **Does a command follow the board or its file's name?** The board. If its file is renamed and
+  another takes the name, `program`, or a `verify` that's waiting, reports on the board that left.
+  The alternative is to stop with exit 4, or to print the chip ID in each answer.
 
 ## Rules that must always hold
 1. The station never needs a set bit to be cleared, and never clears one.
@@ -36,8 +50,9 @@ The spec is silent on these. Each has been decided as it says here.
   loses a bit that it had when the step began.
 - A rejection is final once the board has the reject mark. Later commands don't change the serial
   number or the calibration in its entry.
-- A station that's killed before it has saved its intention leaves nothing to recover, so `recover`
-  refuses the board, and `program` has to be repeated.
+- A station that's killed before it has saved its intention has changed nothing, so the command has
+  to be repeated. A plain `recover` refuses a new board, and keeps a known one's earlier
+  calibration.
 - Only `init` makes a register, and neither it nor `blank` replaces a file.
 - `program` and `recover` stop with exit 4 while the register has a second hard link, even one that
   a backup made. Symbolic links are fine, and `list` and `verify` still work.

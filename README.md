@@ -36,15 +36,18 @@ which has every bit that was written before the kill.
 |-|-|
 | `init REGISTER` | Makes an empty register. |
 | `blank BOARD` | Makes a blank board with a random chip ID. |
-| `program REGISTER BOARD --serial N --calibration HEX` | Gives the board this identity. It's safe to repeat. |
+| `program REGISTER BOARD --serial N --calibration HEX` | Gives the board this identity. |
 | `recover REGISTER BOARD [--calibration HEX]` | Finishes the saved intention, or recalibrates a finished board. |
 | `verify REGISTER BOARD` | Passes the board only if it's finished and matches the register. |
 | `show BOARD` | Prints the slots, and the identity that the controller would read. |
 | `list REGISTER` | Prints the register as CSV. A board is pending, programmed or rejected. |
 
+It's safe to repeat `program`, unless the board has been given another calibration since. Then the
+old one counts as the newer, which can cost a slot, or the board if it has no spare left.
+
 A serial number is from 0 to 2^64 - 1, and a calibration is exactly 16 hex digits. To interrupt
-`program` or `recover`, `--kill-after N` ends it once it has set N bits, of which a blank board takes
-129. Or slow each bit with `--pulse 50ms`, and kill it yourself.
+`program` or `recover`, `--kill-after N` ends it once it has set N bits, of which a blank board
+takes 129. Or slow each bit with `--pulse 50ms`, and kill it yourself.
 
 | Exit code | Meaning |
 |-|-|
@@ -53,6 +56,7 @@ A serial number is from 0 to 2^64 - 1, and a calibration is exactly 16 hex digit
 | 2 | The command line is wrong. |
 | 3 | Refused, as when the serial number is another board's. |
 | 4 | A file is missing, is damaged or couldn't be written. Mend that, and repeat the command. |
+| 101 | The output couldn't be written, though the work may be done, or the station has a bug. |
 | 137 | `--kill-after` ended it. |
 
 Several stations may share a register, and take turns at it and at each board by file locks. Each
@@ -82,6 +86,8 @@ These hold for any bits on a board, and for any subset of a step's bits that a k
 **The board**
 - No step of the plan needs a bit cleared. The only write to a board keeps every bit that it has
   just read there, and adds none but the step's.
+- A board is written only if it has just been read, and was still the same chip with the bits that
+  it had when the step began.
 - A record that lacks any bit is never valid, and stray bits can't turn a valid record into another.
   After a kill, a board presents what it did before, nothing, or the whole intended record.
 - A slot is cancelled only if no further bits could make it valid with the intended record. A spare
@@ -98,18 +104,19 @@ These hold for any bits on a board, and for any subset of a step's bits that a k
   the record that `program` was given, or for `recover` the saved one, with any newer calibration.
 - A save keeps every other chip's entry, and the register's file reads back as it was written.
 - An entry becomes programmed or rejected only if the bits that were read back show that, and a
-  rejection is final.
+  rejection is final. Once a board has the reject mark, no intention changes its entry's record.
 - The register refuses a new board just if it has an identity or a reject mark, or the serial number
   has been given out. It refuses a board that it knows just if another serial number is asked for or
   presented, or the board lacks bits that its chip was last finished with (NOTES.md says which).
   That holds in any slot, and no number of interrupted runs makes it forget those bits.
-- No kill leaves a board that the register will refuse to recover.
+- Once the intention is saved, no kill leaves a board that the register will refuse to recover.
 - `verify`'s comparison passes exactly the boards that present what a programmed entry says. It asks
   for a recovery just if the entry is pending and the register would accept the board.
 
 **Where the proofs stop.** They start from the command line once it's parsed, and end at the calls
 that read, write and sync a file. They take it that a file holds what was written, that nothing but
-a station changes it, and that each board has its own chip ID.
+a station changes it, and that each board has its own chip ID. So a board that's swapped in between
+one bit's read and its write can still be damaged.
 
 ## What's checked at run time
 Each step is synced and then read back whole, and the register's checksum is tested whenever it's
@@ -119,6 +126,8 @@ number is also tested whenever it's read.
 ## What's only tested
 - Parsing the command line, including a calibration's hex digits, which files each command opens,
   `--kill-after` and `--pulse`, the messages, the exit codes, and that chip IDs are random.
+- That a register with a second hard link is refused, and that symbolic links all reach one
+  register.
 - That the locks keep stations apart. Races are tried on blank, half-written and finished boards.
 - That what's saved survives a power cut, and that recovery runs to its end, where the board and the
   register agree. Simulations try kills, power cuts and failing disks, `program` and `recover` are
