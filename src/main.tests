@@ -5,7 +5,7 @@ import tasks
 import server/scenarios {
   CommandResult, check_concurrent, main_host, power_loss, read_file_bytes, run_command, write_file,
 }
-import ./factory { bytes_of, memory_in, printed, program, put_board, rows, stopped }
+import ./factory { bytes_of, memory_in, printed, program, put_board, recalibrate, rows, stopped }
 import ./memory { Field, Identity, Memory, Slot }
 import ./samples { memory_of, record_of }
 
@@ -17,6 +17,15 @@ fn in_factory(scene: fn()) {
     expect run_command("init r").exit_code == 0
     scene()
   })
+}
+
+// Finishes the blank board a as serial 1001 in this slot, from 1 to 4, which is its calibration
+// too.
+fn finish_in(slot: Int) {
+  expect run_command(program("a", 1001, 1)).exit_code == 0
+  for later in 2..=slot {
+    expect run_command(recalibrate("a", u64(later))).exit_code == 0
+  }
 }
 
 test "each new board is blank, and has its own chip ID" with scenarios {
@@ -122,8 +131,8 @@ fn expect_numbers_kept(serial: u64, calibration: u64) {
 
     for slot, (command, wanted) in [
       (Text("recover r a"), calibration),
-      ("recover r a --calibration {(~calibration).hex(16)}", ~calibration),
-      (program("a", serial, calibration), calibration),
+      (recalibrate("a", ~calibration), ~calibration),
+      (recalibrate("a", calibration), calibration),
     ] {
       described = "serial {serial}, calibration {wanted.hex(16)}"
       expect run_command(command).stdout.ends_with("slot {slot + 1}: {described}\n")
@@ -154,13 +163,13 @@ test "each newer calibration takes a spare, until the board is rejected" with sc
   in_factory(() => {
     expect run_command(program("a", 1001, 1)).exit_code == 0
     for slot in 2..=4 {
-      expect run_command(program("a", 1001, u64(slot))) == printed(
+      expect run_command(recalibrate("a", u64(slot))) == printed(
         "cancel slot {slot - 1}, use slot {slot}: serial 1001, calibration {slot.hex(16)}"
       )
       expect rows() == ["1001,0000000000000061,{slot.hex(16)},programmed,{slot}"]
     }
 
-    expect run_command(program("a", 1001, 5))
+    expect run_command(recalibrate("a", 5))
       == printed("reject the board: it can't take serial 1001, calibration 0000000000000005", 1)
     expect run_command("show a").stdout.ends_with("identity: none, rejected\n")
     expect run_command(program("a", 1001, 4)).exit_code == 1
@@ -171,11 +180,8 @@ test "each newer calibration takes a spare, until the board is rejected" with sc
 test "a board that's killed at its reject mark is listed with the calibration that it couldn't take"
     with scenarios {
   in_factory(() => {
-    for calibration in 1..=4 {
-      expect run_command(program("a", 1001, u64(calibration))).exit_code == 0
-    }
-
-    expect run_command("{program("a", 1001, 5)} --kill-after 1").exit_code == 137
+    finish_in(4)
+    expect run_command("{recalibrate("a", 5)} --kill-after 1").exit_code == 137
     expect memory_in("a").is_rejected
 
     expect run_command(program("a", 1001, 4)).exit_code == 1
@@ -205,7 +211,7 @@ test "the list has every board, in the order that they first came" with scenario
     expect run_command(program("b", 3, 1)).exit_code == 0
     expect run_command(program("c", 1, 1)).exit_code == 1
     expect run_command("{program("a", 2, 1)} --kill-after 1").exit_code == 137
-    expect run_command(program("b", 3, 2)).exit_code == 0
+    expect run_command(recalibrate("b", 2)).exit_code == 0
     expect rows() == [
       "3,0000000000000062,0000000000000002,programmed,2",
       "1,0000000000000063,0000000000000001,rejected,",
@@ -240,11 +246,12 @@ test "an earlier copy of a board is refused, and verify doesn't ask for it to be
   in_factory(() => {
     for slot in 1..=each(1..=4) {
       write_file("a-twin", bytes_of("a"))
-      expect run_command(program("a", 1001, u64(slot))).exit_code == 0
+      command = if slot == 1 { program("a", 1001, 1) } else { recalibrate("a", u64(slot)) }
+      expect run_command(command).exit_code == 0
     }
 
     for kill in 0..each(0..=2) {
-      expect run_command("{program("a", 1001, u64(10 + kill))} --kill-after 0").exit_code == 137
+      expect run_command("{recalibrate("a", u64(10 + kill))} --kill-after 0").exit_code == 137
     }
 
     before = (bytes_of("a-twin"), bytes_of("r"))
@@ -346,7 +353,7 @@ test "verify passes a board only while it's finished and matches the register" w
     expect run_command("verify r a") == printed("good: serial 1001, calibration 0000000000000001")
 
     // The board still presents the older calibration here.
-    expect run_command("{program("a", 1001, 2)} --kill-after 0").exit_code == 137
+    expect run_command("{recalibrate("a", 2)} --kill-after 0").exit_code == 137
     expect run_command("verify r a")
       == printed("unfit: its programming was interrupted, and has to be recovered", 1)
     expect run_command("recover r a").exit_code == 0
@@ -585,18 +592,16 @@ test "whatever board is swapped in, during any step, it gets no bit and nothing 
   memory: Memory,
 ) with scenarios {
   in_factory(() => {
-    (slot, bits) = each((0, 0), (0, 1), (0, 128), (0, 129), (3, 0))
-    for calibration in 0..=slot {
-      expect run_command(program("a", 1, u64(calibration))).exit_code == 0
-    }
+    (slot, bits) = each((1, 0), (1, 1), (1, 128), (1, 129), (4, 0))
+    finish_in(slot)
 
     // The other board is another chip, or a blank copy of this one.
     if each(true, false) { put_board("b", memory) } else { put_board("a-twin") }
     other = read_file_bytes("a-twin") else bytes_of("b")
 
-    expect swap_during(program("a", 1, 9), bits, other).exit_code == 4
+    expect swap_during(recalibrate("a", 9), bits, other).exit_code == 4
     expect bytes_of("a") == other
-    expect rows() == ["1,0000000000000061,0000000000000009,pending,"]
+    expect rows() == ["1001,0000000000000061,0000000000000009,pending,"]
   })
 }
 
@@ -638,7 +643,7 @@ test "any history of kills and calibrations matches a model" (attempts: [Attempt
       if verb is not :resume { calibration = attempt.calibration }
       command = match verb {
         :program => program("a", 1001, calibration)
-        :recover => "recover r a --calibration {calibration.hex(16)}"
+        :recover => recalibrate("a", calibration)
         :resume => "recover r a"
       }
 
