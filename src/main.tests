@@ -177,6 +177,21 @@ test "each newer calibration takes a spare, until the board is rejected" with sc
   })
 }
 
+test "repeating the first command after a recalibration costs neither a slot nor the board"
+    with scenarios {
+  in_factory(() => {
+    slot = each(2, 4)
+    finish_in(slot)
+
+    before = (bytes_of("a"), bytes_of("r"))
+    expect run_command(program("a", 1001, 1)) == stopped(
+      3,
+      "this board was given calibration {slot.hex(16)}, which only recover --calibration changes",
+    )
+    expect (bytes_of("a"), bytes_of("r")) == before
+  })
+}
+
 test "a board that's killed at its reject mark is listed with the calibration that it couldn't take"
     with scenarios {
   in_factory(() => {
