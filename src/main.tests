@@ -655,14 +655,15 @@ test "any history of kills and calibrations matches a model" (attempts: [Attempt
     var calibration: u8 = 0
     for number, attempt in attempts {
       verb: Verb = if number == 0 { :program } else { attempt.verb }
-      if verb is not :resume { calibration = attempt.calibration }
+      if verb is :recover or number == 0 { calibration = attempt.calibration }
       command = match verb {
-        :program => program("a", 1001, calibration)
+        :program => program("a", 1001, attempt.calibration)
         :recover => recalibrate("a", calibration)
         :resume => "recover r a"
       }
 
       before = bytes_of("a")
+      register_before = bytes_of("r")
       bits_before = bit_count()
       wanted = model_record(calibration)
       choice = model_choice(before, wanted)
@@ -670,6 +671,11 @@ test "any history of kills and calibrations matches a model" (attempts: [Attempt
       kill = if attempt.kill_after is some(n) { " --kill-after {n}" } else { "" }
       exit_code = run_command(command + kill).exit_code
       after = bytes_of("a")
+
+      if verb is :program and attempt.calibration != calibration and before[152] == 0 {
+        expect exit_code == 3 and after == before and bytes_of("r") == register_before
+        continue
+      }
 
       for at, byte in after { expect (before[at] & ~byte) == 0 }
       for spare in ((choice else -1) + 1)..4 {

@@ -20,6 +20,13 @@ pub fn program(
 ) -> Outcome {
   claim before finish(_, _, finished) { finished == record }
 
+  // No save changes the calibration that the register has for any board.
+  claim before register_file.encode(saved) {
+    last register_file.decode(_) returned some(was) and every chip, entry in was.entries {
+      saved.entries.get(chip)?.record.calibration == entry.record.calibration
+    }
+  }
+
   var held = board.open(board_path, programmer)
   finish(register_path, edit held, record)
 }
