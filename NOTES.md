@@ -6,9 +6,6 @@ The spec is silent on these. Each has been decided as it says here.
   as a half-written one would be, since it can't hold the calibration that's now known to be right.
 - **May a rejected board's serial number go to its replacement?** No. A serial number stays with the
   first board that it was meant for, even if no bit of it was ever written.
-- **Which calibration is the newer one?** Whichever the operator gave last. A calibration carries no
-  date, so repeating an old command brings its calibration back, at the cost of a slot, or of a good
-  board that has no spare. The alternative is that only `recover --calibration` may change one.
 - **Is a slot spoiled by a stray validity mark over an unfinished record?** No. The record can still
   be completed correctly, and isn't presented until it's whole, so no spare is spent on it.
 - **Can two boards have the same chip ID?** It's taken that they can't. If a board's file is copied
@@ -35,8 +32,12 @@ The spec is silent on these. Each has been decided as it says here.
 5. No bit is set until the intention is safely in the register.
 6. The register matches the boards. It calls a board programmed or rejected only once the board
    shows that, and after a kill, recovering the board makes the two agree.
+7. `program` never changes the calibration that the register has for a board.
 
 ## Other rules
+- The newer calibration is whichever `recover` was given last, even if the board has had it before.
+- If `program` has the wrong serial number for a board, or the board contradicts its entry, the
+  refusal says that and not the calibration, since `recover` wouldn't be the remedy.
 - A board that's given a newer calibration has its old slot cancelled first, so it presents no
   identity until the spare is finished.
 - A finished board that has since gained a stray bit fails `verify`, and `recover` treats it like a

@@ -42,8 +42,8 @@ which has every bit that was written before the kill.
 | `show BOARD` | Prints the slots, and the identity that the controller would read. |
 | `list REGISTER` | Prints the register as CSV. A board is pending, programmed or rejected. |
 
-It's safe to repeat `program`, unless the board has been given another calibration since. Then the
-old one counts as the newer, which can cost a slot, or the board if it has no spare left.
+It's safe to repeat `program`. Only `recover --calibration` changes a board's calibration, so if the
+register has another one for the board, `program` refuses, and says which.
 
 A serial number is from 0 to 2^64 - 1, and a calibration is exactly 16 hex digits. To interrupt
 `program` or `recover`, `--kill-after N` ends it once it has set N bits, of which a blank board
@@ -102,13 +102,15 @@ These hold for any bits on a board, and for any subset of a step's bits that a k
   present any number but its own, so no two boards of one register present the same.
 - Nothing is burned until a register that has this very record for this chip has been saved. That's
   the record that `program` was given, or for `recover` the saved one, with any newer calibration.
+- `program` never changes the calibration that the register has for a board.
 - A save keeps every other chip's entry, and the register's file reads back as it was written.
 - An entry becomes programmed or rejected only if the bits that were read back show that, and a
   rejection is final. Once a board has the reject mark, no intention changes its entry's record.
 - The register refuses a new board just if it has an identity or a reject mark, or the serial number
-  has been given out. It refuses a board that it knows just if another serial number is asked for or
+  has been given out. It refuses a board that it knows if another serial number is asked for or
   presented, or the board lacks bits that its chip was last finished with (NOTES.md says which).
-  That holds in any slot, and no number of interrupted runs makes it forget those bits.
+  That holds in any slot, and no number of interrupted runs makes it forget those bits. Its only
+  other refusal is of a `program` with another calibration, for a board that has no reject mark.
 - Once the intention is saved, no kill leaves a board that the register will refuse to recover.
 - `verify`'s comparison passes exactly the boards that present what a programmed entry says. It asks
   for a recovery just if the entry is pending and the register would accept the board.

@@ -486,6 +486,8 @@ test "two stations at once act as if one ran after the other" (rival: Rival) wit
 table Rework  | command: Str {
   resume      | "recover r a"
   recalibrate | "recover r a --calibration 0000000000000002"
+  overrule    | "recover r a --calibration 0000000000000003"
+  repeat      | "program r a --serial 1 --calibration 0000000000000001"
   reprogram   | "program r a --serial 1 --calibration 0000000000000003"
   inspect     | "verify r a"
 }
@@ -495,7 +497,8 @@ test "a recalibration waits for any other work on its board, and isn't undone by
   set_time_limit(120s)
   in_factory(() => {
     expect run_command("{program("a", 1, 1)}{each("", " --kill-after 127")}").stderr == ""
-    check_concurrent(each(Rework.resume, :reprogram, :inspect).command, Rework.recalibrate.command)
+    rework = each(Rework.resume, :overrule, :repeat, :reprogram, :inspect)
+    check_concurrent(rework.command, Rework.recalibrate.command)
   })
 }
 

@@ -1,7 +1,9 @@
 // The production register: which serial number each chip was given, and how far it has got.
 import bytes { Bytes }
 import ./layout { ChipId, Image }
-import ./memory { Identity, Memory, Record, Serial, Slot, SlotIndex, record_never_becomes_another }
+import ./memory {
+  Calibration, Identity, Memory, Record, Serial, Slot, SlotIndex, record_never_becomes_another,
+}
 
 pub type Status =
   | pending(earlier: Identity?)  // `earlier` is what the board had when it was last finished.
@@ -46,9 +48,13 @@ pub type Register { pub readonly entries: Map<ChipId, Entry>, owners: Map<Serial
 
 pub Register is Bytes { is_saved = true }
 
+// The command that an intention comes from.
+pub type Request = program | recover
+
 pub type Refusal =
   | serial_taken(by: ChipId)
-  | other_serial(Serial)  // The chip was given this one.
+  | other_serial(Serial)            // The chip was given this one.
+  | other_calibration(Calibration)  // And this one, which `program` can't change.
   | no_intention
   | foreign       // The board was finished or rejected under some other register.
   | contradicted  // The board can't be the one that its entry describes.
@@ -80,6 +86,15 @@ spec fn is_consistent(entry: Entry, memory: Memory) -> Bool {
 // Whether the board is in the register, and may be worked on.
 pub spec fn is_recoverable(register: Register, board: Image) -> Bool {
   register.entries.get(board.chip) is some(entry) and is_consistent(entry, board.memory)
+}
+
+// Whether the command may give this record to a board that's in the register.
+spec fn is_permitted(register: Register, board: Image, record: Record, request: Request) -> Bool {
+  match request {
+    :program => board.memory.is_rejected
+      or register.entries.get(board.chip)?.record.calibration == record.calibration
+    :recover => true
+  }
 }
 
 fn Entry.last_identity(self) -> Identity? {
@@ -140,19 +155,24 @@ fn Entry.matches(self, memory: Memory) -> Bool {
   }
 }
 
-// Returns why this board can't be given this serial number, or none if it can.
-fn Register.refusal(self, board: Image, serial: Serial) -> Refusal? {
+// Returns why this board can't be given this record, or none if it can.
+fn Register.refusal(self, board: Image, record: Record, request: Request) -> Refusal? {
   if @entries.get(board.chip) is some(entry) {
-    if entry.record.serial != serial { return :other_serial(entry.record.serial) }
-    return if entry.could_describe(board.memory) { none } else { :contradicted }
+    if entry.record.serial != record.serial { return :other_serial(entry.record.serial) }
+    if not entry.could_describe(board.memory) { return :contradicted }
+    if board.memory.is_rejected or entry.record == record { return none }
+    return match request {
+      :program => :other_calibration(entry.record.calibration)
+      :recover => none
+    }
   }
 
   if board.memory.is_rejected or board.memory.identity() is not none { return :foreign }
-  :serial_taken(try @owners.get(serial))
+  :serial_taken(try @owners.get(record.serial))
 }
 
 // Notes that the board should hold this record. A rejected board keeps the record that it has.
-pub fn Register.intend(edit self, board: Image, record: Record) {
+pub fn Register.intend(edit self, board: Image, record: Record, request: Request = :program) {
   claim if fails { identical(self, old self) }
   claim if succeeds {
     @serial_of(board.chip) == record.serial and accounts_for(self, board)
@@ -169,11 +189,14 @@ pub fn Register.intend(edit self, board: Image, record: Record) {
     other == board.chip or @entries.get(other) == (old @entries).get(other)
   }
 
-  // A chip that's in the register is refused just if it's another board, or another serial number
-  // is asked for. A new one is refused just if it's been used elsewhere, or the number is taken.
+  // A chip that's in the register is refused just if it's another board, another serial number is
+  // asked for, or the command may not make the change. A new one is refused just if it's been used
+  // elsewhere, or the number is taken.
   claim succeeds
     == if (old @entries).has(board.chip) {
-      is_recoverable(old self, board) and (old self).serial_of(board.chip) == record.serial
+      is_recoverable(old self, board)
+        and (old self).serial_of(board.chip) == record.serial
+        and is_permitted(old self, board, record, request)
     } else {
       not board.memory.is_rejected
         and board.memory.identity() is none
@@ -189,7 +212,7 @@ pub fn Register.intend(edit self, board: Image, record: Record) {
     }
   }
 
-  if @refusal(board, record.serial) is some(reason) { fail reason }
+  if @refusal(board, record, request) is some(reason) { fail reason }
 
   var intended = record, earlier: Identity? = none
   if @entries.get(board.chip) is some(entry) {

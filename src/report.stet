@@ -65,6 +65,10 @@ pub fn refusal_text(refusal: Refusal) -> Text {
   match refusal {
     :serial_taken(owner) => "that serial number belongs to chip {chip_text(owner)}"
     :other_serial(serial) => "this board was given serial {u64(serial)}"
+    :other_calibration(calibration) => {
+      "this board was given calibration {calibration_text(calibration)}, "
+        + "which only recover --calibration changes"
+    }
     :no_intention => "this board isn't in the register"
     :foreign => "this board has an identity or a reject mark, but isn't in the register"
     :contradicted => "this board's bits contradict the register's entry for its chip"

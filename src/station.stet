@@ -7,7 +7,9 @@ import ./board { Board, Programmer }
 import ./layout { ChipId, Image }
 import ./memory { Calibration, Memory, Record }
 import ./plan { Decision }
-import ./register { Refusal, Register, Verdict, accounts_for, is_recoverable, stays_recoverable }
+import ./register {
+  Refusal, Register, Request, Verdict, accounts_for, is_recoverable, stays_recoverable,
+}
 import ./register_file
 
 pub data Outcome { decision: Decision, record: Record }
@@ -18,17 +20,13 @@ pub fn program(
   record: Record,
   programmer: Programmer,
 ) -> Outcome {
-  claim before finish(_, _, finished) { finished == record }
+  claim before finish(_, _, finished, _) { finished == record }
 
   // No save changes the calibration that the register has for any board.
-  claim before register_file.encode(saved) {
-    last register_file.decode(_) returned some(was) and every chip, entry in was.entries {
-      saved.entries.get(chip)?.record.calibration == entry.record.calibration
-    }
-  }
+  claim before register_file.encode(saved) { keeps_calibrations(saved) }
 
   var held = board.open(board_path, programmer)
-  finish(register_path, edit held, record)
+  finish(register_path, edit held, record, :program)
 }
 
 // Finishes the saved intention, with the newer calibration in place of its own if there is one.
@@ -40,7 +38,7 @@ pub fn recover(
 ) -> Outcome {
   // Until the board is locked, another station may still save a newer intention for it.
   claim before register_file.load(_) { board.open returned _ }
-  claim before finish(_, opened, record) {
+  claim before finish(_, opened, record, _) {
     last register_file.load(path) returned register
       and path == register_path
       and register.entries.get(opened.image.chip) is some(entry)
@@ -52,7 +50,7 @@ pub fn recover(
   register = register_file.load(register_path)
   intended = register.entries.get(held.image.chip)?.record else fail Refusal.no_intention
   record = Record { ..intended, calibration: newer else intended.calibration }
-  finish(register_path, edit held, record)
+  finish(register_path, edit held, record, :recover)
 }
 
 pub fn verify(register_path: Path, board_path: Path) -> Verdict {
@@ -66,10 +64,10 @@ pub fn verify(register_path: Path, board_path: Path) -> Verdict {
   register_file.load(register_path).verdict(inspected.image)
 }
 
-fn finish(register_path: Path, edit held: Board, record: Record) -> Outcome {
+fn finish(register_path: Path, edit held: Board, record: Record, request: Request) -> Outcome {
   // No bit is set until the register has accepted this record for this chip, and has been saved.
   claim before Board.burn(burned, _) {
-    any save_intention(path, image, saved) returned _ {
+    any save_intention(path, image, saved, _) returned _ {
       path == register_path and image.chip == burned.image.chip and saved == record
     }
   }
@@ -97,7 +95,7 @@ fn finish(register_path: Path, edit held: Board, record: Record) -> Outcome {
     result == Outcome { decision: plan.decide(old held.image.memory, record), record }
   }
 
-  save_intention(register_path, held.image, record)
+  save_intention(register_path, held.image, record, request)
   decision = plan.decide(held.image.memory, record)
 
   held.settle()
@@ -121,7 +119,14 @@ spec fn keeps_what_was_read(saved: Register, chip: ChipId) -> Bool {
     }
 }
 
-fn save_intention(register_path: Path, image: Image, record: Record) {
+spec fn keeps_calibrations(saved: Register) -> Bool {
+  last register_file.decode(_) returned some(was) and every chip, entry in was.entries {
+    saved.entries.get(chip)?.record.calibration == entry.record.calibration
+  }
+}
+
+fn save_intention(register_path: Path, image: Image, record: Record, request: Request) {
+  claim before register_file.encode(saved) { request is not :program or keeps_calibrations(saved) }
   claim if succeeds { io.update returned _ and Register.intend never failed }
   claim before register_file.encode(saved) { keeps_what_was_read(saved, image.chip) }
 
@@ -135,11 +140,12 @@ fn save_intention(register_path: Path, image: Image, record: Record) {
       and (image.memory.is_rejected or saved.entries.get(image.chip)?.record == record)
   }
 
-  register_file.update(register_path, (edit register) => register.intend(image, record))
+  register_file.update(register_path, (edit register) => register.intend(image, record, request))
 }
 
 fn save_result(register_path: Path, image: Image) {
   claim if succeeds { io.update returned _ and Register.confirm never failed }
+  claim before register_file.encode(saved) { keeps_calibrations(saved) }
   claim before register_file.encode(saved) { keeps_what_was_read(saved, image.chip) }
 
   // By the register that's saved, this very board is good, or else is rejected and shows it.
