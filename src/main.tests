@@ -192,6 +192,20 @@ test "repeating the first command after a recalibration costs neither a slot nor
   })
 }
 
+test "one mistyped calibration doesn't ruin a good board that has no spare" with scenarios {
+  in_factory(() => {
+    finish_in(4)
+
+    before = (bytes_of("a"), bytes_of("r"))
+    expect run_command(recalibrate("a", 5)) == stopped(
+      3,
+      "this board is good, and no spare is left for that calibration. To reject it, add --allow-reject",
+    )
+    expect (bytes_of("a"), bytes_of("r")) == before
+    expect run_command("verify r a") == printed("good: serial 1001, calibration 0000000000000004")
+  })
+}
+
 test "a board that's killed at its reject mark is listed with the calibration that it couldn't take"
     with scenarios {
   in_factory(() => {
