@@ -75,6 +75,9 @@ fn finish(register_path: Path, edit held: Board, record: Record, request: Reques
   // Nor is any set before the bits that the plan builds on are on the disk.
   claim before Board.burn(_, _) { Board.settle returned _ }
 
+  // A board that passed `verify` when its intention was saved isn't rejected.
+  claim before Board.burn(_, target) { not target.is_rejected or not was_good(old held.image) }
+
   // Every burn is the plan's next step.
   claim before Board.burn(burned, target) { plan.next_step(burned.image.memory, record) == target }
 
@@ -117,6 +120,11 @@ spec fn keeps_what_was_read(saved: Register, chip: ChipId) -> Bool {
     and every other: ChipId {
       other == chip or saved.entries.get(other) == was.entries.get(other)
     }
+}
+
+// Whether the board passes `verify`, by the register that was last read from the file.
+spec fn was_good(image: Image) -> Bool {
+  last register_file.decode(_) returned some(was) and was.verdict(image) is :good(_)
 }
 
 spec fn keeps_calibrations(saved: Register) -> Bool {
