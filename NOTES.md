@@ -2,8 +2,6 @@
 
 ## Open questions
 The spec is silent on these. Each has been decided as it says here.
-- **Should a finished board be rejected when a newer calibration finds no spare slot?** It is, just
-  as a half-written one would be, since it can't hold the calibration that's now known to be right.
 - **May a rejected board's serial number go to its replacement?** No. A serial number stays with the
   first board that it was meant for, even if no bit of it was ever written.
 - **Is a slot spoiled by a stray validity mark over an unfinished record?** No. The record can still
@@ -33,11 +31,14 @@ The spec is silent on these. Each has been decided as it says here.
 6. The register matches the boards. It calls a board programmed or rejected only once the board
    shows that, and after a kill, recovering the board makes the two agree.
 7. `program` never changes the calibration that the register has for a board.
+8. A board that passes `verify` is never rejected unless `--allow-reject` was given.
 
 ## Other rules
 - The newer calibration is whichever `recover` was given last, even if the board has had it before.
 - If `program` has the wrong serial number for a board, or the board contradicts its entry, the
   refusal says that and not the calibration, since `recover` wouldn't be the remedy.
+- If an `--allow-reject` run is killed before the reject mark is set, `recover` with the calibration
+  that the board presents makes it good again.
 - A board that's given a newer calibration has its old slot cancelled first, so it presents no
   identity until the spare is finished.
 - A finished board that has since gained a stray bit fails `verify`, and `recover` treats it like a

@@ -37,13 +37,17 @@ which has every bit that was written before the kill.
 | `init REGISTER` | Makes an empty register. |
 | `blank BOARD` | Makes a blank board with a random chip ID. |
 | `program REGISTER BOARD --serial N --calibration HEX` | Gives the board this identity. |
-| `recover REGISTER BOARD [--calibration HEX]` | Finishes the saved intention, or recalibrates a finished board. |
+| `recover REGISTER BOARD [--calibration HEX] [--allow-reject]` | Finishes the saved intention, or recalibrates a finished board. |
 | `verify REGISTER BOARD` | Passes the board only if it's finished and matches the register. |
 | `show BOARD` | Prints the slots, and the identity that the controller would read. |
 | `list REGISTER` | Prints the register as CSV. A board is pending, programmed or rejected. |
 
 It's safe to repeat `program`. Only `recover --calibration` changes a board's calibration, so if the
 register has another one for the board, `program` refuses, and says which.
+
+If a board passes `verify`, and no slot can take a newer calibration, `recover` refuses. Add
+`--allow-reject` to reject it. A board that doesn't pass `verify` is rejected without that option,
+and so is one whose `--allow-reject` run was killed after saving its intention.
 
 A serial number is from 0 to 2^64 - 1, and a calibration is exactly 16 hex digits. To interrupt
 `program` or `recover`, `--kill-after N` ends it once it has set N bits, of which a blank board
@@ -103,6 +107,7 @@ These hold for any bits on a board, and for any subset of a step's bits that a k
 - Nothing is burned until a register that has this very record for this chip has been saved. That's
   the record that `program` was given, or for `recover` the saved one, with any newer calibration.
 - `program` never changes the calibration that the register has for a board.
+- A board that passes `verify` is never rejected unless `--allow-reject` was given.
 - A save keeps every other chip's entry, and the register's file reads back as it was written.
 - An entry becomes programmed or rejected only if the bits that were read back show that, and a
   rejection is final. Once a board has the reject mark, no intention changes its entry's record.
@@ -110,7 +115,8 @@ These hold for any bits on a board, and for any subset of a step's bits that a k
   has been given out. It refuses a board that it knows if another serial number is asked for or
   presented, or the board lacks bits that its chip was last finished with (NOTES.md says which).
   That holds in any slot, and no number of interrupted runs makes it forget those bits. Its only
-  other refusal is of a `program` with another calibration, for a board that has no reject mark.
+  other refusals are of a `program` with another calibration, for a board that has no reject mark,
+  and of a `recover` that would reject a good board without `--allow-reject`.
 - Once the intention is saved, no kill leaves a board that the register will refuse to recover.
 - `verify`'s comparison passes exactly the boards that present what a programmed entry says. It asks
   for a recovery just if the entry is pending and the register would accept the board.

@@ -169,7 +169,7 @@ test "each newer calibration takes a spare, until the board is rejected" with sc
       expect rows() == ["1001,0000000000000061,{slot.hex(16)},programmed,{slot}"]
     }
 
-    expect run_command(recalibrate("a", 5))
+    expect run_command("{recalibrate("a", 5)} --allow-reject")
       == printed("reject the board: it can't take serial 1001, calibration 0000000000000005", 1)
     expect run_command("show a").stdout.ends_with("identity: none, rejected\n")
     expect run_command(program("a", 1001, 4)).exit_code == 1
@@ -206,11 +206,90 @@ test "one mistyped calibration doesn't ruin a good board that has no spare" with
   })
 }
 
+test "a good board in any slot needs --allow-reject just if no spare can take the calibration"
+    with scenarios {
+  in_factory(() => {
+    slot = each(1..=4)
+    finish_in(slot)
+
+    // Calibration 6 lacks the stray bit, and 7 has it.
+    var memory = memory_in("a")
+    for spare in slot..4 { memory.slots[spare].calibration.bits = 1 }
+    put_board("a", memory)
+
+    calibration = each(u64(slot), 6, 7)
+    is_allowed = each(false, true)
+    before = (bytes_of("a"), bytes_of("r"))
+    command = recalibrate("a", calibration) + if is_allowed { " --allow-reject" } else { "" }
+    exit_code = run_command(command).exit_code
+
+    if calibration == u64(slot) or (calibration == 7 and slot < 4) {
+      expect exit_code == 0 and memory_in("a").identity()?.record == record_of(1001, calibration)
+    } else if is_allowed {
+      expect exit_code == 1 and memory_in("a") == Memory { ..memory, is_rejected: true }
+    } else {
+      expect exit_code == 3 and (bytes_of("a"), bytes_of("r")) == before
+    }
+  })
+}
+
+// Ways for a board in slot 4 to fail `verify`.
+type Flaw = half_written | unconfirmed | damaged | killed_rejection
+
+test "a board that doesn't pass verify is rejected without --allow-reject" (flaw: Flaw)
+    with scenarios {
+  in_factory(() => {
+    finish_in(if flaw is :half_written | :unconfirmed { 3 } else { 4 })
+    match flaw {
+      :half_written => _ = run_command("{recalibrate("a", 4)} --kill-after 129")
+      :unconfirmed => _ = run_command("{recalibrate("a", 4)} --kill-after 130")
+      :killed_rejection => _ = run_command("{recalibrate("a", 5)} --allow-reject --kill-after 0")
+      :damaged => {
+        var damaged = memory_in("a")
+        damaged.slots[3].serial.bits |= 2
+        put_board("a", damaged)
+      }
+    }
+
+    expect run_command("verify r a").exit_code == 1 and not memory_in("a").is_rejected
+    expect run_command(recalibrate("a", 5))
+      == printed("reject the board: it can't take serial 1001, calibration 0000000000000005", 1)
+    expect rows() == ["1001,0000000000000061,0000000000000005,rejected,"]
+  })
+}
+
+test "a killed rejection is finished by a plain recover, or called off by the board's calibration"
+    with scenarios {
+  in_factory(() => {
+    finish_in(4)
+    expect run_command("{recalibrate("a", 5)} --allow-reject --kill-after 0").exit_code == 137
+    if each(true, false) {
+      expect run_command("recover r a").exit_code == 1 and memory_in("a").is_rejected
+    } else {
+      expect run_command(recalibrate("a", 4)).exit_code == 0
+      expect run_command("verify r a").exit_code == 0
+    }
+  })
+}
+
+test "--allow-reject is recover's alone, and takes no value" with scenarios {
+  in_factory(() => {
+    finish_in(4)
+    for option in ["--allow-reject=false", "--allow-reject no", "--allow-reject --allow-reject"] {
+      expect run_command("{recalibrate("a", 5)} {option}").exit_code == 2
+    }
+
+    expect run_command("{program("a", 1001, 5)} --allow-reject").exit_code == 2
+    expect run_command("recover r a --allow-reject")
+      == printed("keep slot 4: serial 1001, calibration 0000000000000004")
+  })
+}
+
 test "a board that's killed at its reject mark is listed with the calibration that it couldn't take"
     with scenarios {
   in_factory(() => {
     finish_in(4)
-    expect run_command("{recalibrate("a", 5)} --kill-after 1").exit_code == 137
+    expect run_command("{recalibrate("a", 5)} --allow-reject --kill-after 1").exit_code == 137
     expect memory_in("a").is_rejected
 
     expect run_command(program("a", 1001, 4)).exit_code == 1
@@ -280,7 +359,8 @@ test "an earlier copy of a board is refused, and verify doesn't ask for it to be
     }
 
     for kill in 0..each(0..=2) {
-      expect run_command("{recalibrate("a", u64(10 + kill))} --kill-after 0").exit_code == 137
+      command = "{recalibrate("a", u64(10 + kill))} --allow-reject --kill-after 0"
+      expect run_command(command).exit_code == 137
     }
 
     before = (bytes_of("a-twin"), bytes_of("r"))
@@ -631,7 +711,7 @@ test "whatever board is swapped in, during any step, it gets no bit and nothing 
     if each(true, false) { put_board("b", memory) } else { put_board("a-twin") }
     other = read_file_bytes("a-twin") else bytes_of("b")
 
-    expect swap_during(recalibrate("a", 9), bits, other).exit_code == 4
+    expect swap_during("{recalibrate("a", 9)} --allow-reject", bits, other).exit_code == 4
     expect bytes_of("a") == other
     expect rows() == ["1001,0000000000000061,0000000000000009,pending,"]
   })
@@ -641,7 +721,7 @@ test "whatever board is swapped in, during any step, it gets no bit and nothing 
 type Attempt { verb: Verb, calibration: u8, kill_after: KillPoint? } where calibration <= 3
 
 // `resume` is a recover with no calibration. The first attempt is always a program.
-type Verb = program | recover | resume
+type Verb = program | recover | recover_or_reject | resume
 
 // Kills fall around the start of the work, the calibration's own bits, and the end.
 type KillPoint = Int where 0 <= it <= 2 or 63 <= it <= 67 or 126 <= it <= 130
@@ -672,28 +752,35 @@ test "any history of kills and calibrations matches a model" (attempts: [Attempt
     var calibration: u8 = 0
     for number, attempt in attempts {
       verb: Verb = if number == 0 { :program } else { attempt.verb }
-      if verb is :recover or number == 0 { calibration = attempt.calibration }
+      asked = if verb is :resume { calibration } else { attempt.calibration }
       command = match verb {
-        :program => program("a", 1001, attempt.calibration)
-        :recover => recalibrate("a", calibration)
+        :program => program("a", 1001, asked)
+        :recover => recalibrate("a", asked)
+        :recover_or_reject => "{recalibrate("a", asked)} --allow-reject"
         :resume => "recover r a"
       }
 
       before = bytes_of("a")
       register_before = bytes_of("r")
       bits_before = bit_count()
-      wanted = model_record(calibration)
+      wanted = model_record(asked)
       choice = model_choice(before, wanted)
+      is_refused = match verb {
+        :program => number > 0 and asked != calibration and before[152] == 0
+        :recover => choice is none and run_command("verify r a").exit_code == 0
+        :recover_or_reject | :resume => false
+      }
 
       kill = if attempt.kill_after is some(n) { " --kill-after {n}" } else { "" }
       exit_code = run_command(command + kill).exit_code
       after = bytes_of("a")
 
-      if verb is :program and attempt.calibration != calibration and before[152] == 0 {
+      if is_refused {
         expect exit_code == 3 and after == before and bytes_of("r") == register_before
         continue
       }
 
+      calibration = asked
       for at, byte in after { expect (before[at] & ~byte) == 0 }
       for spare in ((choice else -1) + 1)..4 {
         expect model_slot(after, spare) == model_slot(before, spare)

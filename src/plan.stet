@@ -9,7 +9,7 @@ pub type Decision =
   | reject
 
 // Whether there's any way at all to make the slot valid with this record, by setting bits.
-spec fn could_become(slot: Slot, record: Record) -> Bool {
+pub spec fn could_become(slot: Slot, record: Record) -> Bool {
   any later: Slot { later.covers(slot) and later.valid_record() == record }
 }
 

@@ -4,6 +4,7 @@ import ./layout { ChipId, Image }
 import ./memory {
   Calibration, Identity, Memory, Record, Serial, Slot, SlotIndex, record_never_becomes_another,
 }
+import ./plan { could_become }
 
 pub type Status =
   | pending(earlier: Identity?)  // `earlier` is what the board had when it was last finished.
@@ -49,12 +50,13 @@ pub type Register { pub readonly entries: Map<ChipId, Entry>, owners: Map<Serial
 pub Register is Bytes { is_saved = true }
 
 // The command that an intention comes from.
-pub type Request = program | recover
+pub type Request = program | recover(allow_reject: Bool)
 
 pub type Refusal =
   | serial_taken(by: ChipId)
   | other_serial(Serial)            // The chip was given this one.
   | other_calibration(Calibration)  // And this one, which `program` can't change.
+  | no_spare                        // A good board would have to be rejected.
   | no_intention
   | foreign       // The board was finished or rejected under some other register.
   | contradicted  // The board can't be the one that its entry describes.
@@ -88,12 +90,20 @@ pub spec fn is_recoverable(register: Register, board: Image) -> Bool {
   register.entries.get(board.chip) is some(entry) and is_consistent(entry, board.memory)
 }
 
+spec fn is_good(register: Register, board: Image) -> Bool {
+  board.memory.identity() is some(shown)
+    and register.entries.get(board.chip)
+      == Entry { record: shown.record, status: :programmed(shown.slot) }
+}
+
 // Whether the command may give this record to a board that's in the register.
 spec fn is_permitted(register: Register, board: Image, record: Record, request: Request) -> Bool {
   match request {
     :program => board.memory.is_rejected
       or register.entries.get(board.chip)?.record.calibration == record.calibration
-    :recover => true
+    :recover(allow_reject) => allow_reject
+      or not is_good(register, board)
+      or any slot in board.memory.slots { could_become(slot, record) }
   }
 }
 
@@ -161,10 +171,9 @@ fn Register.refusal(self, board: Image, record: Record, request: Request) -> Ref
     if entry.record.serial != record.serial { return :other_serial(entry.record.serial) }
     if not entry.could_describe(board.memory) { return :contradicted }
     if board.memory.is_rejected or entry.record == record { return none }
-    return match request {
-      :program => :other_calibration(entry.record.calibration)
-      :recover => none
-    }
+    :recover(allow_reject) = request else return :other_calibration(entry.record.calibration)
+    would_spoil = entry.matches(board.memory) and plan.decide(board.memory, record) is :reject
+    return if would_spoil and not allow_reject { :no_spare } else { none }
   }
 
   if board.memory.is_rejected or board.memory.identity() is not none { return :foreign }

@@ -49,7 +49,7 @@ test "program can't change a calibration, even of a board that has no bit yet" {
 
   expect register.intend(board, newer, :program) fails :other_calibration(Calibration(0xf0))
   expect register.intend(board, first, :program) succeeds
-  expect register.intend(board, newer, :recover) succeeds
+  expect register.intend(board, newer, :recover(false)) succeeds
   expect register.intend(board, first, :program) fails :other_calibration(Calibration(0x0f))
 }
 
@@ -66,7 +66,7 @@ test "a board that presents another serial number than its entry's is refused" {
 
 test "a blank twin of a finished chip is refused, even during a recalibration" {
   var recalibrating = programmed()
-  recalibrating.intend(board_of(1, [Slot.finished(first)]), newer, :recover)
+  recalibrating.intend(board_of(1, [Slot.finished(first)]), newer, :recover(false))
   expect recalibrating.status_of(1) == :pending(Identity { slot: 0, record: first })
 
   var register = each(programmed(), rejected(), recalibrating)
@@ -95,7 +95,9 @@ test "a board that lacks any one bit of its identity is refused, in any slot, af
   slot = each(0..slot_count)
   board = board_of(1, finished_in(slot))
   var register = programmed_in(slot)
-  for kill in 0..each(0..=3) { register.intend(board, record_of(1001, u64(kill)), :recover) }
+  for kill in 0..each(0..=3) {
+    register.intend(board, record_of(1001, u64(kill)), :recover(true))
+  }
 
   var lacking = [Slot.finished(first); 5]
   lacking[0].serial.bits ^= 1
@@ -110,7 +112,7 @@ test "a board that lacks any one bit of its identity is refused, in any slot, af
     expect register.intend(twin, first) fails :contradicted
   }
 
-  expect register.intend(board, first, :recover) succeeds
+  expect register.intend(board, first, :recover(false)) succeeds
 }
 
 test "a finished board that has gained a stray bit is pending again" {

@@ -69,6 +69,10 @@ pub fn refusal_text(refusal: Refusal) -> Text {
       "this board was given calibration {calibration_text(calibration)}, "
         + "which only recover --calibration changes"
     }
+    :no_spare => {
+      "this board is good, and no spare is left for that calibration. "
+        + "To reject it, add --allow-reject"
+    }
     :no_intention => "this board isn't in the register"
     :foreign => "this board has an identity or a reject mark, but isn't in the register"
     :contradicted => "this board's bits contradict the register's entry for its chip"

@@ -20,7 +20,7 @@ pub fn program(
   record: Record,
   programmer: Programmer,
 ) -> Outcome {
-  claim before finish(_, _, finished, _) { finished == record }
+  claim before finish(_, _, finished, request) { finished == record and request is :program }
 
   // No save changes the calibration that the register has for any board.
   claim before register_file.encode(saved) { keeps_calibrations(saved) }
@@ -34,10 +34,12 @@ pub fn recover(
   register_path: Path,
   board_path: Path,
   newer: Calibration?,
+  allow_reject: Bool,
   programmer: Programmer,
 ) -> Outcome {
   // Until the board is locked, another station may still save a newer intention for it.
   claim before register_file.load(_) { board.open returned _ }
+  claim before finish(_, _, _, request) { request == :recover(allow_reject) }
   claim before finish(_, opened, record, _) {
     last register_file.load(path) returned register
       and path == register_path
@@ -50,7 +52,7 @@ pub fn recover(
   register = register_file.load(register_path)
   intended = register.entries.get(held.image.chip)?.record else fail Refusal.no_intention
   record = Record { ..intended, calibration: newer else intended.calibration }
-  finish(register_path, edit held, record, :recover)
+  finish(register_path, edit held, record, :recover(allow_reject))
 }
 
 pub fn verify(register_path: Path, board_path: Path) -> Verdict {
@@ -75,8 +77,10 @@ fn finish(register_path: Path, edit held: Board, record: Record, request: Reques
   // Nor is any set before the bits that the plan builds on are on the disk.
   claim before Board.burn(_, _) { Board.settle returned _ }
 
-  // A board that passed `verify` when its intention was saved isn't rejected.
-  claim before Board.burn(_, target) { not target.is_rejected or not was_good(old held.image) }
+  // A board that passed `verify` when its intention was saved is rejected only if that's allowed.
+  claim before Board.burn(_, target) {
+    not target.is_rejected or not was_good(old held.image) or request is :recover(true)
+  }
 
   // Every burn is the plan's next step.
   claim before Board.burn(burned, target) { plan.next_step(burned.image.memory, record) == target }
@@ -102,7 +106,12 @@ fn finish(register_path: Path, edit held: Board, record: Record, request: Reques
   decision = plan.decide(held.image.memory, record)
 
   held.settle()
-  while plan.next_step(held.image.memory, record) is some(target) { held.burn(target) }
+  while plan.next_step(held.image.memory, record) is some(target) {
+    invariant decision is :reject or plan.decide(held.image.memory, record) is not :reject
+
+    proof plan.kill_never_costs_a_slot(held.image.memory, record, target)
+    held.burn(target)
+  }
 
   save_result(register_path, held.image)
   Outcome { decision, record }
@@ -137,6 +146,13 @@ fn save_intention(register_path: Path, image: Image, record: Record, request: Re
   claim before register_file.encode(saved) { request is not :program or keeps_calibrations(saved) }
   claim if succeeds { io.update returned _ and Register.intend never failed }
   claim before register_file.encode(saved) { keeps_what_was_read(saved, image.chip) }
+
+  // Nor is an intention saved that would have a later run reject a good board.
+  claim before register_file.encode(_) {
+    plan.decide(image.memory, record) is not :reject
+      or not was_good(image)
+      or request is :recover(true)
+  }
 
   // The register that's saved has this very record for the chip, unless the board is rejected, and
   // so won't be burned.
