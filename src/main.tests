@@ -349,6 +349,24 @@ test "a refusal changes no board and no register" (refused: Refused) with scenar
   })
 }
 
+const begun_elsewhere = "this board isn't in the register, and was begun under another register"
+
+test "a board that's killed in a recalibration gets no serial number from a second register"
+    with scenarios {
+  in_factory(() => {
+    expect run_command(program("a", 1002, 1)).exit_code == 0
+    expect run_command("{recalibrate("a", 2)} --kill-after 1").exit_code == 137
+    expect run_command("init r2").exit_code == 0
+
+    before = (bytes_of("a"), bytes_of("r2"))
+    expect run_command("program r2 a --serial 5000 --calibration 0000000000000002")
+      == stopped(3, begun_elsewhere)
+    expect (bytes_of("a"), bytes_of("r2")) == before
+    expect run_command("recover r a")
+      == printed("complete slot 2: serial 1002, calibration 0000000000000002")
+  })
+}
+
 test "an earlier copy of a board is refused, and verify doesn't ask for it to be recovered"
     with scenarios {
   in_factory(() => {
