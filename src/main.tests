@@ -6,7 +6,7 @@ import server/scenarios {
   CommandResult, check_concurrent, main_host, power_loss, read_file_bytes, run_command, write_file,
 }
 import ./factory { bytes_of, memory_in, printed, program, put_board, recalibrate, rows, stopped }
-import ./memory { Field, Identity, Memory, Slot }
+import ./memory { Field, Identity, Memory, Slot, SlotIndex }
 import ./samples { memory_of, record_of }
 
 // Starts with the blank boards a and b, and the empty register r.
@@ -364,6 +364,29 @@ test "a board that's killed in a recalibration gets no serial number from a seco
     expect (bytes_of("a"), bytes_of("r2")) == before
     expect run_command("recover r a")
       == printed("complete slot 2: serial 1002, calibration 0000000000000002")
+  })
+}
+
+test "an unknown board with a whole serial number in any slot is refused, whatever else it holds" (
+  memory: Memory,
+  slot: SlotIndex,
+  serial: u64,
+) with scenarios {
+  in_factory(() => {
+    var begun = memory
+    begun.slots[slot].serial = Field { bits: serial, inverse: ~serial }
+    put_board("a", begun)
+
+    before = (bytes_of("a"), bytes_of("r"))
+    for command in [
+      program("a", serial, 1),
+      program("a", 5000, 1),
+      "recover r a",
+      recalibrate("a", 1),
+    ] {
+      expect run_command(command) == stopped(3, begun_elsewhere)
+      expect (bytes_of("a"), bytes_of("r")) == before
+    }
   })
 }
 

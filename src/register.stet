@@ -85,6 +85,11 @@ spec fn is_consistent(entry: Entry, memory: Memory) -> Bool {
     and (if known_identity(entry) is some(known) { could_have_presented(memory, known) })
 }
 
+// Whether any slot, whatever its marks, has eight bytes of serial number and their exact inverse.
+pub spec fn holds_whole_serial(memory: Memory) -> Bool {
+  any slot in memory.slots { slot.serial.inverse == ~slot.serial.bits }
+}
+
 // Whether the board is in the register, and may be worked on.
 pub spec fn is_recoverable(register: Register, board: Image) -> Bool {
   register.entries.get(board.chip) is some(entry) and is_consistent(entry, board.memory)

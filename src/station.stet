@@ -8,7 +8,8 @@ import ./layout { ChipId, Image }
 import ./memory { Calibration, Memory, Record }
 import ./plan { Decision }
 import ./register {
-  Refusal, Register, Request, Verdict, accounts_for, is_recoverable, stays_recoverable,
+  Refusal, Register, Request, Verdict, accounts_for, holds_whole_serial, is_recoverable,
+  stays_recoverable,
 }
 import ./register_file
 
@@ -77,6 +78,11 @@ fn finish(register_path: Path, edit held: Board, record: Record, request: Reques
   // Nor is any set before the bits that the plan builds on are on the disk.
   claim before Board.burn(_, _) { Board.settle returned _ }
 
+  // A board that holds a whole serial number gets no bit from a register that didn't list it.
+  claim before Board.burn(_, _) {
+    not holds_whole_serial(old held.image.memory) or was_listed(old held.image.chip)
+  }
+
   // A board that passed `verify` when its intention was saved is rejected only if that's allowed.
   claim before Board.burn(_, target) {
     not target.is_rejected or not was_good(old held.image) or request is :recover(true)
@@ -131,6 +137,10 @@ spec fn keeps_what_was_read(saved: Register, chip: ChipId) -> Bool {
     }
 }
 
+spec fn was_listed(chip: ChipId) -> Bool {
+  last register_file.decode(_) returned some(was) and was.entries.has(chip)
+}
+
 // Whether the board passes `verify`, by the register that was last read from the file.
 spec fn was_good(image: Image) -> Bool {
   last register_file.decode(_) returned some(was) and was.verdict(image) is :good(_)
@@ -152,6 +162,11 @@ fn save_intention(register_path: Path, image: Image, record: Record, request: Re
     plan.decide(image.memory, record) is not :reject
       or not was_good(image)
       or request is :recover(true)
+  }
+
+  // Nor one that would have a later run burn another register's board.
+  claim before register_file.encode(_) {
+    not holds_whole_serial(image.memory) or was_listed(image.chip)
   }
 
   // The register that's saved has this very record for the chip, unless the board is rejected, and
