@@ -12,10 +12,11 @@ The spec is silent on these. Each has been decided as it says here.
   for a third save on each board, but no check of the bits can tell two exact copies apart.
 - **Must a restored backup or a copy of the register be noticed?** It isn't, so it gives out again
   any serial number that it doesn't have. Noticing would take a counter that's kept somewhere else.
-- **Should a half-written board that isn't in the register be refused?** No, its bits count as stray
-  ones. So a board that was killed under one register, even during a recalibration, can get a new
-  serial number from another, and then the first can't recover it. The alternative is to refuse any
-  unknown board that has a whole serial number in a slot.
+- **Should a register that lists a board refuse it for holding another whole serial number?** Only
+  if the board presents that number. A board that's killed before its serial number is whole can
+  come to be in two registers. If one finishes it, and is killed while recalibrating it, the other
+  can still renumber it. The alternative is to refuse such a board, which would also shut out those
+  that have been renumbered already.
 - **Does a command follow the board or its file's name?** The board. If its file is renamed and
   another takes the name, `program`, or a `verify` that's waiting, reports on the board that left.
   The alternative is to stop with exit 4, or to print the chip ID in each answer.
@@ -32,6 +33,7 @@ The spec is silent on these. Each has been decided as it says here.
    shows that, and after a kill, recovering the board makes the two agree.
 7. `program` never changes the calibration that the register has for a board.
 8. A board that passes `verify` is never rejected unless `--allow-reject` was given.
+9. A board that holds a whole serial number gets no bit from a register that doesn't list it.
 
 ## Other rules
 - The newer calibration is whichever `recover` was given last, even if the board has had it before.
@@ -43,7 +45,8 @@ The spec is silent on these. Each has been decided as it says here.
   identity until the spare is finished.
 - A finished board that has since gained a stray bit fails `verify`, and `recover` treats it like a
   half-written one.
-- A board that has an identity or a reject mark, but isn't in the register, is refused untouched.
+- A board that has a reject mark, but isn't in the register, is refused untouched.
+- `verify` calls a board that was begun under another register unfit, with exit 1.
 - A board is refused if it lacks bits that the register knows its chip has, or presents another
   serial number than its entry's. The known bits are those of the identity that it was last
   finished with, and the cancel marks of the slots before that one. For a rejected board, they're

@@ -71,6 +71,11 @@ Serial numbers are unique within one register, and boards are told apart by thei
 copy of the register, or an old backup, can issue a number again, and a copy of a board's file
 counts as the same board.
 
+A board that isn't in the register is refused if any slot, even a cancelled one, holds a whole serial
+number: eight bytes followed by their exact inverse. Any other bits on it count as stray. So a board
+that was killed before its first 64 bits were set, or whose only serial number has gained a stray
+bit, can still get a new one from another register.
+
 ## A board's file
 It has 153 bytes, and its numbers are big-endian.
 
@@ -108,10 +113,12 @@ These hold for any bits on a board, and for any subset of a step's bits that a k
   the record that `program` was given, or for `recover` the saved one, with any newer calibration.
 - `program` never changes the calibration that the register has for a board.
 - A board that passes `verify` is never rejected unless `--allow-reject` was given.
+- A board that holds a whole serial number gets no bit from a register that doesn't list it, and
+  isn't added to one. No step, and no kill, leaves such a board without a whole serial number.
 - A save keeps every other chip's entry, and the register's file reads back as it was written.
 - An entry becomes programmed or rejected only if the bits that were read back show that, and a
   rejection is final. Once a board has the reject mark, no intention changes its entry's record.
-- The register refuses a new board just if it has an identity or a reject mark, or the serial number
+- The register refuses a new board just if it has a whole serial number or a reject mark, or the serial number
   has been given out. It refuses a board that it knows if another serial number is asked for or
   presented, or the board lacks bits that its chip was last finished with (NOTES.md says which).
   That holds in any slot, and no number of interrupted runs makes it forget those bits. Its only

@@ -328,28 +328,30 @@ test "the list has every board, in the order that they first came" with scenario
   })
 }
 
+const begun_elsewhere = "this board isn't in the register, and was begun under another register"
+
 table Refused | command: Str           | message: Str {
   taken       | "b --serial 1001"      | "that serial number belongs to chip 0000000000000061"
   renumbered  | "a --serial 1002"      | "this board was given serial 1001"
   twin        | "a-twin --serial 1001" | "this board's bits contradict the register's entry for its chip"
-  foreign     | "c --serial 7"         | "this board has an identity or a reject mark, but isn't in the register"
+  finished    | "c --serial 7"         | begun_elsewhere
+  foreign     | "d --serial 7"         | "this board has an identity or a reject mark, but isn't in the register"
 }
 
 test "a refusal changes no board and no register" (refused: Refused) with scenarios {
   in_factory(() => {
     put_board("a-twin")
     put_board("c", memory_of([Slot.finished(record_of(7, 1))]))
+    put_board("d", Memory { is_rejected: true })
     expect run_command(program("a", 1001, 1)).exit_code == 0
 
-    files = ["r", "a", "a-twin", "b", "c"]
+    files = ["r", "a", "a-twin", "b", "c", "d"]
     before = files.map(name => bytes_of(name))
     expect run_command("program r {refused.command} --calibration 0000000000000001")
       == stopped(3, refused.message)
     expect files.map(name => bytes_of(name)) == before
   })
 }
-
-const begun_elsewhere = "this board isn't in the register, and was begun under another register"
 
 test "a board that's killed in a recalibration gets no serial number from a second register"
     with scenarios {
@@ -387,6 +389,30 @@ test "an unknown board with a whole serial number in any slot is refused, whatev
       expect run_command(command) == stopped(3, begun_elsewhere)
       expect (bytes_of("a"), bytes_of("r")) == before
     }
+  })
+}
+
+test "on an unknown board, bits that aren't a whole serial number count as stray" with scenarios {
+  in_factory(() => {
+    (serial, calibration) = each(
+      (Field { bits: 1002, inverse: ~1002 ^ 1 }, Field {}),  // One bit is missing.
+      (Field { bits: 1003, inverse: ~1002 }, Field {}),      // One is stray.
+      (Field {}, Field.of(2)),
+    )
+
+    put_board("a", memory_of([Slot { serial, calibration, is_marked_valid: true }]))
+    expect run_command(program("a", 5000, 1))
+      == printed("cancel slot 1, use slot 2: serial 5000, calibration 0000000000000001")
+  })
+}
+
+test "a board that's in the register may hold an older serial number in a cancelled slot"
+    with scenarios {
+  in_factory(() => {
+    expect run_command("{program("a", 5000, 1)} --kill-after 0").exit_code == 137
+    older = Slot { ..Slot.finished(record_of(1002, 1)), is_cancelled: true }
+    put_board("a", memory_of([older, Slot.finished(record_of(5000, 1))]))
+    expect run_command("recover r a").exit_code == 0 and run_command("verify r a").exit_code == 0
   })
 }
 

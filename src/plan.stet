@@ -1,6 +1,8 @@
 // Decides what to do with a board, from nothing but its bits and the record that it should hold.
 // So a run after a kill follows the same code as a first run.
-import ./memory { Identity, Memory, Record, Slot, SlotIndex, covering_is_transitive, slot_count }
+import ./memory {
+  Field, Identity, Memory, Record, Slot, SlotIndex, covering_is_transitive, slot_count,
+}
 
 pub type Decision =
   | keep(SlotIndex)                                  // The board presents the record already.
@@ -156,5 +158,26 @@ pub proof fn kill_never_presents_a_wrong_record(memory: Memory, record: Record, 
       prove every index in 0..shown.slot { memory.slots[index].is_cancelled }
       prove memory.identity() == shown
     }
+  }
+}
+
+// So once a board has a whole serial number, other registers refuse it wherever it's killed.
+pub proof fn kill_never_spoils_a_whole_serial(
+  memory: Memory,
+  record: Record,
+  torn: Memory,
+  index: SlotIndex,
+) {
+  require is_torn_step(memory, record, torn), memory.slots[index].serial.number() is not none
+
+  claim torn.slots[index].serial == memory.slots[index].serial
+
+  if next_step(memory, record) is some(next) {
+    was = memory.slots[index].serial
+    prove next.slots[index].serial == was
+      or next.slots[index].serial == Field.of(u64(record.serial))
+    prove next.slots[index].serial.covers(was)
+    prove next.slots[index].serial == was
+    prove torn.slots[index].serial.covers(was) and was.covers(torn.slots[index].serial)
   }
 }

@@ -58,8 +58,9 @@ pub type Refusal =
   | other_calibration(Calibration)  // And this one, which `program` can't change.
   | no_spare                        // A good board would have to be rejected.
   | no_intention
-  | foreign       // The board was finished or rejected under some other register.
-  | contradicted  // The board can't be the one that its entry describes.
+  | begun_elsewhere  // The board has a serial number from some other register.
+  | foreign          // It has none, but was rejected under one.
+  | contradicted     // The board can't be the one that its entry describes.
 
 pub type Verdict = good(Identity) | unregistered | pending | rejected | contradicted
 
@@ -181,8 +182,15 @@ fn Register.refusal(self, board: Image, record: Record, request: Request) -> Ref
     return if would_spoil and not allow_reject { :no_spare } else { none }
   }
 
-  if board.memory.is_rejected or board.memory.identity() is not none { return :foreign }
+  if board.memory.has_serial() { return :begun_elsewhere }
+  if board.memory.is_rejected { return :foreign }
   :serial_taken(try @owners.get(record.serial))
+}
+
+// Returns the record that the board was last meant to hold.
+pub fn Register.intention_for(self, board: Image) -> Record {
+  if @entries.get(board.chip) is some(entry) { return entry.record }
+  fail if board.memory.has_serial() { Refusal.begun_elsewhere } else { Refusal.no_intention }
 }
 
 // Notes that the board should hold this record. A rejected board keeps the record that it has.
@@ -213,7 +221,7 @@ pub fn Register.intend(edit self, board: Image, record: Record, request: Request
         and is_permitted(old self, board, record, request)
     } else {
       not board.memory.is_rejected
-        and board.memory.identity() is none
+        and not holds_whole_serial(board.memory)
         and not (old @owners).has(record.serial)
     }
 

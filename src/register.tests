@@ -55,8 +55,8 @@ test "program can't change a calibration, even of a board that has no bit yet" {
 
 test "a board from another register is refused" {
   var register = Register.new()
-  board = each(board_of(1, [Slot.finished(first)]), rejected_board(1))
-  expect register.intend(board, first) fails :foreign
+  expect register.intend(board_of(1, [Slot.finished(first)]), first) fails :begun_elsewhere
+  expect register.intend(rejected_board(1), first) fails :foreign
 }
 
 test "a board that presents another serial number than its entry's is refused" {

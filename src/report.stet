@@ -74,6 +74,7 @@ pub fn refusal_text(refusal: Refusal) -> Text {
         + "To reject it, add --allow-reject"
     }
     :no_intention => "this board isn't in the register"
+    :begun_elsewhere => "this board isn't in the register, and was begun under another register"
     :foreign => "this board has an identity or a reject mark, but isn't in the register"
     :contradicted => "this board's bits contradict the register's entry for its chip"
   }

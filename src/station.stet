@@ -8,8 +8,7 @@ import ./layout { ChipId, Image }
 import ./memory { Calibration, Memory, Record }
 import ./plan { Decision }
 import ./register {
-  Refusal, Register, Request, Verdict, accounts_for, holds_whole_serial, is_recoverable,
-  stays_recoverable,
+  Register, Request, Verdict, accounts_for, holds_whole_serial, is_recoverable, stays_recoverable,
 }
 import ./register_file
 
@@ -50,8 +49,7 @@ pub fn recover(
   }
 
   var held = board.open(board_path, programmer)
-  register = register_file.load(register_path)
-  intended = register.entries.get(held.image.chip)?.record else fail Refusal.no_intention
+  intended = register_file.load(register_path).intention_for(held.image)
   record = Record { ..intended, calibration: newer else intended.calibration }
   finish(register_path, edit held, record, :recover(allow_reject))
 }
