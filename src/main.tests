@@ -784,6 +784,31 @@ test "whatever board is swapped in, during any step, it gets no bit and nothing 
   })
 }
 
+test "verify doesn't say good of a blank board that has taken the name while it waited"
+    with scenarios {
+  in_factory(() => {
+    (programmed, verified, _) = tasks.all(
+      () => run_command("{program("a", 1003, 1)} --pulse 20ms"),
+      () => {
+        _ = tasks.sleep(500ms)
+        run_command("verify r a")
+      },
+      () => {
+        _ = tasks.sleep(1s)
+        main_host().run_function(() => {
+          io.rename("a", "left")
+          io.rename("b", "a")
+        })
+      },
+    )
+
+    expect verified == stopped(4, `"a" no longer leads to the board that was read`)
+    expect programmed == verified and memory_in("a") == Memory {}
+    expect run_command("verify r left")
+      == printed("good: serial 1003, calibration 0000000000000001")
+  })
+}
+
 // One run of the station, with a calibration from a few that overlap in every way.
 type Attempt { verb: Verb, calibration: u8, kill_after: KillPoint? } where calibration <= 3
 
