@@ -80,7 +80,23 @@ fn announce(outcome: Outcome) -> Exit {
   if outcome.decision is :reject { :unfit } else { :done }
 }
 
+spec fn board_file(command: Command) -> cli.File? {
+  match command {
+    :show(file) | :verify(_, file) | :program(_, file, _) | :recover(_, file, _) => file
+    :blank(_) | :init(_) | :list(_) => none
+  }
+}
+
 fn run(command: Command) -> Exit {
+  // An answer about a board, even a refusal, is about the one that its name has just led to.
+  claim before Console.print(_) {
+    if board_file(command) is some(file) { station.was_just_found_at(file.path()) }
+  }
+
+  claim if fails Refusal(_) and board_file(command) is some(file) {
+    station.was_just_found_at(file.path())
+  }
+
   // The station is given what the command line says.
   claim before station.program(_, _, record, _) {
     command is :program(_, _, options)

@@ -809,6 +809,79 @@ test "verify doesn't say good of a blank board that has taken the name while it 
   })
 }
 
+// Each kind of answer about board a, once it's finished in slot 4 with calibration 4.
+table Question | command: Str                                 | exit_code: Int {
+  show         | "show a"                                     | 0
+  good         | "verify r a"                                 | 0
+  unfit        | "verify empty a"                             | 1
+  keep         | "program r a --serial 1001 --calibration 0000000000000004" | 0
+  other_serial | "program r a --serial 1002 --calibration 0000000000000004" | 3
+  resume       | "recover r a"                                | 0
+  reject       | "recover r a --calibration 0000000000000005 --allow-reject" | 1
+  no_spare     | "recover r a --calibration 0000000000000005" | 3
+  unknown      | "recover empty a"                            | 3
+}
+
+// What takes the name a, once its board has been renamed.
+type Successor = nothing | other_chip | blank_copy | damaged_copy | other_file | link_to_board
+
+// Runs a command that has to wait for board a, which is changed meanwhile.
+fn change_while_waiting(command: Str, change: fn()) -> CommandResult {
+  (_, ended) = tasks.all(
+    () => main_host().run_function(() => {
+      _lock = io.lock("a")
+      _ = tasks.sleep(2s)
+      change()
+    }),
+    () => {
+      _ = tasks.sleep(1s)
+      run_command(command)
+    },
+  )
+
+  ended
+}
+
+test "a command answers only if its board's name still leads to the board" with scenarios {
+  in_factory(() => {
+    question = each(Question.all)
+    successor = each(Successor.all)
+    expect run_command("init empty").exit_code == 0
+    finish_in(4)
+
+    ended = change_while_waiting(question.command, () => {
+      var damaged = memory_in("a")
+      damaged.slots[3].serial.bits |= 2
+      io.rename("a", "left")
+      match successor {
+        :nothing => {}
+        :other_chip => {
+          put_board("b", memory_in("left"))
+          io.rename("b", "a")
+        }
+        :blank_copy => put_board("a")
+        :damaged_copy => put_board("a", damaged)
+        :other_file => write_file("a", "hello")
+        :link_to_board => file_details.make_symlink("left", "a")
+      }
+    })
+
+    match successor {
+      :link_to_board => expect ended.exit_code == question.exit_code
+      :nothing => expect ended == stopped(4, `"a" was renamed or removed after it was opened`)
+      else => expect ended == stopped(4, `"a" no longer leads to the board that was read`)
+    }
+
+    // The register has whatever was done to the board that left.
+    expect run_command("verify r left")
+      == if question is :reject {
+        printed("unfit: it was rejected", 1)
+      } else {
+        printed("good: serial 1001, calibration 0000000000000004")
+      }
+  })
+}
+
 // One run of the station, with a calibration from a few that overlap in every way.
 type Attempt { verb: Verb, calibration: u8, kill_after: KillPoint? } where calibration <= 3
 

@@ -121,6 +121,20 @@ fn finish(register_path: Path, edit held: Board, record: Record, request: Reques
   Outcome { decision, record }
 }
 
+// The latest read by name was of this one, and came after every wait for a board or the register.
+// It showed the chip that was opened, with just the bits that were inspected or confirmed.
+pub spec fn was_just_found_at(board_path: Path) -> Bool {
+  last io.read(path, _) returned bytes
+    and path == board_path
+    and layout.decode(bytes) is some(found)
+    and (after board.inspect(_) returned inspected { io.read called and inspected.image == found })
+    and (after board.open(_, _) returned opened {
+      io.read called and opened.image.chip == found.chip
+    })
+    and (after save_result(_, image) returned _ { io.read called and image == found })
+    and (after save_intention failed _ { io.read called })
+}
+
 spec fn is_last_saved_in(register_path: Path) -> Bool {
   last io.update(path, _, _, _) returned _ and path == register_path
 }
