@@ -17,9 +17,6 @@ The spec is silent on these. Each has been decided as it says here.
   come to be in two registers. If one finishes it, and is killed while recalibrating it, the other
   can still renumber it. The alternative is to refuse such a board, which would also shut out those
   that have been renumbered already.
-- **Does a command follow the board or its file's name?** The board. If its file is renamed and
-  another takes the name, `program`, or a `verify` that's waiting, reports on the board that left.
-  The alternative is to stop with exit 4, or to print the chip ID in each answer.
 
 ## Rules that must always hold
 1. The station never needs a set bit to be cleared, and never clears one.
@@ -53,6 +50,8 @@ The spec is silent on these. Each has been decided as it says here.
   just the reject mark, and for one that has never been finished there are none.
 - A station stops with exit 4, before its next bit, if the board's file turns into another chip's or
   loses a bit that it had when the step began.
+- The last look at a board's name comes before a refusal too, which then gives way to exit 4. An
+  exact copy of the board passes that look, and a file with its chip ID and other bits doesn't.
 - A rejection is final once the board has the reject mark. Later commands don't change the serial
   number or the calibration in its entry.
 - A station that's killed before it has saved its intention has changed nothing, so the command has

@@ -59,9 +59,14 @@ takes 129. Or slow each bit with `--pulse 50ms`, and kill it yourself.
 | 1 | The board is rejected, or didn't pass `verify`. |
 | 2 | The command line is wrong. |
 | 3 | Refused, as when the serial number is another board's. |
-| 4 | A file is missing, is damaged or couldn't be written. Mend that, and repeat the command. |
+| 4 | A file is missing, is damaged, was swapped or couldn't be written. Mend that, and repeat the command. |
 | 101 | The output couldn't be written, though the work may be done, or the station has a bug. |
 | 137 | `--kill-after` ended it. |
+
+Just before `program`, `recover`, `verify` or `show` answers, it looks at the board's name again. If
+that's gone, or leads to another board, it prints no answer, and exits with 4. The register has
+whatever was done to the board that left, so verify or recover that under its new name. A swap after
+this last look can't be seen.
 
 Several stations may share a register, and take turns at it and at each board by file locks. Each
 change rewrites the register, so with 500,000 boards in it (24 MB), the next takes about 0.2 s and
@@ -127,6 +132,11 @@ These hold for any bits on a board, and for any subset of a step's bits that a k
 - Once the intention is saved, no kill leaves a board that the register will refuse to recover.
 - `verify`'s comparison passes exactly the boards that present what a programmed entry says. It asks
   for a recovery just if the entry is pending and the register would accept the board.
+
+**The answer**
+- `program`, `recover`, `verify` and `show` answer or refuse only if, after all their work, they
+  have read the board by its name again, and found the same chip. They answer only if it also had
+  just the bits that they inspected or confirmed.
 
 **Where the proofs stop.** They start from the command line once it's parsed, and end at the calls
 that read, write and sync a file. They take it that a file holds what was written, that nothing but

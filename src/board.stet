@@ -19,7 +19,12 @@ pub type Board {
 // A board that no station can write to until this is dropped.
 pub type Inspected { file: io.File, pub readonly image: Image }
 
-pub type Fault = not_a_board(name: Text) | swapped(name: Text) | wrong_read_back(name: Text)
+pub type Fault =
+  | not_a_board(name: Text)
+  | swapped(name: Text)
+  | wrong_read_back(name: Text)
+  | gone(name: Text)
+  | replaced(name: Text)
 
 pub Fault is Shown {
   fn text(self) -> LogLine {
@@ -27,6 +32,8 @@ pub Fault is Shown {
       :not_a_board(name) => "{name} isn't a board"
       :swapped(name) => "{name} is no longer the board that was being programmed"
       :wrong_read_back(name) => "{name} doesn't read back as it was written"
+      :gone(name) => "{name} was renamed or removed after it was opened"
+      :replaced(name) => "{name} no longer leads to the board that was read"
     }
   }
 }
@@ -58,6 +65,17 @@ pub fn open(path: Path, programmer: Programmer = Programmer {}) -> Board {
   file.lock()
   image = read_image(file)
   Board { file, programmer, image }
+}
+
+// An open file follows its board through a rename, so this looks the name up again. Call it with
+// the board still locked, or another station's bits could make it seem to be another.
+pub fn check_name(path: Path, known: Image) {
+  stat = io.stat(path) else fail Fault.gone(path.display())
+
+  // The size comes first, since reading a named pipe would wait.
+  if stat.size != image_size or layout.decode(io.read(path, image_size)) != known {
+    fail Fault.replaced(path.display())
+  }
 }
 
 // Makes sure that the bits that read as set are on the disk, before anything relies on them. A sync

@@ -112,7 +112,7 @@ fn run(command: Command) -> Exit {
 
   match command {
     :blank(file) => Console.print("chip: {report.chip_text(board.create(file.path()))}")
-    :show(file) => Console.print(report.board_text(board.inspect(file.path()).image))
+    :show(file) => Console.print(report.board_text(station.show(file.path())))
     :init(file) => register_file.create(file.path())
     :list(file) => Console.print(report.register_text(register_file.load(file.path())))
     :program(register, file, options) => {

@@ -651,6 +651,7 @@ table Rework  | command: Str {
   repeat      | "program r a --serial 1 --calibration 0000000000000001"
   reprogram   | "program r a --serial 1 --calibration 0000000000000003"
   inspect     | "verify r a"
+  read        | "show a"
 }
 
 test "a recalibration waits for any other work on its board, and isn't undone by it"
@@ -658,7 +659,7 @@ test "a recalibration waits for any other work on its board, and isn't undone by
   set_time_limit(120s)
   in_factory(() => {
     expect run_command("{program("a", 1, 1)}{each("", " --kill-after 127")}").stderr == ""
-    rework = each(Rework.resume, :overrule, :repeat, :reprogram, :inspect)
+    rework = each(Rework.resume, :overrule, :repeat, :reprogram, :inspect, :read)
     check_concurrent(rework.command, Rework.recalibrate.command)
   })
 }

@@ -8,7 +8,8 @@ import ./layout { ChipId, Image }
 import ./memory { Calibration, Memory, Record }
 import ./plan { Decision }
 import ./register {
-  Register, Request, Verdict, accounts_for, holds_whole_serial, is_recoverable, stays_recoverable,
+  Refusal, Register, Request, Verdict, accounts_for, holds_whole_serial, is_recoverable,
+  stays_recoverable,
 }
 import ./register_file
 
@@ -26,7 +27,13 @@ pub fn program(
   claim before register_file.encode(saved) { keeps_calibrations(saved) }
 
   var held = board.open(board_path, programmer)
-  finish(register_path, edit held, record, :program)
+  outcome = finish(register_path, edit held, record, :program) catch Refusal(refusal) {
+    board.check_name(board_path, held.image)
+    fail refusal
+  }
+
+  board.check_name(board_path, held.image)
+  outcome
 }
 
 // Finishes the saved intention, with the newer calibration in place of its own if there is one.
@@ -49,9 +56,17 @@ pub fn recover(
   }
 
   var held = board.open(board_path, programmer)
-  intended = register_file.load(register_path).intention_for(held.image)
-  record = Record { ..intended, calibration: newer else intended.calibration }
-  finish(register_path, edit held, record, :recover(allow_reject))
+  outcome = {
+    intended = register_file.load(register_path).intention_for(held.image)
+    record = Record { ..intended, calibration: newer else intended.calibration }
+    finish(register_path, edit held, record, :recover(allow_reject))
+  } catch Refusal(refusal) {
+    board.check_name(board_path, held.image)
+    fail refusal
+  }
+
+  board.check_name(board_path, held.image)
+  outcome
 }
 
 pub fn verify(register_path: Path, board_path: Path) -> Verdict {
@@ -62,7 +77,19 @@ pub fn verify(register_path: Path, board_path: Path) -> Verdict {
   }
 
   inspected = board.inspect(board_path)
-  register_file.load(register_path).verdict(inspected.image)
+  verdict = register_file.load(register_path).verdict(inspected.image)
+  board.check_name(board_path, inspected.image)
+  verdict
+}
+
+pub fn show(board_path: Path) -> Image {
+  claim if succeeds {
+    any board.inspect(_) returned seen { result == seen.image }
+  }
+
+  inspected = board.inspect(board_path)
+  board.check_name(board_path, inspected.image)
+  inspected.image
 }
 
 fn finish(register_path: Path, edit held: Board, record: Record, request: Request) -> Outcome {

@@ -43,6 +43,17 @@ expect_exit 137 wait "$station"
 expect_exit 0 "$PROGRAM" recover register b.otp
 expect_text out 'complete slot 1: serial 1002, calibration 01f4ffe20a8c0000'
 
+# A real rename, after verify has read the board. The register is a pipe, which holds it there.
+expect_exit 0 "$PROGRAM" blank c.otp
+mkfifo pipe
+"$PROGRAM" verify pipe b.otp > verify.out 2> verify.err &
+station=$!
+{ mv b.otp left.otp; mv c.otp b.otp; cat register; } > pipe
+expect_exit 4 wait "$station"
+expect_text verify.err 'no longer leads to the board that was read'
+[ ! -s verify.out ]
+expect_exit 0 "$PROGRAM" verify register left.otp
+
 # Sixteen stations at once, with two boards for each serial number.
 for n in $(seq 16); do
   expect_exit 0 "$PROGRAM" blank "race$n.otp"
