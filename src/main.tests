@@ -416,6 +416,44 @@ test "a board that's in the register may hold an older serial number in a cancel
   })
 }
 
+test "a board with one usable slot survives each slip, until it's rejected on purpose"
+    with scenarios {
+  in_factory(() => {
+    cancelled = List.filled(33, u8(0)) + [1]
+    write_file("a", concat([
+      "SCOOTOTPAAAAAAAA",
+      cancelled,
+      cancelled,
+      cancelled,
+      List.filled(35, u8(0)),
+    ]))
+    write_file("b", concat([
+      "SCOOTOTPBBBBBBBB",
+      "éééé<V<V<V<V",
+      cancelled[16..],
+      List.filled(103, u8(0)),
+    ]))
+    older: u64 = 0x01f4ffe20a8c0000
+    newer: u64 = 0x0208ffe20a8c0000
+
+    expect run_command(program("a", 1001, older))
+      == printed("complete slot 4: serial 1001, calibration 01f4ffe20a8c0000")
+    for (command, hint) in [
+      (program("a", 1001, newer), "01f4ffe20a8c0000"),
+      (recalibrate("a", newer), "--allow-reject"),
+      (program("b", 5000, older), "another register"),
+    ] {
+      refused = run_command(command)
+      expect refused.exit_code == 3 and refused.stdout == "" and refused.stderr.contains(hint)
+    }
+
+    expect run_command("verify r a") == printed("good: serial 1001, calibration 01f4ffe20a8c0000")
+    expect run_command("{recalibrate("a", newer)} --allow-reject")
+      == printed("reject the board: it can't take serial 1001, calibration 0208ffe20a8c0000", 1)
+    expect rows() == ["1001,4141414141414141,0208ffe20a8c0000,rejected,"]
+  })
+}
+
 test "an earlier copy of a board is refused, and verify doesn't ask for it to be recovered"
     with scenarios {
   in_factory(() => {
