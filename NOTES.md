@@ -1,17 +1,7 @@
 # Notes
 
 ## Open questions
-The spec is silent on these. Each has been decided as it says here.
-- **May a rejected board's serial number go to its replacement?** No. A serial number stays with the
-  first board that it was meant for, even if no bit of it was ever written.
-- **Is a slot spoiled by a stray validity mark over an unfinished record?** No. The record can still
-  be completed correctly, and isn't presented until it's whole, so no spare is spent on it.
-- **Can two boards have the same chip ID?** It's taken that they can't. If a board's file is copied
-  while it's blank, and the first is killed before it's confirmed, the copy gets the same serial
-  number, and both can pass `verify`. Saving progress before the validity mark would narrow that,
-  for a third save on each board, but no check of the bits can tell two exact copies apart.
-- **Must a restored backup or a copy of the register be noticed?** It isn't, so it gives out again
-  any serial number that it doesn't have. Noticing would take a counter that's kept somewhere else.
+The spec and the owner are silent on this. It has been decided as it says here.
 - **Should a register that lists a board refuse it for holding another whole serial number?** Only
   if the board presents that number. A board that's killed before its serial number is whole can
   come to be in two registers. If one finishes it, and is killed while recalibrating it, the other
@@ -33,6 +23,12 @@ The spec is silent on these. Each has been decided as it says here.
 9. A board that holds a whole serial number gets no bit from a register that doesn't list it.
 
 ## Other rules
+- A serial number stays with the first board that it was meant for, even if that board is rejected,
+  or no bit of it was ever written.
+- A stray validity mark over an unfinished record costs no spare, since the record can still be
+  completed correctly.
+- Chip IDs are taken to be unique. If a board's file is copied while it's blank, and the first is
+  killed before it's confirmed, the copy gets the same serial number, and both can pass `verify`.
 - The newer calibration is whichever `recover` was given last, even if the board has had it before.
 - If `program` has the wrong serial number for a board, or the board contradicts its entry, the
   refusal says that and not the calibration, since `recover` wouldn't be the remedy.

@@ -76,10 +76,10 @@ Serial numbers are unique within one register, and boards are told apart by thei
 copy of the register, or an old backup, can issue a number again, and a copy of a board's file
 counts as the same board.
 
-A board that isn't in the register is refused if any slot, even a cancelled one, holds a whole serial
-number: eight bytes followed by their exact inverse. Any other bits on it count as stray. So a board
-that was killed before its first 64 bits were set, or whose only serial number has gained a stray
-bit, can still get a new one from another register.
+A board that isn't in the register is refused if any slot, even a cancelled one, holds a whole
+serial number: eight bytes followed by their exact inverse. Any other bits on it count as stray. So
+a board that was killed before its first 64 bits were set, or whose only serial number has gained a
+stray bit, can still get a new one from another register.
 
 ## A board's file
 It has 153 bytes, and its numbers are big-endian.
@@ -117,18 +117,20 @@ These hold for any bits on a board, and for any subset of a step's bits that a k
 - Nothing is burned until a register that has this very record for this chip has been saved. That's
   the record that `program` was given, or for `recover` the saved one, with any newer calibration.
 - `program` never changes the calibration that the register has for a board.
-- A board that passes `verify` is never rejected unless `--allow-reject` was given.
+- If a board passes `verify` when a command comes to save its intention, then without
+  `--allow-reject` that command neither rejects it, nor saves an intention that no slot can take.
 - A board that holds a whole serial number gets no bit from a register that doesn't list it, and
   isn't added to one. No step, and no kill, leaves such a board without a whole serial number.
 - A save keeps every other chip's entry, and the register's file reads back as it was written.
 - An entry becomes programmed or rejected only if the bits that were read back show that, and a
   rejection is final. Once a board has the reject mark, no intention changes its entry's record.
-- The register refuses a new board just if it has a whole serial number or a reject mark, or the serial number
-  has been given out. It refuses a board that it knows if another serial number is asked for or
-  presented, or the board lacks bits that its chip was last finished with (NOTES.md says which).
-  That holds in any slot, and no number of interrupted runs makes it forget those bits. Its only
-  other refusals are of a `program` with another calibration, for a board that has no reject mark,
-  and of a `recover` that would reject a good board without `--allow-reject`.
+- The register refuses a new board just if it has a whole serial number or a reject mark, or the
+  serial number has been given out.
+- It refuses a board that it knows if another serial number is asked for or presented, or the board
+  lacks bits that its chip was last finished with (NOTES.md says which). That holds in any slot, and
+  no number of interrupted runs makes it forget those bits. Otherwise it refuses a known board just
+  for a `program` with another calibration, if the board has no reject mark, or for a `recover` that
+  would reject a good board without `--allow-reject`.
 - Once the intention is saved, no kill leaves a board that the register will refuse to recover.
 - `verify`'s comparison passes exactly the boards that present what a programmed entry says. It asks
   for a recovery just if the entry is pending and the register would accept the board.
@@ -153,6 +155,8 @@ number is also tested whenever it's read.
   `--kill-after` and `--pulse`, the messages, the exit codes, and that chip IDs are random.
 - That a register with a second hard link is refused, and that symbolic links all reach one
   register.
+- That the last look at a board's name is made with the board still locked, and passes the same
+  board.
 - That the locks keep stations apart. Races are tried on blank, half-written and finished boards.
 - That what's saved survives a power cut, and that recovery runs to its end, where the board and the
   register agree. Simulations try kills, power cuts and failing disks, `program` and `recover` are
