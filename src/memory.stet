@@ -74,7 +74,9 @@ pub fn Memory.covers(self, other: Memory) -> Bool {
     and every index in 0..slot_count { @slots[index].covers(other.slots[index]) }
 }
 
-pub fn Memory.has_serial(self) -> Bool { @slots.any(slot => slot.serial.number() is not none) }
+pub fn Memory.has_whole_serial(self) -> Bool {
+  @slots.any(slot => slot.serial.number() is not none)
+}
 
 // The current slot is the first that isn't cancelled. Those after it are the spares.
 pub fn Memory.current_slot(self) -> SlotIndex? { @slots.find_where(slot => not slot.is_cancelled) }

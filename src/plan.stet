@@ -176,8 +176,6 @@ pub proof fn kill_never_spoils_a_whole_serial(
     was = memory.slots[index].serial
     prove next.slots[index].serial == was
       or next.slots[index].serial == Field.of(u64(record.serial))
-    prove next.slots[index].serial.covers(was)
     prove next.slots[index].serial == was
-    prove torn.slots[index].serial.covers(was) and was.covers(torn.slots[index].serial)
   }
 }

@@ -182,7 +182,7 @@ fn Register.refusal(self, board: Image, record: Record, request: Request) -> Ref
     return if would_spoil and not allow_reject { :no_spare } else { none }
   }
 
-  if board.memory.has_serial() { return :begun_elsewhere }
+  if board.memory.has_whole_serial() { return :begun_elsewhere }
   if board.memory.is_rejected { return :foreign }
   :serial_taken(try @owners.get(record.serial))
 }
@@ -190,7 +190,7 @@ fn Register.refusal(self, board: Image, record: Record, request: Request) -> Ref
 // Returns the record that the board was last meant to hold.
 pub fn Register.intention_for(self, board: Image) -> Record {
   if @entries.get(board.chip) is some(entry) { return entry.record }
-  fail if board.memory.has_serial() { Refusal.begun_elsewhere } else { Refusal.no_intention }
+  fail if board.memory.has_whole_serial() { Refusal.begun_elsewhere } else { Refusal.no_intention }
 }
 
 // Notes that the board should hold this record. A rejected board keeps the record that it has.

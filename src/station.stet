@@ -148,7 +148,7 @@ fn finish(register_path: Path, edit held: Board, record: Record, request: Reques
   Outcome { decision, record }
 }
 
-// The latest read by name was of this one, and came after every wait for a board or the register.
+// The last file to be read by name was `board_path`, after every wait for a board or the register.
 // It showed the chip that was opened, with just the bits that were inspected or confirmed.
 pub spec fn was_just_found_at(board_path: Path) -> Bool {
   last io.read(path, _) returned bytes
@@ -196,14 +196,14 @@ fn save_intention(register_path: Path, image: Image, record: Record, request: Re
   claim if succeeds { io.update returned _ and Register.intend never failed }
   claim before register_file.encode(saved) { keeps_what_was_read(saved, image.chip) }
 
-  // Nor is an intention saved that would have a later run reject a good board.
+  // Unless it's allowed, no intention is saved that would have a later run reject a good board.
   claim before register_file.encode(_) {
     plan.decide(image.memory, record) is not :reject
       or not was_good(image)
       or request is :recover(true)
   }
 
-  // Nor one that would have a later run burn another register's board.
+  // Nor is one saved that would have a later run burn another register's board.
   claim before register_file.encode(_) {
     not holds_whole_serial(image.memory) or was_listed(image.chip)
   }
