@@ -56,5 +56,5 @@ The spec and the owner are silent on this. It has been decided as it says here.
 - Only `init` makes a register, and neither it nor `blank` replaces a file.
 - `program` and `recover` stop with exit 4 while the register has a second hard link, even one that
   a backup made. Symbolic links are fine, and `list` and `verify` still work.
-- An option that's given twice is refused.
+- An option that takes a value is refused if it's given twice. `--allow-reject` may be repeated.
 - A command waits as long as another station has its board or is changing the register.

@@ -46,7 +46,7 @@ data Program {
 
 data Recover {
   calibration: CalibrationDigits?,  // a newer calibration than the one that was intended
-  allow_reject: Flag,               // reject even a good board, if it has no spare for that
+  allow_reject: Bool,               // reject even a good board, if it has no spare for that
   pulse: Duration = 0s,             // how long each bit takes to set
   kill_after: Size?,                // die as if killed, after setting N bits
 }
@@ -55,9 +55,6 @@ data Recover {
 type CalibrationDigits = Text
   where it.size == 16 and it.bytes.all(digit => digit.to_digit(16) is not none),
     "needs 16 hex digits"
-
-// It has an item for each use, since `reject_repeats` lets a Bool be given twice.
-type Flag = List<Bool> where it.size <= 1, "was given twice"
 
 Command is cli.Cli
 Program is cli.Cli { serial as "--serial N", calibration as "--calibration HEX" }
@@ -107,7 +104,7 @@ fn run(command: Command) -> Exit {
   claim before station.recover(_, _, newer, allow_reject, _) {
     command is :recover(_, _, options)
       and newer == options.calibration.map(digits => calibration_of(digits))
-      and allow_reject == (options.allow_reject.size > 0)
+      and allow_reject == options.allow_reject
   }
 
   match command {
@@ -123,10 +120,9 @@ fn run(command: Command) -> Exit {
     }
     :recover(register, file, options) => {
       newer = options.calibration.map(digits => calibration_of(digits))
-      allow_reject = not options.allow_reject.is_empty()
       programmer = Programmer { pulse: options.pulse, kill_after: options.kill_after }
       return announce(
-        station.recover(register.path(), file.path(), newer, allow_reject, programmer)
+        station.recover(register.path(), file.path(), newer, options.allow_reject, programmer)
       )
     }
     :verify(register, file) => {

@@ -275,13 +275,14 @@ test "a killed rejection is finished by a plain recover, or called off by the bo
 test "--allow-reject is recover's alone, and takes no value" with scenarios {
   in_factory(() => {
     finish_in(4)
-    for option in ["--allow-reject=false", "--allow-reject no", "--allow-reject --allow-reject"] {
+    for option in ["--allow-reject=false", "--allow-reject no"] {
       expect run_command("{recalibrate("a", 5)} {option}").exit_code == 2
     }
 
     expect run_command("{program("a", 1001, 5)} --allow-reject").exit_code == 2
     expect run_command("recover r a --allow-reject")
       == printed("keep slot 4: serial 1001, calibration 0000000000000004")
+    expect run_command("{recalibrate("a", 5)} --allow-reject --allow-reject").exit_code == 1
   })
 }
 
