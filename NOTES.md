@@ -1,12 +1,7 @@
 # Notes
 
 ## Open questions
-The spec and the owner are silent on this. It has been decided as it says here.
-- **Should a register that lists a board refuse it for holding another whole serial number?** Only
-  if the board presents that number. A board that's killed before its serial number is whole can
-  come to be in two registers. If one finishes it, and is killed while recalibrating it, the other
-  can still renumber it. The alternative is to refuse such a board, which would also shut out those
-  that have been renumbered already.
+None.
 
 ## Rules that must always hold
 1. The station never needs a set bit to be cleared, and never clears one.
@@ -21,6 +16,12 @@ The spec and the owner are silent on this. It has been decided as it says here.
 7. `program` never changes the calibration that the register has for a board.
 8. A board that passes `verify` is never rejected unless `--allow-reject` was given.
 9. A board that holds a whole serial number gets no bit from a register that doesn't list it.
+10. However stations race or are killed, no number goes to two boards, no board takes two numbers,
+    and no free number is skipped by a draw.
+11. No two lots share a number, and once a register has a lot, a new board gets its number only from
+    an open one.
+12. A lot's unused, pending, programmed and rejected counts add up to its size, and agree with
+    `list`.
 
 ## Other rules
 - A serial number stays with the first board that it was meant for, even if that board is rejected,
@@ -54,7 +55,18 @@ The spec and the owner are silent on this. It has been decided as it says here.
   to be repeated. A plain `recover` refuses a new board, and keeps a known one's earlier
   calibration.
 - Only `init` makes a register, and neither it nor `blank` replaces a file.
-- `program` and `recover` stop with exit 4 while the register has a second hard link, even one that
-  a backup made. Symbolic links are fine, and `list` and `verify` still work.
+- `program`, `recover`, `open-lot` and `close-lot` stop with exit 4 while the register has a second
+  hard link, even one that a backup made. Symbolic links are fine, and `list`, `lots` and `verify`
+  still work.
 - An option that takes a value is refused if it's given twice. `--allow-reject` may be repeated.
 - A command waits as long as another station has its board or is changing the register.
+- A closed lot's name stays in use, so repeating its `open-lot` line is refused.
+- If `open-lot` has both a name that's in use and a range that overlaps, the refusal is for the
+  name. If the range overlaps several lots, it names the one with the lowest numbers.
+- If a new board can't be numbered for several reasons, the refusal gives the first of these: the
+  lot is unknown, the board was begun or rejected elsewhere, the lot is closed, and the lot is used
+  up or the number is taken. A taken number that's in no lot is refused as taken.
+- `program --lot` with an unknown lot is refused as that, even for a board that's in the register.
+- A board whose number is in no lot can still be finished by `--serial` or `recover`, and is in no
+  row of `lots`.
+- A new board that no slot can take still draws a number, and is listed as rejected under it.

@@ -81,6 +81,10 @@ serial number: eight bytes followed by their exact inverse. Any other bits on it
 a board that was killed before its first 64 bits were set, or whose only serial number has gained a
 stray bit, can still get a new one from another register.
 
+Such a board is then in two registers, and a register that lists a board refuses it for holding
+another serial number only while the board presents that number. So if one register finishes the
+board, and is killed while recalibrating it, the other can still renumber it.
+
 ## A board's file
 It has 153 bytes, and its numbers are big-endian.
 
