@@ -32,6 +32,11 @@ pub fn recalibrate(name: Str, calibration: u64) -> Text {
   "recover r {name} --calibration {calibration.hex(16)}"
 }
 
+// The command that opens a lot in the register r.
+pub fn open_lot(name: Str, first: u64, last: u64) -> Text {
+  "open-lot r {name} --first {first} --last {last}"
+}
+
 // The register's rows, without the header.
 pub fn rows() -> List<Text> {
   run_command("list r").stdout.lines()[1..].map(row => Text(row))

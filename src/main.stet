@@ -4,6 +4,7 @@ import codec
 import io
 import system
 import ./board { Programmer }
+import ./lots { LotName }
 import ./memory { Calibration, Record, Serial }
 import ./register { Refusal }
 import ./register_file
@@ -24,7 +25,12 @@ claim never uses files except [
 // Nor can a new command get round the claims of the functions that burn and save.
 claim never uses board.set_bits except [board.Board.burn, board.Board.settle]
 claim never uses board.Board.burn except [station.finish]
-claim never uses register_file.update except [station.save_intention, station.save_result]
+
+claim never uses register_file.update except [
+  station.save_intention,
+  station.save_result,
+  station.open_lot,
+]
 
 // Writes scooter identities to simulated write-once memory.
 type Command =
@@ -32,10 +38,16 @@ type Command =
   | show(board: cli.File)  // print a board's slots and the identity that it presents
   | init(register: cli.File)  // make an empty production register
   | list(register: cli.File)  // print the register as CSV
+  | open_lot(register: cli.File, name: LotName, OpenLot)  // open a lot of serial numbers
   | program(register: cli.File, board: cli.File, Program)  // give a board an identity
   | recover(register: cli.File, board: cli.File, Recover)  // finish a board after a kill
   // check that a board is finished as the register says
   | verify(register: cli.File, board: cli.File)
+
+data OpenLot {
+  first: u64,  // the lot's lowest serial number
+  last: u64,   // its highest
+} where first <= last, "--first is above --last"
 
 data Program {
   serial: u64,                     // the board's serial number
@@ -57,6 +69,7 @@ type CalibrationDigits = Text
     "needs 16 hex digits"
 
 Command is cli.Cli
+OpenLot is cli.Cli { first as "--first N", last as "--last M" }
 Program is cli.Cli { serial as "--serial N", calibration as "--calibration HEX" }
 Recover is cli.Cli { calibration as "--calibration HEX" }
 
@@ -80,7 +93,7 @@ fn announce(outcome: Outcome) -> Exit {
 spec fn board_file(command: Command) -> cli.File? {
   match command {
     :show(file) | :verify(_, file) | :program(_, file, _) | :recover(_, file, _) => file
-    :blank(_) | :init(_) | :list(_) => none
+    :blank(_) | :init(_) | :list(_) | :open_lot(_, _, _) => none
   }
 }
 
@@ -112,6 +125,10 @@ fn run(command: Command) -> Exit {
     :show(file) => Console.print(report.board_text(station.show(file.path())))
     :init(file) => register_file.create(file.path())
     :list(file) => Console.print(report.register_text(register_file.load(file.path())))
+    :open_lot(file, name, range) => {
+      station.open_lot(file.path(), name, range.first, range.last)
+      Console.print("lot {name}: serials {range.first} to {range.last}")
+    }
     :program(register, file, options) => {
       calibration = calibration_of(options.calibration)
       record = Record { serial: Serial(options.serial), calibration }

@@ -1,11 +1,15 @@
 // These tests run the real main on a simulated machine.
+import codec
 import file_details
 import io
 import tasks
 import server/scenarios {
-  CommandResult, check_concurrent, main_host, power_loss, read_file_bytes, run_command, write_file,
+  CommandResult, check_all_or_nothing, check_concurrent, main_host, power_loss, read_file_bytes,
+  run_command, write_file,
 }
-import ./factory { bytes_of, memory_in, printed, program, put_board, recalibrate, rows, stopped }
+import ./factory {
+  bytes_of, memory_in, open_lot, printed, program, put_board, recalibrate, rows, stopped,
+}
 import ./memory { Field, Identity, Memory, Slot, SlotIndex }
 import ./samples { memory_of, record_of }
 
@@ -1004,5 +1008,132 @@ test "any history of kills and calibrations matches a model" (attempts: [Attempt
         expect exit_code == 1 and after[152] == 1 and rows()[0].ends_with("rejected,")
       }
     }
+  })
+}
+
+fn expect_done(commands: [Text]) {
+  for command in commands { expect run_command(command).exit_code == 0 }
+}
+
+// The command is refused with this message, and changes neither the register nor a board.
+fn expect_refused(command: Str, message: Str) {
+  before = (bytes_of("r"), bytes_of("a"), bytes_of("b"))
+  expect run_command(command) == stopped(3, message)
+  expect (bytes_of("r"), bytes_of("a"), bytes_of("b")) == before
+}
+
+test "a lot of any size is opened, and repeating its line changes nothing" with scenarios {
+  in_factory(() => {
+    first: u64 = each(0, 1001)
+    last: u64 = each(first, 1005, u64.max_value())
+    opened = printed("lot W02-a: serials {first} to {last}")
+    expect run_command(open_lot("W02-a", first, last)) == opened
+
+    before = bytes_of("r")
+    expect run_command(open_lot("W02-a", first, last)) == opened and bytes_of("r") == before
+  })
+}
+
+test "a lot's name is used once, and case matters" with scenarios {
+  in_factory(() => {
+    expect_done([open_lot("A", 10, 19), open_lot("a", 20, 29)])
+    (first, last) = each((10, 18), (11, 19), (20, 29), (30, 39))
+    message = "lot A is open already, with serials 10 to 19"
+    expect_refused(open_lot("A", u64(first), u64(last)), message)
+  })
+}
+
+test "a range that shares a number with a lot is refused, and one beside it isn't" with scenarios {
+  in_factory(() => {
+    expect_done([open_lot("high", 30, 39), open_lot("low", 10, 19)])
+    for (first, last, other) in [
+      (0, 10, "low"),
+      (19, 29, "low"),
+      (12, 13, "low"),
+      (10, 19, "low"),
+      (0, 99, "low"),
+      (20, 30, "high"),
+      (39, 39, "high"),
+    ] {
+      message = "that range shares a serial number with lot {other}"
+      expect_refused(open_lot("new", u64(first), u64(last)), message)
+    }
+
+    expect_done([open_lot("x", 20, 29), open_lot("y", 0, 9), open_lot("z", 40, u64.max_value())])
+  })
+}
+
+const malformed_names = ["-a", "-1", "-", "''", "a_b", "a,b", "'a b'", "é", "a.b"]
+
+test "open-lot needs a sound name and a sound range" with scenarios {
+  in_factory(() => {
+    before = bytes_of("r")
+    for name in malformed_names {
+      expect run_command(open_lot(name, 1, 2)).exit_code == 2
+      expect run_command("open-lot r --first 1 --last 2 -- {name}").exit_code == 2
+    }
+
+    expect run_command(open_lot("x".repeat(33), 1, 2)).exit_code == 2
+    for range in [
+      "--first 2 --last 1",
+      "--first 1",
+      "--last 1",
+      "--first -1 --last 1",
+      "--first 0 --last 18446744073709551616",
+      "--first 1 --first 1 --last 2",
+    ] {
+      expect run_command("open-lot r A {range}").exit_code == 2
+    }
+
+    expect bytes_of("r") == before
+    expect_done([open_lot("x".repeat(32), 1, 1), open_lot("7", 2, 2), open_lot("azAZ09--", 3, 3)])
+  })
+}
+
+test "a lot isn't opened in a register that's missing or has a second hard link" with scenarios {
+  in_factory(() => {
+    expect run_command("open-lot typo A --first 1 --last 2")
+      == stopped(4, `"typo": no such file or folder`)
+    _ = link_register(:hard)
+    expect run_command(open_lot("A", 1, 2)).exit_code == 4
+  })
+}
+
+test "whatever fails, a lot is opened whole or not at all" with scenarios {
+  in_factory(() => {
+    expect_done([program("a", 1, 1)])
+    check_all_or_nothing(open_lot("A", 1, 5))
+  })
+}
+
+test "two stations that open lots at once act as if one ran after the other" with scenarios {
+  in_factory(() => {
+    rival = each(open_lot("A", 6, 9), open_lot("B", 5, 9), open_lot("B", 6, 9))
+    check_concurrent(open_lot("A", 1, 5), rival)
+  })
+}
+
+// A register that was saved before there were lots. Board a is programmed as 1, b is pending as 2,
+// and c is rejected as 4.
+const older_register = "53434f4f5452454771d1c268827852abed6601186102186204186366186182fc01a4cd82b4"
+  + "167aed0101c112ac00186282fc01a4cd82b4167aed0201c183e6e0186382fc01a4cd82b4167aed0401c0389e"
+
+fn put_older_register() {
+  write_file("r", codec.from_hex(older_register) else panic("those are hex digits"))
+  put_board("a", memory_of([Slot.finished(record_of(1, 1))]))
+}
+
+test "a register from before there were lots still opens, and can be given one" with scenarios {
+  in_factory(() => {
+    put_older_register()
+    listed: List<Text> = [
+      "1,0000000000000061,0000000000000001,programmed,1",
+      "2,0000000000000062,0000000000000001,pending,",
+      "4,0000000000000063,0000000000000001,rejected,",
+    ]
+
+    expect rows() == listed
+    expect_done([open_lot("A", 1, 5), "verify r a"])
+    expect rows() == listed
   })
 }

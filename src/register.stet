@@ -1,6 +1,7 @@
 // The production register: which serial number each chip was given, and how far it has got.
 import bytes { Bytes }
 import ./layout { ChipId, Image }
+import ./lots { Lot, LotName, Lots }
 import ./memory {
   Calibration, Identity, Memory, Record, Serial, Slot, SlotIndex, record_never_becomes_another,
 }
@@ -14,7 +15,11 @@ pub type Status =
 // `record` is the station's latest intention for the chip.
 pub data Entry { record: Record, status: Status }
 
-pub type Register { pub readonly entries: Map<ChipId, Entry>, owners: Map<Serial, ChipId> }
+pub type Register {
+  pub readonly entries: Map<ChipId, Entry>,
+  owners: Map<Serial, ChipId>,
+  pub readonly lots: Lots = Lots.new(),
+}
   // A serial number has one owner, so no two entries share one.
   claim every chip, entry in @entries { @owners.get(entry.record.serial) == chip }
 
@@ -61,6 +66,8 @@ pub type Refusal =
   | begun_elsewhere  // The board has a serial number from some other register.
   | foreign          // It has none, but was rejected under one.
   | contradicted     // The board can't be the one that its entry describes.
+  | name_in_use(Lot)
+  | overlap(with_lot: LotName)
 
 pub type Verdict = good(Identity) | unregistered | pending | rejected | contradicted
 
@@ -305,6 +312,19 @@ pub fn Register.verdict(self, board: Image) -> Verdict {
     :rejected if entry.matches(board.memory) => :rejected
     else => :contradicted
   }
+}
+
+// Opening a lot that's open already, with the same numbers, changes nothing.
+pub fn Register.open_lot(edit self, name: LotName, first: u64, last: u64) {
+  require first <= last
+
+  lot = Lot { name, first, last }
+  if @lots.named(name) is some(known) {
+    if known == lot { return }
+    fail Refusal.name_in_use(known)
+  }
+
+  if @lots.add(lot) is some(other) { fail Refusal.overlap(other) }
 }
 
 // The board presents no serial number but the one that the register gave it.

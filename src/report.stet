@@ -1,5 +1,6 @@
 // The wording of what the station prints. People count slots from 1.
 import ./layout { ChipId, Image }
+import ./lots { Lot }
 import ./memory { Calibration, Memory, Record, Slot }
 import ./register { Refusal, Register, Verdict }
 import ./station { Outcome }
@@ -29,6 +30,10 @@ pub fn board_text(image: Image) -> Text {
   var text = "chip: {chip_text(image.chip)}\n"
   for index, slot in image.memory.slots { text.add("slot {index + 1}: {slot_text(slot)}\n") }
   text + "identity: {identity_text(image.memory)}"
+}
+
+fn state_text(lot: Lot) -> Str {
+  if lot.is_closed { "closed" } else { "open" }
 }
 
 // The register as CSV, in the order that the boards first came to the station.
@@ -77,6 +82,10 @@ pub fn refusal_text(refusal: Refusal) -> Text {
     :begun_elsewhere => "this board isn't in the register, and was begun under another register"
     :foreign => "this board has an identity or a reject mark, but isn't in the register"
     :contradicted => "this board's bits contradict the register's entry for its chip"
+    :name_in_use(lot) => {
+      "lot {lot.name} is {state_text(lot)} already, with serials {lot.first} to {lot.last}"
+    }
+    :overlap(other) => "that range shares a serial number with lot {other}"
   }
 }
 

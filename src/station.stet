@@ -5,6 +5,7 @@
 import io
 import ./board { Board, Programmer }
 import ./layout { ChipId, Image }
+import ./lots { LotName }
 import ./memory { Calibration, Memory, Record }
 import ./plan { Decision }
 import ./register {
@@ -90,6 +91,12 @@ pub fn show(board_path: Path) -> Image {
   inspected = board.inspect(board_path)
   board.check_name(board_path, inspected.image)
   inspected.image
+}
+
+pub fn open_lot(register_path: Path, name: LotName, first: u64, last: u64) {
+  require first <= last
+
+  register_file.update(register_path, (edit register) => register.open_lot(name, first, last))
 }
 
 fn finish(register_path: Path, edit held: Board, record: Record, request: Request) -> Outcome {
