@@ -30,6 +30,7 @@ claim never uses register_file.update except [
   station.save_intention,
   station.save_result,
   station.open_lot,
+  station.close_lot,
 ]
 
 // Writes scooter identities to simulated write-once memory.
@@ -39,6 +40,7 @@ type Command =
   | init(register: cli.File)  // make an empty production register
   | list(register: cli.File)  // print the register as CSV
   | open_lot(register: cli.File, name: LotName, OpenLot)  // open a lot of serial numbers
+  | close_lot(register: cli.File, name: LotName)  // stop a lot taking new boards, for good
   | program(register: cli.File, board: cli.File, Program)  // give a board an identity
   | recover(register: cli.File, board: cli.File, Recover)  // finish a board after a kill
   // check that a board is finished as the register says
@@ -93,7 +95,7 @@ fn announce(outcome: Outcome) -> Exit {
 spec fn board_file(command: Command) -> cli.File? {
   match command {
     :show(file) | :verify(_, file) | :program(_, file, _) | :recover(_, file, _) => file
-    :blank(_) | :init(_) | :list(_) | :open_lot(_, _, _) => none
+    :blank(_) | :init(_) | :list(_) | :open_lot(_, _, _) | :close_lot(_, _) => none
   }
 }
 
@@ -128,6 +130,10 @@ fn run(command: Command) -> Exit {
     :open_lot(file, name, range) => {
       station.open_lot(file.path(), name, range.first, range.last)
       Console.print("lot {name}: serials {range.first} to {range.last}")
+    }
+    :close_lot(file, name) => {
+      station.close_lot(file.path(), name)
+      Console.print("lot {name}: closed")
     }
     :program(register, file, options) => {
       calibration = calibration_of(options.calibration)

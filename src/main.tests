@@ -1137,3 +1137,75 @@ test "a register from before there were lots still opens, and can be given one" 
     expect rows() == listed
   })
 }
+
+test "once there's a lot, a new board's serial number has to be in one" with scenarios {
+  in_factory(() => {
+    expect_done([open_lot("A", 1001, 1005), open_lot("B", 2001, 2005)])
+    for serial in [0, 1000, 1006, 2000, 2006, 10010] {
+      expect_refused(program("a", u64(serial), 1), "serial {serial} isn't in any lot")
+    }
+
+    expect_done([program("a", each(1001, 1005), 1), program("b", each(2001, 2005), 1)])
+  })
+}
+
+test "a board whose number is in no lot keeps it, and can be finished" with scenarios {
+  in_factory(() => {
+    expect run_command("{program("a", 7, 1)} --kill-after 70").exit_code == 137
+    expect_done([open_lot("A", 1001, 1005)])
+    expect_refused(program("b", 7, 1), Refused.taken.message)
+    expect_done([each(program("a", 7, 1), "recover r a"), recalibrate("a", 2), "verify r a"])
+  })
+}
+
+test "closing a lot may be repeated, and is final" with scenarios {
+  in_factory(() => {
+    expect_done([open_lot("A", 1, 5), open_lot("B", 6, 9)])
+    expect run_command("close-lot r A") == printed("lot A: closed")
+    before = bytes_of("r")
+    expect run_command("close-lot r A") == printed("lot A: closed") and bytes_of("r") == before
+
+    expect_refused(open_lot("A", 1, 5), "lot A is closed already, with serials 1 to 5")
+    expect_refused(open_lot("C", 1, 5), "that range shares a serial number with lot A")
+    expect_refused(program("a", each(1, 5), 1), "lot A is closed, and takes no new board")
+    expect_done([program("a", 6, 1)])
+  })
+}
+
+test "only a lot that was opened can be closed" with scenarios {
+  in_factory(() => {
+    expect_refused("close-lot r a", "there's no lot a")
+    expect_done([open_lot("A", 1, 5)])
+    expect_refused("close-lot r a", "there's no lot a")
+    for name in malformed_names { expect run_command("close-lot r -- {name}").exit_code == 2 }
+  })
+}
+
+test "a closed lot's boards can still be finished, recalibrated, verified and rejected"
+    with scenarios {
+  in_factory(() => {
+    expect_done([open_lot("A", 1, 5)])
+    expect run_command("{program("a", 1, 1)} --kill-after 70").exit_code == 137
+    expect_done(["close-lot r A", each(program("a", 1, 1), "recover r a")])
+    expect_refused(program("b", 1, 1), "lot A is closed, and takes no new board")
+
+    expect_done([recalibrate("a", 2), recalibrate("a", 3), recalibrate("a", 4), "verify r a"])
+    expect run_command("{recalibrate("a", 5)} --allow-reject").exit_code == 1
+    expect rows() == ["1,0000000000000061,0000000000000005,rejected,"]
+  })
+}
+
+test "whatever fails, a lot is closed or is left open" with scenarios {
+  in_factory(() => {
+    expect_done([open_lot("A", 1, 5), program("a", 1, 1)])
+    check_all_or_nothing("close-lot r A")
+  })
+}
+
+test "closing a lot loses no other station's change" with scenarios {
+  in_factory(() => {
+    expect_done([open_lot("A", 1, 5), open_lot("B", 6, 9)])
+    rival = each(program("a", 1, 1), open_lot("A", 1, 5), open_lot("C", 0, 0), "close-lot r B")
+    check_concurrent("close-lot r A", rival)
+  })
+}

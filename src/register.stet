@@ -68,6 +68,9 @@ pub type Refusal =
   | contradicted     // The board can't be the one that its entry describes.
   | name_in_use(Lot)
   | overlap(with_lot: LotName)
+  | unknown_lot(LotName)
+  | closed(LotName)
+  | in_no_lot(Serial)
 
 pub type Verdict = good(Identity) | unregistered | pending | rejected | contradicted
 
@@ -191,7 +194,11 @@ fn Register.refusal(self, board: Image, record: Record, request: Request) -> Ref
 
   if board.memory.has_whole_serial() { return :begun_elsewhere }
   if board.memory.is_rejected { return :foreign }
-  :serial_taken(try @owners.get(record.serial))
+
+  lot = @lots.find(record.serial).map(at => @lots.all[at])
+  if lot is some(holder) and holder.is_closed { return :closed(holder.name) }
+  if @owners.get(record.serial) is some(owner) { return :serial_taken(owner) }
+  if lot is none and not @lots.all.is_empty() { :in_no_lot(record.serial) } else { none }
 }
 
 // Returns the record that the board was last meant to hold.
@@ -325,6 +332,10 @@ pub fn Register.open_lot(edit self, name: LotName, first: u64, last: u64) {
   }
 
   if @lots.add(lot) is some(other) { fail Refusal.overlap(other) }
+}
+
+pub fn Register.close_lot(edit self, name: LotName) {
+  if not @lots.close(name) { fail Refusal.unknown_lot(name) }
 }
 
 // The board presents no serial number but the one that the register gave it.

@@ -86,6 +86,9 @@ pub fn refusal_text(refusal: Refusal) -> Text {
       "lot {lot.name} is {state_text(lot)} already, with serials {lot.first} to {lot.last}"
     }
     :overlap(other) => "that range shares a serial number with lot {other}"
+    :unknown_lot(name) => "there's no lot {name}"
+    :closed(name) => "lot {name} is closed, and takes no new board"
+    :in_no_lot(serial) => "serial {u64(serial)} isn't in any lot"
   }
 }
 

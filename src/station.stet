@@ -99,6 +99,10 @@ pub fn open_lot(register_path: Path, name: LotName, first: u64, last: u64) {
   register_file.update(register_path, (edit register) => register.open_lot(name, first, last))
 }
 
+pub fn close_lot(register_path: Path, name: LotName) {
+  register_file.update(register_path, (edit register) => register.close_lot(name))
+}
+
 fn finish(register_path: Path, edit held: Board, record: Record, request: Request) -> Outcome {
   // No bit is set until the register has accepted this record for this chip, and has been saved.
   claim before Board.burn(burned, _) {
