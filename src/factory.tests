@@ -27,6 +27,11 @@ pub fn program(name: Str, serial: u64, calibration: u64) -> Text {
   "program r {name} --serial {serial} --calibration {calibration.hex(16)}"
 }
 
+// The command that programs a board from one of that register's lots.
+pub fn draw(name: Str, lot: Str, calibration: u64 = 1) -> Text {
+  "program r {name} --lot {lot} --calibration {calibration.hex(16)}"
+}
+
 // The command that gives a board in the register r a newer calibration.
 pub fn recalibrate(name: Str, calibration: u64) -> Text {
   "recover r {name} --calibration {calibration.hex(16)}"

@@ -5,8 +5,8 @@ import io
 import system
 import ./board { Programmer }
 import ./lots { LotName }
-import ./memory { Calibration, Record, Serial }
-import ./register { Refusal }
+import ./memory { Calibration, Serial }
+import ./register { Numbering, Order, Refusal }
 import ./register_file
 import ./report
 import ./station { Outcome }
@@ -52,11 +52,12 @@ data OpenLot {
 } where first <= last, "--first is above --last"
 
 data Program {
-  serial: u64,                     // the board's serial number
+  serial: u64?,                    // the board's serial number
+  lot: LotName?,                   // or the lot to draw one from
   calibration: CalibrationDigits,  // its calibration, as 16 hex digits
   pulse: Duration = 0s,            // how long each bit takes to set
   kill_after: Size?,               // die as if killed, after setting N bits
-}
+} where (serial is none) != (lot is none), "needs either --serial or --lot"
 
 data Recover {
   calibration: CalibrationDigits?,  // a newer calibration than the one that was intended
@@ -72,7 +73,11 @@ type CalibrationDigits = Text
 
 Command is cli.Cli
 OpenLot is cli.Cli { first as "--first N", last as "--last M" }
-Program is cli.Cli { serial as "--serial N", calibration as "--calibration HEX" }
+
+Program is cli.Cli {
+  serial as "--serial N", lot as "--lot NAME", calibration as "--calibration HEX"
+}
+
 Recover is cli.Cli { calibration as "--calibration HEX" }
 
 // A wrong command line exits with 2.
@@ -85,6 +90,11 @@ table Exit | code: u8 {
 
 fn calibration_of(digits: CalibrationDigits) -> Calibration {
   Calibration(codec.from_hex(digits)?.be64(0) else panic("16 hex digits are 8 bytes"))
+}
+
+fn numbering_of(options: Program) -> Numbering {
+  if options.lot is some(name) { return :lot(name) }
+  :serial(Serial(options.serial else panic("there's either a lot or a serial number")))
 }
 
 fn announce(outcome: Outcome) -> Exit {
@@ -110,10 +120,13 @@ fn run(command: Command) -> Exit {
   }
 
   // The station is given what the command line says.
-  claim before station.program(_, _, record, _) {
+  claim before station.program(_, _, order, _) {
     command is :program(_, _, options)
-      and u64(record.serial) == options.serial
-      and record.calibration == calibration_of(options.calibration)
+      and order.calibration == calibration_of(options.calibration)
+      and match order.numbering {
+        :serial(serial) => u64(serial) == options.serial
+        :lot(name) => name == options.lot
+      }
   }
 
   claim before station.recover(_, _, newer, allow_reject, _) {
@@ -137,9 +150,9 @@ fn run(command: Command) -> Exit {
     }
     :program(register, file, options) => {
       calibration = calibration_of(options.calibration)
-      record = Record { serial: Serial(options.serial), calibration }
+      order = Order { numbering: numbering_of(options), calibration }
       programmer = Programmer { pulse: options.pulse, kill_after: options.kill_after }
-      return announce(station.program(register.path(), file.path(), record, programmer))
+      return announce(station.program(register.path(), file.path(), order, programmer))
     }
     :recover(register, file, options) => {
       newer = options.calibration.map(digits => calibration_of(digits))

@@ -57,6 +57,12 @@ pub Register is Bytes { is_saved = true }
 // The command that an intention comes from.
 pub type Request = program | recover(allow_reject: Bool)
 
+// Where a board's serial number is to come from.
+pub type Numbering = serial(Serial) | lot(LotName)
+
+// What a command asks for, which the register turns into a record.
+pub data Order { numbering: Numbering, calibration: Calibration }
+
 pub type Refusal =
   | serial_taken(by: ChipId)
   | other_serial(Serial)            // The chip was given this one.
@@ -70,7 +76,9 @@ pub type Refusal =
   | overlap(with_lot: LotName)
   | unknown_lot(LotName)
   | closed(LotName)
+  | used_up(LotName)
   | in_no_lot(Serial)
+  | outside_lot(Serial, LotName)  // The chip was given a number that isn't in the lot.
 
 pub type Verdict = good(Identity) | unregistered | pending | rejected | contradicted
 
@@ -181,6 +189,12 @@ fn Entry.matches(self, memory: Memory) -> Bool {
   }
 }
 
+// Returns why a board that isn't in the register can't be given any number, or none if it can.
+fn use_elsewhere(memory: Memory) -> Refusal? {
+  if memory.has_whole_serial() { return :begun_elsewhere }
+  if memory.is_rejected { :foreign } else { none }
+}
+
 // Returns why this board can't be given this record, or none if it can.
 fn Register.refusal(self, board: Image, record: Record, request: Request) -> Refusal? {
   if @entries.get(board.chip) is some(entry) {
@@ -192,8 +206,7 @@ fn Register.refusal(self, board: Image, record: Record, request: Request) -> Ref
     return if would_spoil and not allow_reject { :no_spare } else { none }
   }
 
-  if board.memory.has_whole_serial() { return :begun_elsewhere }
-  if board.memory.is_rejected { return :foreign }
+  if use_elsewhere(board.memory) is some(reason) { return reason }
 
   lot = @lots.find(record.serial).map(at => @lots.all[at])
   if lot is some(holder) and holder.is_closed { return :closed(holder.name) }
@@ -205,6 +218,37 @@ fn Register.refusal(self, board: Image, record: Record, request: Request) -> Ref
 pub fn Register.intention_for(self, board: Image) -> Record {
   if @entries.get(board.chip) is some(entry) { return entry.record }
   fail if board.memory.has_whole_serial() { Refusal.begun_elsewhere } else { Refusal.no_intention }
+}
+
+fn Register.lot(self, name: LotName) -> Lot {
+  @lots.named(name) else fail Refusal.unknown_lot(name)
+}
+
+// Returns the number that the board has in this lot, or for a new board, the lowest that's free.
+// It isn't taken until it's intended, so do that in the same change to the register.
+fn Register.draw(self, board: Image, name: LotName) -> Serial {
+  lot = @lot(name)
+  if @serial_of(board.chip) is some(serial) {
+    if not lot.holds(serial) { fail Refusal.outside_lot(serial, name) }
+    return serial
+  }
+
+  if use_elsewhere(board.memory) is some(reason) { fail reason }
+  if lot.is_closed { fail Refusal.closed(name) }
+  for number in lot.first..=lot.last {
+    if not @owners.has(Serial(number)) { return Serial(number) }
+  }
+
+  fail Refusal.used_up(name)
+}
+
+pub fn Register.record_for(self, board: Image, order: Order) -> Record {
+  serial = match order.numbering {
+    :serial(given) => given
+    :lot(name) => @draw(board, name)
+  }
+
+  Record { serial, calibration: order.calibration }
 }
 
 // Notes that the board should hold this record. A rejected board keeps the record that it has.

@@ -57,9 +57,11 @@ fn check_single_name(path: Path) {
   if metadata.links > 1 { fail HardLinked { name: path.display() } }
 }
 
-// Returns once the change is on the disk. Stations that share the file take turns here. A missing
-// file isn't taken for an empty register, or a mistyped name would free every serial number.
-pub fn update<E>(path: Path, change: readonly fn(edit Register) fails E) {
+// Returns `change`'s result, once the change is on the disk. Stations that share the file take
+// turns here. A missing file isn't taken for an empty register, or a mistyped name would free every
+// serial number.
+pub fn update<T: Plain, E>(path: Path, change: readonly fn(edit Register) -> T fails E) -> T {
+  var answer: T? = none
   io.update(path, contents => {
     // The callers' claims name `decode` and `encode`, and these tie those calls to the file.
     claim before decode(decoded) { contents == decoded }
@@ -68,7 +70,9 @@ pub fn update<E>(path: Path, change: readonly fn(edit Register) fails E) {
     saved = contents else fail io.error(path, :missing)
     var register = decode(saved) else fail NotARegister { name: path.display() }
     check_single_name(path)
-    change(edit register)
+    answer = change(edit register)
     encode(register)
   })
+
+  answer else panic("an update that succeeds has made its change")
 }

@@ -88,7 +88,10 @@ pub fn refusal_text(refusal: Refusal) -> Text {
     :overlap(other) => "that range shares a serial number with lot {other}"
     :unknown_lot(name) => "there's no lot {name}"
     :closed(name) => "lot {name} is closed, and takes no new board"
+    :used_up(name) => "lot {name} is used up"
     :in_no_lot(serial) => "serial {u64(serial)} isn't in any lot"
+    :outside_lot(serial, name) =>
+      "this board was given serial {u64(serial)}, which isn't in lot {name}"
   }
 }
 

@@ -9,7 +9,7 @@ import ./lots { LotName }
 import ./memory { Calibration, Memory, Record }
 import ./plan { Decision }
 import ./register {
-  Refusal, Register, Request, Verdict, accounts_for, holds_whole_serial, is_recoverable,
+  Order, Refusal, Register, Request, Verdict, accounts_for, holds_whole_serial, is_recoverable,
   stays_recoverable,
 }
 import ./register_file
@@ -19,16 +19,16 @@ pub data Outcome { decision: Decision, record: Record }
 pub fn program(
   register_path: Path,
   board_path: Path,
-  record: Record,
+  order: Order,
   programmer: Programmer,
 ) -> Outcome {
-  claim before finish(_, _, finished, request) { finished == record and request is :program }
+  claim before finish(_, _, finished, request) { finished == order and request is :program }
 
   // No save changes the calibration that the register has for any board.
   claim before register_file.encode(saved) { keeps_calibrations(saved) }
 
   var held = board.open(board_path, programmer)
-  outcome = finish(register_path, edit held, record, :program) catch Refusal(refusal) {
+  outcome = finish(register_path, edit held, order, :program) catch Refusal(refusal) {
     board.check_name(board_path, held.image)
     fail refusal
   }
@@ -48,19 +48,20 @@ pub fn recover(
   // Until the board is locked, another station may still save a newer intention for it.
   claim before register_file.load(_) { board.open returned _ }
   claim before finish(_, _, _, request) { request == :recover(allow_reject) }
-  claim before finish(_, opened, record, _) {
+  claim before finish(_, opened, order, _) {
     last register_file.load(path) returned register
       and path == register_path
       and register.entries.get(opened.image.chip) is some(entry)
-      and record.serial == entry.record.serial
-      and record.calibration == (newer else entry.record.calibration)
+      and order.numbering == :serial(entry.record.serial)
+      and order.calibration == (newer else entry.record.calibration)
   }
 
   var held = board.open(board_path, programmer)
   outcome = {
     intended = register_file.load(register_path).intention_for(held.image)
-    record = Record { ..intended, calibration: newer else intended.calibration }
-    finish(register_path, edit held, record, :recover(allow_reject))
+    calibration = newer else intended.calibration
+    order = Order { numbering: :serial(intended.serial), calibration }
+    finish(register_path, edit held, order, :recover(allow_reject))
   } catch Refusal(refusal) {
     board.check_name(board_path, held.image)
     fail refusal
@@ -103,11 +104,11 @@ pub fn close_lot(register_path: Path, name: LotName) {
   register_file.update(register_path, (edit register) => register.close_lot(name))
 }
 
-fn finish(register_path: Path, edit held: Board, record: Record, request: Request) -> Outcome {
+fn finish(register_path: Path, edit held: Board, order: Order, request: Request) -> Outcome {
   // No bit is set until the register has accepted this record for this chip, and has been saved.
   claim before Board.burn(burned, _) {
     any save_intention(path, image, saved, _) returned _ {
-      path == register_path and image.chip == burned.image.chip and saved == record
+      path == register_path and image.chip == burned.image.chip and saved == order
     }
   }
 
@@ -124,8 +125,10 @@ fn finish(register_path: Path, edit held: Board, record: Record, request: Reques
     not target.is_rejected or not was_good(old held.image) or request is :recover(true)
   }
 
-  // Every burn is the plan's next step.
-  claim before Board.burn(burned, target) { plan.next_step(burned.image.memory, record) == target }
+  // Every burn is the plan's next step towards the record that was saved.
+  claim before Board.burn(burned, target) {
+    every save_intention returned record { plan.next_step(burned.image.memory, record) == target }
+  }
 
   // The register is told only of bits that were read from the board.
   claim before save_result(_, image) {
@@ -135,16 +138,17 @@ fn finish(register_path: Path, edit held: Board, record: Record, request: Reques
   // The register hears of the end only once the board's bits are on the disk.
   claim before save_result(_, _) { Board.settle returned _ and Board.burn never failed }
   claim if succeeds {
-    (held.image.memory.is_rejected or held.image.memory.identity()?.record == record)
+    (held.image.memory.is_rejected or held.image.memory.identity()?.record == result.record)
       and any save_result(path, image) returned _ { path == register_path and image == held.image }
   }
 
   // The operator is told of the record that was burned, and of the decision that it came from.
   claim if succeeds {
-    result == Outcome { decision: plan.decide(old held.image.memory, record), record }
+    last save_intention returned record
+      and result == Outcome { decision: plan.decide(old held.image.memory, record), record }
   }
 
-  save_intention(register_path, held.image, record, request)
+  record = save_intention(register_path, held.image, order, request)
   decision = plan.decide(held.image.memory, record)
 
   held.settle()
@@ -202,16 +206,19 @@ spec fn keeps_calibrations(saved: Register) -> Bool {
   }
 }
 
-fn save_intention(register_path: Path, image: Image, record: Record, request: Request) {
+// Returns the record that the board is to hold. A number is drawn and saved in one turn at the
+// register, so no other station can draw it too.
+fn save_intention(register_path: Path, image: Image, order: Order, request: Request) -> Record {
   claim before register_file.encode(saved) { request is not :program or keeps_calibrations(saved) }
   claim if succeeds { io.update returned _ and Register.intend never failed }
   claim before register_file.encode(saved) { keeps_what_was_read(saved, image.chip) }
 
   // Unless it's allowed, no intention is saved that would have a later run reject a good board.
-  claim before register_file.encode(_) {
-    plan.decide(image.memory, record) is not :reject
-      or not was_good(image)
+  claim before register_file.encode(saved) {
+    not was_good(image)
       or request is :recover(true)
+      or (saved.entries.get(image.chip) is some(entry)
+        and plan.decide(image.memory, entry.record) is not :reject)
   }
 
   // Nor is one saved that would have a later run burn another register's board.
@@ -224,12 +231,16 @@ fn save_intention(register_path: Path, image: Image, record: Record, request: Re
   claim if succeeds {
     is_last_saved_in(register_path)
       and last register_file.encode(saved) returned _
-      and saved.serial_of(image.chip) == record.serial
+      and saved.serial_of(image.chip) == result.serial
       and is_recoverable(saved, image)
-      and (image.memory.is_rejected or saved.entries.get(image.chip)?.record == record)
+      and (image.memory.is_rejected or saved.entries.get(image.chip)?.record == result)
   }
 
-  register_file.update(register_path, (edit register) => register.intend(image, record, request))
+  register_file.update(register_path, (edit register) => {
+    record = register.record_for(image, order)
+    register.intend(image, record, request)
+    record
+  })
 }
 
 fn save_result(register_path: Path, image: Image) {
