@@ -42,7 +42,7 @@ pub fn open_lot(name: Str, first: u64, last: u64) -> Text {
   "open-lot r {name} --first {first} --last {last}"
 }
 
-// The register's rows, without the header.
-pub fn rows() -> List<Text> {
-  run_command("list r").stdout.lines()[1..].map(row => Text(row))
+// The register's rows, or another report's, without the header.
+pub fn rows(command: Str = "list r") -> List<Text> {
+  run_command(command).stdout.lines()[1..].map(row => Text(row))
 }

@@ -38,13 +38,18 @@ type Command =
   | blank(board: cli.File)  // make a blank board
   | show(board: cli.File)  // print a board's slots and the identity that it presents
   | init(register: cli.File)  // make an empty production register
-  | list(register: cli.File)  // print the register as CSV
+  | list(register: cli.File, Listing)  // print the register as CSV
+  | lots(register: cli.File)  // print each lot's counts as CSV
   | open_lot(register: cli.File, name: LotName, OpenLot)  // open a lot of serial numbers
   | close_lot(register: cli.File, name: LotName)  // stop a lot taking new boards, for good
   | program(register: cli.File, board: cli.File, Program)  // give a board an identity
   | recover(register: cli.File, board: cli.File, Recover)  // finish a board after a kill
   // check that a board is finished as the register says
   | verify(register: cli.File, board: cli.File)
+
+data Listing {
+  lot: LotName?,  // print just this lot's boards
+}
 
 data OpenLot {
   first: u64,  // the lot's lowest serial number
@@ -72,6 +77,7 @@ type CalibrationDigits = Text
     "needs 16 hex digits"
 
 Command is cli.Cli
+Listing is cli.Cli { lot as "--lot NAME" }
 OpenLot is cli.Cli { first as "--first N", last as "--last M" }
 
 Program is cli.Cli {
@@ -105,7 +111,7 @@ fn announce(outcome: Outcome) -> Exit {
 spec fn board_file(command: Command) -> cli.File? {
   match command {
     :show(file) | :verify(_, file) | :program(_, file, _) | :recover(_, file, _) => file
-    :blank(_) | :init(_) | :list(_) | :open_lot(_, _, _) | :close_lot(_, _) => none
+    :blank(_) | :init(_) | :list(_, _) | :lots(_) | :open_lot(_, _, _) | :close_lot(_, _) => none
   }
 }
 
@@ -139,7 +145,11 @@ fn run(command: Command) -> Exit {
     :blank(file) => Console.print("chip: {report.chip_text(board.create(file.path()))}")
     :show(file) => Console.print(report.board_text(station.show(file.path())))
     :init(file) => register_file.create(file.path())
-    :list(file) => Console.print(report.register_text(register_file.load(file.path())))
+    :list(file, options) => {
+      register = register_file.load(file.path())
+      Console.print(report.register_text(register, options.lot.map(name => register.lot(name))))
+    }
+    :lots(file) => Console.print(report.lots_text(register_file.load(file.path())))
     :open_lot(file, name, range) => {
       station.open_lot(file.path(), name, range.first, range.last)
       Console.print("lot {name}: serials {range.first} to {range.last}")

@@ -1362,3 +1362,78 @@ test "stations that draw at once all succeed while numbers last, and burn at the
     }
   })
 }
+
+const lots_header = "lot,first,last,state,unused,pending,programmed,rejected,on_spare"
+
+test "lots and list --lot count and show just each lot's boards" with scenarios {
+  in_factory(() => {
+    put_older_register()
+    expect run_command("lots r") == printed(lots_header)
+
+    for name in ["d", "e", "f"] { put_board(name) }
+    expect_done([
+      program("d", 100, 1),
+      open_lot("high", 10, 19),
+      open_lot("low", 2, 5),
+      open_lot("empty", 6, 9),
+      draw("e", "high"),
+      recalibrate("e", 2),
+      draw("f", "low"),
+      "close-lot r low",
+    ])
+
+    expect rows("lots r")
+      == ["low,2,5,closed,1,1,1,1,0", "empty,6,9,open,4,0,0,0,0", "high,10,19,open,9,0,1,0,1"]
+    expect run_command("list r --lot empty") == printed("serial,chip,calibration,status,slot")
+    expect rows("list r --lot low") == [
+      "2,0000000000000062,0000000000000001,pending,",
+      "4,0000000000000063,0000000000000001,rejected,",
+      "3,0000000000000066,0000000000000001,programmed,1",
+    ]
+
+    // A board that's being recalibrated is pending, and so isn't counted as on a spare.
+    expect run_command("{recalibrate("e", 3)} --kill-after 0").exit_code == 137
+    expect rows("lots r")[2] == "high,10,19,open,9,1,0,0,0"
+  })
+}
+
+test "a lot of every number is counted exactly" with scenarios {
+  in_factory(() => {
+    expect_done([open_lot("all", 0, u64.max_value())])
+    expect rows("lots r") == ["all,0,18446744073709551615,open,18446744073709551616,0,0,0,0"]
+    expect_done([program("a", u64.max_value(), 1)])
+    expect run_command(draw("b", "all")) == completed(0)
+    expect rows("lots r") == ["all,0,18446744073709551615,open,18446744073709551614,0,2,0,0"]
+  })
+}
+
+test "only a lot that was opened can be listed" with scenarios {
+  in_factory(() => {
+    expect_done([open_lot("A", 1, 5)])
+    expect_refused("list r --lot a", "there's no lot a")
+    for name in malformed_names { expect run_command("list r --lot={name}").exit_code == 2 }
+  })
+}
+
+test "a lot is opened over a board, drawn from through a kill, closed and counted" with scenarios {
+  in_factory(() => {
+    var first_cancelled = List.filled(137, u8(0))
+    first_cancelled[33] = 1
+    write_file("a", concat(["SCOOTOTPAAAAAAAA", first_cancelled]))
+    write_file("b", concat(["SCOOTOTPBBBBBBBB", List.filled(137, u8(0))]))
+    write_file("c", concat(["SCOOTOTPCCCCCCCC", List.filled(137, u8(0))]))
+    calibration: u64 = 0x01f4ffe20a8c0000
+
+    expect run_command(program("a", 1002, calibration))
+      == printed("complete slot 2: serial 1002, calibration 01f4ffe20a8c0000")
+    expect run_command(open_lot("W02-a", 1001, 1005)) == printed("lot W02-a: serials 1001 to 1005")
+    expect run_command("{draw("b", "W02-a", calibration)} --kill-after 70")
+      == CommandResult { exit_code: 137 }
+    expect run_command(draw("c", "W02-a", calibration))
+      == printed("complete slot 1: serial 1003, calibration 01f4ffe20a8c0000")
+    expect run_command("close-lot r W02-a") == printed("lot W02-a: closed")
+    expect run_command(draw("b", "W02-a", calibration))
+      == printed("complete slot 1: serial 1001, calibration 01f4ffe20a8c0000")
+    expect run_command("lots r") == printed("{lots_header}\nW02-a,1001,1005,closed,2,0,3,0,1")
+  })
+}

@@ -220,7 +220,7 @@ pub fn Register.intention_for(self, board: Image) -> Record {
   fail if board.memory.has_whole_serial() { Refusal.begun_elsewhere } else { Refusal.no_intention }
 }
 
-fn Register.lot(self, name: LotName) -> Lot {
+pub fn Register.lot(self, name: LotName) -> Lot {
   @lots.named(name) else fail Refusal.unknown_lot(name)
 }
 

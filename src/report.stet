@@ -4,6 +4,7 @@ import ./lots { Lot }
 import ./memory { Calibration, Memory, Record, Slot }
 import ./register { Refusal, Register, Verdict }
 import ./station { Outcome }
+import ./tally
 
 pub fn chip_text(chip: ChipId) -> Text { u64(chip).hex(16) }
 
@@ -36,11 +37,25 @@ fn state_text(lot: Lot) -> Str {
   if lot.is_closed { "closed" } else { "open" }
 }
 
-// The register as CSV, in the order that the boards first came to the station.
-pub fn register_text(register: Register) -> Text {
+// The lots as CSV, in the order of their numbers. No name has a character that needs quoting.
+pub fn lots_text(register: Register) -> Text {
+  var text = "lot,first,last,state,unused,pending,programmed,rejected,on_spare"
+  for at, boards in tally.of_lots(register) {
+    lot = register.lots.all[at]
+    text.add("\n{lot.name},{lot.first},{lot.last},{state_text(lot)},{boards.unused(lot)},")
+    text.add("{boards.pending},{boards.programmed},{boards.rejected},{boards.on_spare}")
+  }
+
+  text
+}
+
+// The register's boards as CSV, or just one lot's, in the order that they first came to the
+// station.
+pub fn register_text(register: Register, only: Lot?) -> Text {
   var text = "serial,chip,calibration,status,slot"
   for chip, entry in register.entries {
     record = entry.record
+    if only is some(lot) and not lot.holds(record.serial) { continue }
     text.add("\n{u64(record.serial)},{chip_text(chip)},{calibration_text(record.calibration)},")
     text.add(match entry.status {
       :pending(_) => "pending,"

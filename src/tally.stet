@@ -1,0 +1,36 @@
+// Counts each lot's boards.
+import ./lots { Lot }
+import ./register { Register, Status }
+
+pub data Tally {
+  pending: Size = 0,
+  programmed: Size = 0,
+  rejected: Size = 0,
+  on_spare: Size = 0,  // These are among the programmed ones.
+}
+
+fn Tally.add(edit self, status: Status) {
+  match status {
+    :pending(_) => @pending += 1
+    :programmed(slot) => {
+      @programmed += 1
+      if slot > 0 { @on_spare += 1 }
+    }
+    :rejected => @rejected += 1
+  }
+}
+
+// A lot may have 2^64 numbers, which is one more than a u64 holds.
+pub fn Tally.unused(self, lot: Lot) -> i128 {
+  i128(lot.last) - lot.first + 1 - @pending - @programmed - @rejected
+}
+
+// Returns a tally for each of the register's lots, in their order.
+pub fn of_lots(register: Register) -> List<Tally> {
+  var tallies = List.filled(register.lots.all.size, Tally {})
+  for _, entry in register.entries {
+    if register.lots.find(entry.record.serial) is some(at) { tallies[at].add(entry.status) }
+  }
+
+  tallies
+}
