@@ -5,6 +5,7 @@ import /src/memory { Calibration, Memory, Record, Serial }
 import /src/register_file
 
 const board_count = 500_000
+const lot_count = 10_000
 
 fn fill_register() {
   register_file.create("register")
@@ -15,6 +16,32 @@ fn fill_register() {
       register.intend(Image { chip: ChipId(~u64(number)), memory: Memory {} }, record)
     },
   )
+}
+
+// Draws from a lot that has every board, in a register that has many other lots too.
+fn try_lots(station: Setting) {
+  _ = exec.output("{station} open-lot register year --first 0 --last 999999")
+  register_file.update(
+    "register",
+    (edit register) => for number in 1..=lot_count {
+      first = u64(number) * 1_000_000
+      register.open_lot("L{number}", first, first + 49)
+    },
+  )
+
+  _ = exec.output("{station} blank next")
+  drawn = exec.output("{station} program register next --lot year --calibration 00000000000000f0")
+  if not drawn.contains("serial 500001,") { panic("the draw printed {drawn}") }
+
+  _ = exec.output("{station} close-lot register year")
+  report = exec.output("{station} lots register", max_output_bytes: 1 << 28)
+  lots = report.lines()
+  if lots.size != lot_count + 2 or lots[1] != "year,0,999999,closed,499998,500000,2,0,1" {
+    panic("there are {lots.size} rows of lots, and the first is {lots[1]}")
+  }
+
+  rows = exec.output("{station} list register --lot year", max_output_bytes: 1 << 28).lines().size
+  if rows != board_count + 3 { panic("the lot's list has {rows} rows") }
 }
 
 fn main() {
@@ -31,4 +58,6 @@ fn main() {
 
   rows = exec.output("{station} list register", max_output_bytes: 1 << 28).lines().size
   if rows != board_count + 2 { panic("the list has {rows} rows") }
+
+  try_lots(station)
 }

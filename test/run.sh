@@ -69,6 +69,23 @@ seq 0 7 | diff - serials
 expect_exit 0 "$PROGRAM" list register
 [ "$(grep -c ',programmed,' out)" = 10 ]
 
+# Four stations each draw for thirteen boards, from a lot that has two numbers too few.
+expect_exit 0 "$PROGRAM" open-lot register W02-a --first 1001 --last 1052
+for station in 1 2 3 4; do
+  for n in $(seq 13); do
+    "$PROGRAM" blank "draw$station-$n.otp" > /dev/null
+    "$PROGRAM" program register "draw$station-$n.otp" --lot W02-a --calibration 01f4ffe20a8c0000 ||
+      true
+  done > "draw$station.log" 2>&1 &
+done
+wait
+for board in draw*.otp; do "$PROGRAM" show "$board"; done |
+  sed -n 's/^identity: serial \([0-9]*\),.*/\1/p' | sort > serials
+seq 1003 1052 | diff - serials
+[ "$(cat draw*.log | grep -c 'used up')" = 2 ]
+expect_exit 0 "$PROGRAM" lots register
+expect_text out 'W02-a,1001,1052,open,0,0,52,0,1'
+
 expect_exit 4 "$PROGRAM" show missing
 expect_text err 'no such file or folder'
 
