@@ -18,6 +18,33 @@ pub type Lots { pub readonly all: List<Lot> = [] }
 
 pub Lots is Bytes
 
+// The spec functions say what NOTES.md asks for, and mustn't call the code that they judge.
+pub spec fn is_in(serial: Serial, lot: Lot) -> Bool { lot.first <= u64(serial) <= lot.last }
+
+pub spec fn share_a_number(one: Lot, other: Lot) -> Bool {
+  max(one.first, other.first) <= min(one.last, other.last)
+}
+
+pub proof fn no_two_lots_share_a_number(lots: Lots) {
+  claim every later in 0..lots.all.size, earlier in 0..later {
+    lots.all[earlier].last < lots.all[later].first
+  }
+
+  prove every later in 0..lots.all.size, earlier in 0..later {
+    lots.all[earlier].last < lots.all[later].first
+  } by {
+    ends_before(lots, earlier, later)
+  }
+}
+
+proof fn ends_before(lots: Lots, earlier: Int, later: Int) {
+  require 0 <= earlier < later < lots.all.size
+
+  claim lots.all[earlier].last < lots.all[later].first
+
+  if earlier < later - 1 { ends_before(lots, earlier, later - 1) }
+}
+
 pub fn Lot.holds(self, serial: Serial) -> Bool { @first <= u64(serial) <= @last }
 
 pub fn Lots.new() -> Lots { Lots {} }
@@ -25,16 +52,34 @@ pub fn Lots.new() -> Lots { Lots {} }
 pub fn Lots.named(self, name: LotName) -> read Lot? { @all.first_where(lot => lot.name == name) }
 
 // How many lots end below this number. They're the first in the list.
-fn Lots.count_below(self, number: u64) -> Size { @all.partition_point(lot => lot.last < number) }
+fn Lots.count_below(self, number: u64) -> Size {
+  claim result <= @all.size and every at, lot in @all { (at < result) == (lot.last < number) }
+
+  proof no_two_lots_share_a_number(self)
+  @all.partition_point(lot => lot.last < number)
+}
 
 // Returns the position in `all` of the lot that holds this number.
 pub fn Lots.find(self, serial: Serial) -> Size? {
+  claim if result is some(at) { at < @all.size }
+  claim every at, lot in @all { (result == at) == is_in(serial, lot) }
+
+  proof no_two_lots_share_a_number(self)
   at = @count_below(u64(serial))
   if @all.get(at) is some(lot) and lot.holds(serial) { at } else { none }
 }
 
 // Adds the lot, unless it shares a number with others. It then returns the lowest one's name.
 pub fn Lots.add(edit self, take lot: Lot) -> LotName? {
+  claim (result is none) == every other in old @all { not share_a_number(other, old lot) }
+  claim if result is some(name) {
+    identical(self, old self)
+      and any other in @all { other.name == name and share_a_number(other, old lot) }
+  }
+
+  claim if result is none { is_permutation(@all, old @all + [old lot]) }
+
+  proof no_two_lots_share_a_number(self)
   at = @count_below(lot.first)
   if @all.get(at) is some(next) and next.first <= lot.last { return next.name }
   @all.insert(at, lot)
@@ -43,6 +88,12 @@ pub fn Lots.add(edit self, take lot: Lot) -> LotName? {
 
 // Returns false if there's no such lot.
 pub fn Lots.close(edit self, name: LotName) -> Bool {
+  claim result == any lot in old @all { lot.name == name }
+  claim if result { @named(name)?.is_closed == true } else { identical(self, old self) }
+  claim @all.size == old @all.size and every at, lot in old @all {
+    @all[at] == lot or (lot.name == name and @all[at] == Lot { ..lot, is_closed: true })
+  }
+
   at = @all.find_where(lot => lot.name == name) else return false
   @all[at].is_closed = true
   true

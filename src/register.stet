@@ -1,7 +1,7 @@
 // The production register: which serial number each chip was given, and how far it has got.
 import bytes { Bytes }
 import ./layout { ChipId, Image }
-import ./lots { Lot, LotName, Lots }
+import ./lots { Lot, LotName, Lots, is_in, share_a_number }
 import ./memory {
   Calibration, Identity, Memory, Record, Serial, Slot, SlotIndex, record_never_becomes_another,
 }
@@ -51,6 +51,16 @@ pub type Register {
       }
     }
   }
+
+  // Once there's a lot, a new board gets its number only from an open one.
+  claim every method {
+    every chip, entry in @entries {
+      (old @entries).has(chip) or may_be_given(old self, entry.record.serial)
+    }
+  }
+
+  // A lot keeps its name and its numbers for good, and closing is final.
+  claim every method { keeps_lots(old self, self) }
 
 pub Register is Bytes { is_saved = true }
 
@@ -128,6 +138,41 @@ spec fn is_permitted(register: Register, board: Image, record: Record, request: 
     :recover(allow_reject) => allow_reject
       or not is_good(register, board)
       or any slot in board.memory.slots { could_become(slot, record) }
+  }
+}
+
+pub spec fn is_given(register: Register, serial: Serial) -> Bool { register.owners.has(serial) }
+
+// Whether the lots let a new board have this number.
+pub spec fn may_be_given(register: Register, serial: Serial) -> Bool {
+  register.lots.all.is_empty()
+    or any lot in register.lots.all { is_in(serial, lot) and not lot.is_closed }
+}
+
+pub spec fn keeps_lots(was: Register, now: Register) -> Bool {
+  every lot in was.lots.all {
+    now.lots.all.has(lot) or now.lots.all.has(Lot { ..lot, is_closed: true })
+  }
+}
+
+// Whether the board is to have this number when it's drawn for from this lot.
+pub spec fn is_due(register: Register, chip: ChipId, lot: Lot, serial: Serial) -> Bool {
+  is_in(serial, lot)
+    and if register.entries.get(chip) is some(entry) {
+      serial == entry.record.serial
+    } else {
+      not lot.is_closed and not is_given(register, serial) and every lower: Serial {
+        if is_in(lower, lot) and u64(lower) < u64(serial) { is_given(register, lower) }
+      }
+    }
+}
+
+// Whether this is the record that the order asks for.
+pub spec fn fills(register: Register, chip: ChipId, order: Order, record: Record) -> Bool {
+  record.calibration == order.calibration and match order.numbering {
+    :serial(given) => record.serial == given
+    :lot(name) =>
+      register.lots.named(name) is some(lot) and is_due(register, chip, lot, record.serial)
   }
 }
 
@@ -227,6 +272,23 @@ pub fn Register.lot(self, name: LotName) -> Lot {
 // Returns the number that the board has in this lot, or for a new board, the lowest that's free.
 // It isn't taken until it's intended, so do that in the same change to the register.
 fn Register.draw(self, board: Image, name: LotName) -> Serial {
+  claim if succeeds {
+    @lots.named(name) is some(lot) and is_due(self, board.chip, lot, result)
+  }
+
+  // A known board is refused just if it isn't in the lot. A new one is refused just if it's been
+  // used elsewhere, or the lot is closed or has no number left.
+  claim succeeds
+    == (@lots.named(name) is some(lot)
+      and if @entries.get(board.chip) is some(entry) {
+        is_in(entry.record.serial, lot)
+      } else {
+        not board.memory.is_rejected
+          and not holds_whole_serial(board.memory)
+          and not lot.is_closed
+          and any serial: Serial { is_in(serial, lot) and not is_given(self, serial) }
+      })
+
   lot = @lot(name)
   if @serial_of(board.chip) is some(serial) {
     if not lot.holds(serial) { fail Refusal.outside_lot(serial, name) }
@@ -243,6 +305,8 @@ fn Register.draw(self, board: Image, name: LotName) -> Serial {
 }
 
 pub fn Register.record_for(self, board: Image, order: Order) -> Record {
+  claim if succeeds { fills(self, board.chip, order, result) }
+
   serial = match order.numbering {
     :serial(given) => given
     :lot(name) => @draw(board, name)
@@ -253,6 +317,7 @@ pub fn Register.record_for(self, board: Image, order: Order) -> Record {
 
 // Notes that the board should hold this record. A rejected board keeps the record that it has.
 pub fn Register.intend(edit self, board: Image, record: Record, request: Request = :program) {
+  claim identical(@lots, old @lots)
   claim if fails { identical(self, old self) }
   claim if succeeds {
     @serial_of(board.chip) == record.serial and accounts_for(self, board)
@@ -271,7 +336,7 @@ pub fn Register.intend(edit self, board: Image, record: Record, request: Request
 
   // A chip that's in the register is refused just if it's another board, another serial number is
   // asked for, or the command may not make the change. A new one is refused just if it's been used
-  // elsewhere, or the number is taken.
+  // elsewhere, or the number is taken, or the lots don't allow it.
   claim succeeds
     == if (old @entries).has(board.chip) {
       is_recoverable(old self, board)
@@ -281,6 +346,7 @@ pub fn Register.intend(edit self, board: Image, record: Record, request: Request
       not board.memory.is_rejected
         and not holds_whole_serial(board.memory)
         and not (old @owners).has(record.serial)
+        and may_be_given(old self, record.serial)
     }
 
   // The entry is left pending, unless the board shows already that the work is done.
@@ -310,6 +376,7 @@ pub fn Register.intend(edit self, board: Image, record: Record, request: Request
 
 // Notes how the work ended, from what was read back from the board.
 pub fn Register.confirm(edit self, board: Image) {
+  claim identical(@lots, old @lots)
   claim if fails { identical(self, old self) }
   claim if succeeds {
     @entries.get(board.chip) is some(entry) and entry.matches(board.memory)
@@ -369,6 +436,22 @@ pub fn Register.verdict(self, board: Image) -> Verdict {
 pub fn Register.open_lot(edit self, name: LotName, first: u64, last: u64) {
   require first <= last
 
+  claim identical(self, Register { ..old self, lots: @lots })
+  claim if succeeds { @lots.all.has(Lot { name, first, last }) }
+  claim if fails or (old @lots).named(name) is not none {
+    identical(self, old self)
+  } else {
+    is_permutation(@lots.all, old @lots.all + [Lot { name, first, last }])
+  }
+
+  // It's refused just if the name is another lot's or a closed one's, or a number is in a lot.
+  claim succeeds
+    == if (old @lots).named(name) is some(known) {
+      known == Lot { name, first, last }
+    } else {
+      every other in old @lots.all { not share_a_number(other, Lot { name, first, last }) }
+    }
+
   lot = Lot { name, first, last }
   if @lots.named(name) is some(known) {
     if known == lot { return }
@@ -379,6 +462,11 @@ pub fn Register.open_lot(edit self, name: LotName, first: u64, last: u64) {
 }
 
 pub fn Register.close_lot(edit self, name: LotName) {
+  claim identical(self, Register { ..old self, lots: @lots })
+  claim succeeds == any lot in old @lots.all { lot.name == name }
+  claim if succeeds { @lots.named(name)?.is_closed == true } else { identical(self, old self) }
+  claim every lot in old @lots.all { lot.name == name or @lots.all.has(lot) }
+
   if not @lots.close(name) { fail Refusal.unknown_lot(name) }
 }
 

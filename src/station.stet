@@ -5,12 +5,12 @@
 import io
 import ./board { Board, Programmer }
 import ./layout { ChipId, Image }
-import ./lots { LotName }
+import ./lots { Lot, LotName }
 import ./memory { Calibration, Memory, Record }
 import ./plan { Decision }
 import ./register {
-  Order, Refusal, Register, Request, Verdict, accounts_for, holds_whole_serial, is_recoverable,
-  stays_recoverable,
+  Order, Refusal, Register, Request, Verdict, accounts_for, fills, keeps_lots, may_be_given,
+  holds_whole_serial, is_recoverable, stays_recoverable,
 }
 import ./register_file
 
@@ -97,10 +97,24 @@ pub fn show(board_path: Path) -> Image {
 pub fn open_lot(register_path: Path, name: LotName, first: u64, last: u64) {
   require first <= last
 
+  claim before register_file.encode(saved) { keeps_boards_and_lots(saved) }
+  claim if succeeds {
+    is_last_saved_in(register_path)
+      and last register_file.encode(saved) returned _
+      and saved.lots.all.has(Lot { name, first, last })
+  }
+
   register_file.update(register_path, (edit register) => register.open_lot(name, first, last))
 }
 
 pub fn close_lot(register_path: Path, name: LotName) {
+  claim before register_file.encode(saved) { keeps_boards_and_lots(saved) }
+  claim if succeeds {
+    is_last_saved_in(register_path)
+      and last register_file.encode(saved) returned _
+      and saved.lots.named(name)?.is_closed == true
+  }
+
   register_file.update(register_path, (edit register) => register.close_lot(name))
 }
 
@@ -185,10 +199,17 @@ spec fn is_last_saved_in(register_path: Path) -> Bool {
 // has its serial number. So no save can free a number that a board may hold.
 spec fn keeps_what_was_read(saved: Register, chip: ChipId) -> Bool {
   last register_file.decode(_) returned some(was)
+    and identical(saved.lots, was.lots)
     and (if was.entries.has(chip) { saved.serial_of(chip) == was.serial_of(chip) })
     and every other: ChipId {
       other == chip or saved.entries.get(other) == was.entries.get(other)
     }
+}
+
+spec fn keeps_boards_and_lots(saved: Register) -> Bool {
+  last register_file.decode(_) returned some(was)
+    and identical(saved.entries, was.entries)
+    and keeps_lots(was, saved)
 }
 
 spec fn was_listed(chip: ChipId) -> Bool {
@@ -224,6 +245,19 @@ fn save_intention(register_path: Path, image: Image, order: Order, request: Requ
   // Nor is one saved that would have a later run burn another register's board.
   claim before register_file.encode(_) {
     not holds_whole_serial(image.memory) or was_listed(image.chip)
+  }
+
+  // The record is the one that was ordered, and a number is drawn from the register as it was read
+  // for this very save.
+  claim if succeeds {
+    last register_file.decode(_) returned some(was) and fills(was, image.chip, order, result)
+  }
+
+  // A new board's number is one that the lots allow.
+  claim before register_file.encode(saved) {
+    last register_file.decode(_) returned some(was)
+      and saved.serial_of(image.chip) is some(serial)
+      and (was.entries.has(image.chip) or may_be_given(was, serial))
   }
 
   // The register that's saved has this very record for the chip, unless the board is rejected, and

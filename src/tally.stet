@@ -1,6 +1,6 @@
 // Counts each lot's boards.
-import ./lots { Lot }
-import ./register { Register, Status }
+import ./lots { Lot, is_in }
+import ./register { Entry, Register, Status }
 
 pub data Tally {
   pending: Size = 0,
@@ -25,8 +25,25 @@ pub fn Tally.unused(self, lot: Lot) -> i128 {
   i128(lot.last) - lot.first + 1 - @pending - @programmed - @rejected
 }
 
+spec fn is_tally_of(tally: Tally, lot: Lot, entries: [Entry]) -> Bool {
+  tally.pending
+      == entries.count(entry => is_in(entry.record.serial, lot) and entry.status is :pending(_))
+    and tally.programmed
+      == entries.count(entry => is_in(entry.record.serial, lot) and entry.status is :programmed(_))
+    and tally.rejected
+      == entries.count(entry => is_in(entry.record.serial, lot) and entry.status is :rejected)
+    and tally.on_spare == entries.count(
+      entry => is_in(entry.record.serial, lot) and entry.status is :programmed(1..=3)
+    )
+}
+
 // Returns a tally for each of the register's lots, in their order.
 pub fn of_lots(register: Register) -> List<Tally> {
+  claim result.size == register.lots.all.size
+  claim every at, lot in register.lots.all {
+    is_tally_of(result[at], lot, register.entries.values())
+  }
+
   var tallies = List.filled(register.lots.all.size, Tally {})
   for _, entry in register.entries {
     if register.lots.find(entry.record.serial) is some(at) { tallies[at].add(entry.status) }
