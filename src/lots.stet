@@ -49,7 +49,12 @@ pub fn Lot.holds(self, serial: Serial) -> Bool { @first <= u64(serial) <= @last 
 
 pub fn Lots.new() -> Lots { Lots {} }
 
-pub fn Lots.named(self, name: LotName) -> read Lot? { @all.first_where(lot => lot.name == name) }
+pub fn Lots.named(self, name: LotName) -> read Lot? {
+  claim (result is none) == every lot in @all { lot.name != name }
+  claim if result is some(lot) { lot.name == name and @all.has(lot) }
+
+  @all.first_where(lot => lot.name == name)
+}
 
 // How many lots end below this number. They're the first in the list.
 fn Lots.count_below(self, number: u64) -> Size {

@@ -22,6 +22,8 @@ fn Tally.add(edit self, status: Status) {
 
 // A lot may have 2^64 numbers, which is one more than a u64 holds.
 pub fn Tally.unused(self, lot: Lot) -> i128 {
+  claim result + @pending + @programmed + @rejected == lot.last - lot.first + 1
+
   i128(lot.last) - lot.first + 1 - @pending - @programmed - @rejected
 }
 
@@ -50,4 +52,45 @@ pub fn of_lots(register: Register) -> List<Tally> {
   }
 
   tallies
+}
+
+// How many of the numbers in `from..to` no board has.
+spec fn count_unused(entries: [Entry], from: Int, to: Int) -> Int {
+  range_list(from, to).count(number => not entries.any(entry => u64(entry.record.serial) == number))
+}
+
+// `unused` only subtracts, and this shows that it's the count of the numbers that no board has.
+pub proof fn unused_is_exact(register: Register, lot: Lot, tally: Tally) {
+  require is_tally_of(tally, lot, register.entries.values())
+
+  claim tally.unused(lot) == count_unused(register.entries.values(), lot.first, lot.last + 1)
+
+  entries = register.entries.values()
+  prove entries.all_distinct(entry => entry.record.serial)
+  each_board_uses_one_number(entries, lot.first, lot.last + 1)
+}
+
+proof fn each_board_uses_one_number(entries: [Entry], from: Int, to: Int) {
+  require from <= to, entries.all_distinct(entry => entry.record.serial)
+  decreases to - from
+
+  claim count_unused(entries, from, to)
+    == to - from - entries.count(entry => from <= u64(entry.record.serial) < to)
+
+  if from < to {
+    each_board_uses_one_number(entries, from, to - 1)
+    one_more_number(entries, from, to - 1)
+    range_list_join(from, to - 1, to)
+  }
+}
+
+// At most one board has the next number.
+proof fn one_more_number(entries: [Entry], from: Int, next: Int) {
+  require from <= next, entries.all_distinct(entry => entry.record.serial)
+
+  claim entries.count(entry => from <= u64(entry.record.serial) < next + 1)
+    == entries.count(entry => from <= u64(entry.record.serial) < next)
+      + Int(entries.any(entry => u64(entry.record.serial) == next))
+
+  if entries.size > 0 { one_more_number(entries[..entries.size - 1], from, next) }
 }
