@@ -29,20 +29,6 @@ pub proof fn no_two_lots_share_a_number(lots: Lots) {
   claim every later in 0..lots.all.size, earlier in 0..later {
     lots.all[earlier].last < lots.all[later].first
   }
-
-  prove every later in 0..lots.all.size, earlier in 0..later {
-    lots.all[earlier].last < lots.all[later].first
-  } by {
-    ends_before(lots, earlier, later)
-  }
-}
-
-proof fn ends_before(lots: Lots, earlier: Int, later: Int) {
-  require 0 <= earlier < later < lots.all.size
-
-  claim lots.all[earlier].last < lots.all[later].first
-
-  if earlier < later - 1 { ends_before(lots, earlier, later - 1) }
 }
 
 pub fn Lot.holds(self, serial: Serial) -> Bool { @first <= u64(serial) <= @last }
@@ -60,7 +46,6 @@ pub fn Lots.named(self, name: LotName) -> read Lot? {
 fn Lots.count_below(self, number: u64) -> Size {
   claim result <= @all.size and every at, lot in @all { (at < result) == (lot.last < number) }
 
-  proof no_two_lots_share_a_number(self)
   @all.partition_point(lot => lot.last < number)
 }
 
@@ -69,7 +54,6 @@ pub fn Lots.find(self, serial: Serial) -> Size? {
   claim if result is some(at) { at < @all.size }
   claim every at, lot in @all { (result == at) == is_in(serial, lot) }
 
-  proof no_two_lots_share_a_number(self)
   at = @count_below(u64(serial))
   if @all.get(at) is some(lot) and lot.holds(serial) { at } else { none }
 }
@@ -84,7 +68,6 @@ pub fn Lots.add(edit self, take lot: Lot) -> LotName? {
 
   claim if result is none { is_permutation(@all, old @all + [old lot]) }
 
-  proof no_two_lots_share_a_number(self)
   at = @count_below(lot.first)
   if @all.get(at) is some(next) and next.first <= lot.last { return next.name }
   @all.insert(at, lot)

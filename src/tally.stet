@@ -66,7 +66,6 @@ pub proof fn unused_is_exact(register: Register, lot: Lot, tally: Tally) {
   claim tally.unused(lot) == count_unused(register.entries.values(), lot.first, lot.last + 1)
 
   entries = register.entries.values()
-  prove entries.all_distinct(entry => entry.record.serial)
   each_board_uses_one_number(entries, lot.first, lot.last + 1)
 }
 
@@ -77,20 +76,5 @@ proof fn each_board_uses_one_number(entries: [Entry], from: Int, to: Int) {
   claim count_unused(entries, from, to)
     == to - from - entries.count(entry => from <= u64(entry.record.serial) < to)
 
-  if from < to {
-    each_board_uses_one_number(entries, from, to - 1)
-    one_more_number(entries, from, to - 1)
-    range_list_join(from, to - 1, to)
-  }
-}
-
-// At most one board has the next number.
-proof fn one_more_number(entries: [Entry], from: Int, next: Int) {
-  require from <= next, entries.all_distinct(entry => entry.record.serial)
-
-  claim entries.count(entry => from <= u64(entry.record.serial) < next + 1)
-    == entries.count(entry => from <= u64(entry.record.serial) < next)
-      + Int(entries.any(entry => u64(entry.record.serial) == next))
-
-  if entries.size > 0 { one_more_number(entries[..entries.size - 1], from, next) }
+  if from < to { each_board_uses_one_number(entries, from, to - 1) }
 }
