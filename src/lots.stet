@@ -28,6 +28,7 @@ pub spec fn share_a_number(one: Lot, other: Lot) -> Bool {
 pub proof fn no_two_lots_share_a_number(lots: Lots) {
   claim every later in 0..lots.all.size, earlier in 0..later {
     lots.all[earlier].last < lots.all[later].first
+      and not share_a_number(lots.all[earlier], lots.all[later])
   }
 }
 

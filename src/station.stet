@@ -9,8 +9,8 @@ import ./lots { Lot, LotName }
 import ./memory { Calibration, Memory, Record }
 import ./plan { Decision }
 import ./register {
-  Order, Refusal, Register, Request, Verdict, accounts_for, fills, keeps_lots, may_be_given,
-  holds_whole_serial, is_recoverable, stays_recoverable,
+  Order, Refusal, Register, Request, Verdict, accounts_for, fills, holds_whole_serial,
+  is_recoverable, keeps_lots, may_be_given, stays_recoverable,
 }
 import ./register_file
 
