@@ -37,10 +37,14 @@ which has every bit that was written before the kill.
 | `init REGISTER` | Makes an empty register. |
 | `blank BOARD` | Makes a blank board with a random chip ID. |
 | `program REGISTER BOARD --serial N --calibration HEX` | Gives the board this identity. |
+| `program REGISTER BOARD --lot NAME --calibration HEX` | The same, with a serial number that's drawn from the lot. |
 | `recover REGISTER BOARD [--calibration HEX] [--allow-reject]` | Finishes the saved intention, or recalibrates a finished board. |
 | `verify REGISTER BOARD` | Passes the board only if it's finished and matches the register. |
 | `show BOARD` | Prints the slots, and the identity that the controller would read. |
-| `list REGISTER` | Prints the register as CSV. A board is pending, programmed or rejected. |
+| `list REGISTER [--lot NAME]` | Prints the register's boards as CSV, or just one lot's. A board is pending, programmed or rejected. |
+| `open-lot REGISTER NAME --first N --last M` | Opens a lot of the serial numbers from N to M inclusive. |
+| `close-lot REGISTER NAME` | Stops the lot taking new boards, for good. |
+| `lots REGISTER` | Prints each lot's counts as CSV. |
 
 It's safe to repeat `program`. Only `recover --calibration` changes a board's calibration, so if the
 register has another one for the board, `program` refuses, and says which.
@@ -70,7 +74,7 @@ this last look can't be seen.
 
 Several stations may share a register, and take turns at it and at each board by file locks. Each
 change rewrites the register, so with 500,000 boards in it (24 MB), the next takes about 0.2 s and
-130 MB of memory.
+130 MB of memory, whether its number is given or drawn.
 
 Serial numbers are unique within one register, and boards are told apart by their chip IDs. So a
 copy of the register, or an old backup, can issue a number again, and a copy of a board's file
@@ -84,6 +88,40 @@ stray bit, can still get a new one from another register.
 Such a board is then in two registers, and a register that lists a board refuses it for holding
 another serial number only while the board presents that number. So if one register finishes the
 board, and is killed while recalibrating it, the other can still renumber it.
+
+## Lots
+With a lot, nobody has to pick serial numbers, and stations can draw from it at the same time.
+
+    $ station open-lot register W02-a --first 1001 --last 1005
+    lot W02-a: serials 1001 to 1005
+    $ station blank b.otp
+    chip: 07e1a4c09b3d52f8
+    $ station program register b.otp --lot W02-a --calibration 01f4ffe20a8c0000
+    complete slot 1: serial 1002, calibration 01f4ffe20a8c0000
+    $ station close-lot register W02-a
+    lot W02-a: closed
+    $ station lots register
+    lot,first,last,state,unused,pending,programmed,rejected,on_spare
+    W02-a,1001,1005,closed,3,0,2,0,1
+
+- A name is 1 to 32 ASCII letters, digits and hyphens, and doesn't begin with a hyphen. Case
+  matters.
+- A lot may have any size, up to all 2^64 numbers. It can't share its name or a number with another
+  lot, open or closed. It's safe to repeat an open lot's `open-lot` line, or any `close-lot`.
+- A board belongs to the lot that holds its number, even if it was numbered first, as 1001 was here.
+- A new board draws the lot's lowest number that no board has been given, and is refused if the lot
+  is used up. A board that's in the register keeps its number, and is refused if that isn't in the
+  lot. So after a kill, repeat the same command.
+- Once a register has any lot, `--serial` gives a new board only a number that's in an open one.
+- A closed lot takes no new board. Its own can still be finished, recalibrated, rejected and
+  verified.
+- `lots` is in order of first number. `unused` counts the numbers that no board has been given, the
+  next three count boards by their status in `list`, and `on_spare` counts the programmed ones that
+  are past slot 1.
+
+Registers from before there were lots still open. But once this version has made or saved a
+register, even with no lot, an older station calls it damaged, and exits with 4. So update all the
+stations that share a register together.
 
 ## A board's file
 It has 153 bytes, and its numbers are big-endian.
@@ -119,7 +157,8 @@ These hold for any bits on a board, and for any subset of a step's bits that a k
 - It never gives a serial number to two chips, or changes a chip's. Burning never makes a board
   present any number but its own, so no two boards of one register present the same.
 - Nothing is burned until a register that has this very record for this chip has been saved. That's
-  the record that `program` was given, or for `recover` the saved one, with any newer calibration.
+  the record that `program` was given or drew, or for `recover` the saved one, with any newer
+  calibration.
 - `program` never changes the calibration that the register has for a board.
 - If a board passes `verify` when a command comes to save its intention, then without
   `--allow-reject` that command neither rejects it, nor saves an intention that no slot can take.
@@ -129,7 +168,7 @@ These hold for any bits on a board, and for any subset of a step's bits that a k
 - An entry becomes programmed or rejected only if the bits that were read back show that, and a
   rejection is final. Once a board has the reject mark, no intention changes its entry's record.
 - The register refuses a new board just if it has a whole serial number or a reject mark, or the
-  serial number has been given out.
+  serial number has been given out, or there are lots and the number isn't in an open one.
 - It refuses a board that it knows if another serial number is asked for or presented, or the board
   lacks bits that its chip was last finished with (NOTES.md says which). That holds in any slot, and
   no number of interrupted runs makes it forget those bits. Otherwise it refuses a known board just
@@ -138,6 +177,19 @@ These hold for any bits on a board, and for any subset of a step's bits that a k
 - Once the intention is saved, no kill leaves a board that the register will refuse to recover.
 - `verify`'s comparison passes exactly the boards that present what a programmed entry says. It asks
   for a recovery just if the entry is pending and the register would accept the board.
+
+**Lots**
+- No two lots share a number. Once there's a lot, a new board gets its number only from an open one.
+- A draw gives a new board the lot's lowest number that hasn't been given out, by the register that
+  was read for that very save. It gives a known board its own number, and only if that's in the lot.
+- A draw finds a new board a number unless the lot is unknown, closed or used up, or the board has a
+  whole serial number or a reject mark.
+- The register opens a lot unless its name or one of its numbers is another's, or it's been closed.
+  Opening it again changes nothing.
+- No save drops a lot, changes its name or numbers, or reopens it. Opening or closing one changes no
+  board's entry, and succeeds only once a register that shows it has been saved.
+- A lot's counts are those of the register's entries with numbers in it, and `unused` is exactly how
+  many of its numbers no entry has. So the four add up to its size. Printing them is only tested.
 
 **The answer**
 - `program`, `recover`, `verify` and `show` answer or refuse only if, after all their work, they
@@ -151,17 +203,23 @@ one bit's read and its write can still be damaged.
 
 ## What's checked at run time
 Each step is synced and then read back whole, and the register's checksum is tested whenever it's
-read. It's proved that both checks are made. The register's rule that no two entries share a serial
-number is also tested whenever it's read.
+read. It's proved that both checks are made. The register's rules that no two entries or lots share
+a serial number are also tested whenever it's read.
 
 ## What's only tested
-- Parsing the command line, including a calibration's hex digits, which files each command opens,
-  `--kill-after` and `--pulse`, the messages, the exit codes, and that chip IDs are random.
+- Parsing the command line, including a calibration's hex digits and a lot's name, which files
+  each command opens, `--kill-after` and `--pulse`, the messages, the exit codes, and that chip IDs
+  are random.
+- That `open-lot` and `close-lot` act on the lot that the command line gives, what `lots` and `list
+  --lot` print, and that older registers open. A model checks random histories of lots.
 - That a register with a second hard link is refused, and that symbolic links all reach one
   register.
 - That the last look at a board's name is made with the board still locked, and passes the same
   board.
-- That the locks keep stations apart. Races are tried on blank, half-written and finished boards.
+- That the locks keep stations apart. Races are tried on blank, half-written and finished boards,
+  and between draws, openings and closings. Stations that draw at once all succeed, and burn at the
+  same time.
+- That a lot is opened or closed whole or not at all, and that a killed draw skips no number.
 - That what's saved survives a power cut, and that recovery runs to its end, where the board and the
   register agree. Simulations try kills, power cuts and failing disks, `program` and `recover` are
   each killed at every bit, a model checks random histories of both, and a script uses a real
