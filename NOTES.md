@@ -1,7 +1,9 @@
 # Notes
 
 ## Open questions
-None.
+- Should `resize-lot` refuse a range that shares a number with another lot? Its ticket doesn't list
+  that among the refusals, but to accept it would break rule 11, and a board could be in two lots.
+  So it's refused with exit 3, whether the other lot is open or closed.
 
 ## Rules that must always hold
 1. The station never needs a set bit to be cleared, and never clears one.
@@ -22,6 +24,9 @@ None.
     an open one.
 12. A lot's unused, pending, programmed and rejected counts add up to its size, and agree with
     `list`.
+13. A board never leaves its lot, even when a station draws while the lot is being resized.
+14. Resizing a lot changes no board, and no row of plain `list`.
+15. After a kill or a power cut, a lot that was being resized has its old range or its new one.
 
 ## Other rules
 - A serial number stays with the first board that it was meant for, even if that board is rejected,
@@ -55,14 +60,20 @@ None.
   to be repeated. A plain `recover` refuses a new board, and keeps a known one's earlier
   calibration.
 - Only `init` makes a register, and neither it nor `blank` replaces a file.
-- `program`, `recover`, `open-lot` and `close-lot` stop with exit 4 while the register has a second
-  hard link, even one that a backup made. Symbolic links are fine, and `list`, `lots` and `verify`
-  still work.
+- `program`, `recover`, `open-lot`, `resize-lot` and `close-lot` stop with exit 4 while the register
+  has a second hard link, even one that a backup made. Symbolic links are fine, and `list`, `lots`
+  and `verify` still work.
 - An option that takes a value is refused if it's given twice. `--allow-reject` may be repeated.
 - A command waits as long as another station has its board or is changing the register.
 - A closed lot's name stays in use, so repeating its `open-lot` line is refused.
 - If `open-lot` has both a name that's in use and a range that overlaps, the refusal is for the
   name. If the range overlaps several lots, it names the one with the lowest numbers.
+- If `resize-lot` is refused for several reasons, it gives the first of these: the lot is unknown,
+  it's closed, a board would be left out, and the range overlaps another lot. It names the lowest
+  serial number that would be left out, or the overlapped lot with the lowest numbers.
+- `resize-lot` refuses a closed lot even the range that it has already.
+- Once a lot is resized, the `open-lot` line that may be repeated is the one with its new range.
+- A board that a resized lot has taken in is one of its boards, so no later range may leave it out.
 - If a new board can't be numbered for several reasons, the refusal gives the first of these: the
   lot is unknown, the board was begun or rejected elsewhere, the lot is closed, and the lot is used
   up or the number is taken. A taken number that's in no lot is refused as taken.
