@@ -42,6 +42,11 @@ pub fn open_lot(name: Str, first: u64, last: u64) -> Text {
   "open-lot r {name} --first {first} --last {last}"
 }
 
+// The command that gives one of that register's lots another range.
+pub fn resize_lot(name: Str, first: u64, last: u64) -> Text {
+  "resize-lot r {name} --first {first} --last {last}"
+}
+
 // The register's rows, or another report's, without the header.
 pub fn rows(command: Str = "list r") -> List<Text> {
   run_command(command).stdout.lines()[1..].map(row => Text(row))

@@ -75,6 +75,18 @@ pub fn Lots.add(edit self, take lot: Lot) -> LotName? {
   none
 }
 
+// Puts `lot` in place of `known`, unless it shares a number with others. It then returns the lowest
+// one's name. The new range may be anywhere, so it needn't have the old one's position.
+pub fn Lots.replace(edit self, known: Lot, take lot: Lot) -> LotName? {
+  require @all.has(known)
+
+  var changed = self
+  _ = changed.all.remove(@all.find(known) else panic("the lot is known"))
+  if changed.add(lot) is some(other) { return other }
+  self = changed
+  none
+}
+
 // Returns false if there's no such lot.
 pub fn Lots.close(edit self, name: LotName) -> Bool {
   claim result == any lot in old @all { lot.name == name }

@@ -30,6 +30,7 @@ claim never uses register_file.update except [
   station.save_intention,
   station.save_result,
   station.open_lot,
+  station.resize_lot,
   station.close_lot,
 ]
 
@@ -40,7 +41,8 @@ type Command =
   | init(register: cli.File)  // make an empty production register
   | list(register: cli.File, Listing)  // print the register as CSV
   | lots(register: cli.File)  // print each lot's counts as CSV
-  | open_lot(register: cli.File, name: LotName, OpenLot)  // open a lot of serial numbers
+  | open_lot(register: cli.File, name: LotName, LotRange)  // open a lot of serial numbers
+  | resize_lot(register: cli.File, name: LotName, LotRange)  // change an open lot's range
   | close_lot(register: cli.File, name: LotName)  // stop a lot taking new boards, for good
   | program(register: cli.File, board: cli.File, Program)  // give a board an identity
   | recover(register: cli.File, board: cli.File, Recover)  // finish a board after a kill
@@ -51,7 +53,7 @@ data Listing {
   lot: LotName?,  // print just this lot's boards
 }
 
-data OpenLot {
+data LotRange {
   first: u64,  // the lot's lowest serial number
   last: u64,   // its highest
 } where first <= last, "--first is above --last"
@@ -78,7 +80,7 @@ type CalibrationDigits = Text
 
 Command is cli.Cli
 Listing is cli.Cli { lot as "--lot NAME" }
-OpenLot is cli.Cli { first as "--first N", last as "--last M" }
+LotRange is cli.Cli { first as "--first N", last as "--last M" }
 
 Program is cli.Cli {
   serial as "--serial N", lot as "--lot NAME", calibration as "--calibration HEX"
@@ -111,7 +113,8 @@ fn announce(outcome: Outcome) -> Exit {
 spec fn board_file(command: Command) -> cli.File? {
   match command {
     :show(file) | :verify(_, file) | :program(_, file, _) | :recover(_, file, _) => file
-    :blank(_) | :init(_) | :list(_, _) | :lots(_) | :open_lot(_, _, _) | :close_lot(_, _) => none
+    :blank(_) | :init(_) | :list(_, _) | :lots(_) => none
+    :open_lot(_, _, _) | :resize_lot(_, _, _) | :close_lot(_, _) => none
   }
 }
 
@@ -152,7 +155,11 @@ fn run(command: Command) -> Exit {
     :lots(file) => Console.print(report.lots_text(register_file.load(file.path())))
     :open_lot(file, name, range) => {
       station.open_lot(file.path(), name, range.first, range.last)
-      Console.print("lot {name}: serials {range.first} to {range.last}")
+      Console.print(report.range_text(name, range.first, range.last))
+    }
+    :resize_lot(file, name, range) => {
+      station.resize_lot(file.path(), name, range.first, range.last)
+      Console.print(report.range_text(name, range.first, range.last))
     }
     :close_lot(file, name) => {
       station.close_lot(file.path(), name)

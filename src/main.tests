@@ -8,7 +8,8 @@ import server/scenarios {
   run_command, write_file,
 }
 import ./factory {
-  bytes_of, draw, memory_in, open_lot, printed, program, put_board, recalibrate, rows, stopped,
+  bytes_of, draw, memory_in, open_lot, printed, program, put_board, recalibrate, resize_lot, rows,
+  stopped,
 }
 import ./memory { Field, Identity, Memory, Slot, SlotIndex }
 import ./samples { memory_of, record_of }
@@ -1065,6 +1066,15 @@ test "a range that shares a number with a lot is refused, and one beside it isn'
 
 const malformed_names = ["-a", "-1", "-", "''", "a_b", "a,b", "'a b'", "é", "a.b"]
 
+const malformed_ranges = [
+  "--first 2 --last 1",
+  "--first 1",
+  "--last 1",
+  "--first -1 --last 1",
+  "--first 0 --last 18446744073709551616",
+  "--first 1 --first 1 --last 2",
+]
+
 test "open-lot needs a sound name and a sound range" with scenarios {
   in_factory(() => {
     before = bytes_of("r")
@@ -1074,16 +1084,7 @@ test "open-lot needs a sound name and a sound range" with scenarios {
     }
 
     expect run_command(open_lot("x".repeat(33), 1, 2)).exit_code == 2
-    for range in [
-      "--first 2 --last 1",
-      "--first 1",
-      "--last 1",
-      "--first -1 --last 1",
-      "--first 0 --last 18446744073709551616",
-      "--first 1 --first 1 --last 2",
-    ] {
-      expect run_command("open-lot r A {range}").exit_code == 2
-    }
+    for range in malformed_ranges { expect run_command("open-lot r A {range}").exit_code == 2 }
 
     expect bytes_of("r") == before
     expect_done([open_lot("x".repeat(32), 1, 1), open_lot("7", 2, 2), open_lot("azAZ09--", 3, 3)])
@@ -1435,6 +1436,152 @@ test "a lot is opened over a board, drawn from through a kill, closed and counte
     expect run_command(draw("b", "W02-a", calibration))
       == printed("complete slot 1: serial 1001, calibration 01f4ffe20a8c0000")
     expect run_command("lots r") == printed("{lots_header}\nW02-a,1001,1005,closed,2,0,3,0,1")
+  })
+}
+
+test "a used-up lot is widened, drawn from through a kill, and narrowed to its boards"
+    with scenarios {
+  in_factory(() => {
+    write_file("a", concat(["SCOOTOTPAAAAAAAA", List.filled(137, u8(0))]))
+    write_file("b", concat(["SCOOTOTPBBBBBBBB", List.filled(137, u8(0))]))
+    calibration: u64 = 0x01f4ffe20a8c0000
+
+    expect run_command(open_lot("W03", 1001, 1001)) == printed("lot W03: serials 1001 to 1001")
+    expect run_command(draw("a", "W03", calibration))
+      == printed("complete slot 1: serial 1001, calibration 01f4ffe20a8c0000")
+    expect run_command(resize_lot("W03", 998, 1005)) == printed("lot W03: serials 998 to 1005")
+    expect run_command("{draw("b", "W03", calibration)} --kill-after 70")
+      == CommandResult { exit_code: 137 }
+    expect_refused(resize_lot("W03", 999, 1000), left_out(998, "W03"))
+    expect run_command(resize_lot("W03", 998, 1001)) == printed("lot W03: serials 998 to 1001")
+    expect run_command("lots r") == printed("{lots_header}\nW03,998,1001,open,2,1,1,0,0")
+  })
+}
+
+fn left_out(serial: u64, lot: Str) -> Text {
+  "that range leaves out serial {serial}, which a board in lot {lot} was given"
+}
+
+test "either end of a lot may move either way, and it's then as if it had been opened so"
+    with scenarios {
+  in_factory(() => {
+    first: u64 = each(0, 10, 15)
+    last: u64 = each(15, 19, u64.max_value())
+    expect_done([program("a", 15, 1)])
+    (without_lot, board) = (bytes_of("r"), bytes_of("a"))
+    expect_done([open_lot("A", first, last)])
+    opened_so = bytes_of("r")
+
+    write_file("r", without_lot)
+    expect_done([open_lot("A", 10, 19)])
+    for _ in 0..2 {
+      expect run_command(resize_lot("A", first, last))
+        == printed("lot A: serials {first} to {last}")
+      expect bytes_of("r") == opened_so and bytes_of("a") == board
+    }
+  })
+}
+
+test "a lot with no board may move past others, and the numbers that it gives up are free"
+    with scenarios {
+  in_factory(() => {
+    expect_done([open_lot("A", 1, 5), open_lot("B", 10, 19), open_lot("C", 20, 29)])
+    expect_done([resize_lot("A", 30, 39), resize_lot("C", 6, 9)])
+    expect_refused(program("a", 1, 1), "serial 1 isn't in any lot")
+    expect_refused(open_lot("A", 1, 5), "lot A is open already, with serials 30 to 39")
+
+    expect_done([open_lot("A", 30, 39), open_lot("D", 1, 5), resize_lot("B", 10, 29)])
+    expect run_command(draw("a", "A")) == completed(30)
+    expect rows("lots r") == [
+      "D,1,5,open,5,0,0,0,0",
+      "C,6,9,open,4,0,0,0,0",
+      "B,10,29,open,20,0,0,0,0",
+      "A,30,39,open,9,0,1,0,0",
+    ]
+  })
+}
+
+test "a resized lot takes in boards from before there were lots, and then keeps them"
+    with scenarios {
+  in_factory(() => {
+    put_older_register()
+    put_board("d")
+    listed = rows()
+    expect_done([open_lot("A", 7, 9), resize_lot("A", 6, 9), resize_lot("A", 2, 9)])
+    expect rows() == listed and rows("list r --lot A") == listed[1..]
+    expect rows("lots r") == ["A,2,9,open,6,1,0,1,0"]
+    expect_refused(resize_lot("A", 7, 9), left_out(2, "A"))
+    expect run_command(draw("d", "A")) == completed(3)
+  })
+}
+
+test "no board is left out, whatever its status, and the refusal gives the lowest" with scenarios {
+  in_factory(() => {
+    put_older_register()
+    put_board("d")
+    expect_done([open_lot("A", 0, u64.max_value())])
+    for (first, last, lowest) in [(2, 9, 1), (0, 1, 2), (0, 3, 4), (2, 3, 1), (5, 9, 1)] {
+      expect_refused(resize_lot("A", u64(first), u64(last)), left_out(u64(lowest), "A"))
+    }
+
+    // The lowest needn't be the first in the list.
+    expect_done([program("d", 0, 1)])
+    expect_refused(resize_lot("A", 3, 3), left_out(0, "A"))
+    expect_done([resize_lot("A", 0, 4)])
+  })
+}
+
+test "a lot can't be resized onto another, open or closed, but may reach up to it" with scenarios {
+  in_factory(() => {
+    expect_done([open_lot("high", 30, 39), open_lot("A", 22, 27), open_lot("low", 10, 19)])
+    expect_done(["close-lot r {each("low", "high")}"])
+    for (first, last, other) in [
+      (19, 27, "low"),
+      (0, 10, "low"),
+      (12, 13, "low"),
+      (0, 99, "low"),
+      (22, 30, "high"),
+      (39, 99, "high"),
+    ] {
+      message = "that range shares a serial number with lot {other}"
+      expect_refused(resize_lot("A", u64(first), u64(last)), message)
+    }
+
+    expect_done([resize_lot("A", 20, 29)])
+  })
+}
+
+test "a resize is refused for the first of: unknown, closed, a board left out, and an overlap"
+    with scenarios {
+  in_factory(() => {
+    expect_done([open_lot("A", 1, 5), open_lot("B", 6, 9), draw("a", "A")])
+    expect_refused(resize_lot("a", 2, 6), "there's no lot a")
+    expect_refused(resize_lot("A", 2, 6), left_out(1, "A"))
+
+    expect_done(["close-lot r A"])
+    for command in [resize_lot("A", 2, 6), resize_lot("A", 0, 5), resize_lot("A", 1, 5)] {
+      expect_refused(command, "lot A is closed, and can't be resized")
+    }
+  })
+}
+
+test "resize-lot needs a sound name, a sound range and a sound register" with scenarios {
+  in_factory(() => {
+    expect_done([open_lot("A", 1, 5)])
+    before = bytes_of("r")
+    for name in malformed_names {
+      expect run_command(resize_lot(name, 1, 2)).exit_code == 2
+      expect run_command("resize-lot r --first 1 --last 2 -- {name}").exit_code == 2
+    }
+
+    expect run_command(resize_lot("x".repeat(33), 1, 2)).exit_code == 2
+    for range in malformed_ranges { expect run_command("resize-lot r A {range}").exit_code == 2 }
+
+    expect run_command("resize-lot typo A --first 1 --last 2")
+      == stopped(4, `"typo": no such file or folder`)
+    _ = link_register(:hard)
+    expect run_command(resize_lot("A", 1, 2)).exit_code == 4
+    expect bytes_of("r") == before
   })
 }
 

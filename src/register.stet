@@ -89,6 +89,8 @@ pub type Refusal =
   | used_up(LotName)
   | in_no_lot(Serial)
   | outside_lot(Serial, LotName)  // The chip was given a number that isn't in the lot.
+  | closed_range(LotName)         // A closed lot can't be resized.
+  | left_out(Serial, LotName)     // A board of the lot has a number that the new range lacks.
 
 pub type Verdict = good(Identity) | unregistered | pending | rejected | contradicted
 
@@ -459,6 +461,32 @@ pub fn Register.open_lot(edit self, name: LotName, first: u64, last: u64) {
   }
 
   if @lots.add(lot) is some(other) { fail Refusal.overlap(other) }
+}
+
+// Returns the lowest number of a board that's in `lot`, but isn't in `resized`. It looks through
+// the boards and not the numbers, of which a lot may have 2^64.
+fn Register.lowest_left_out(self, lot: Lot, resized: Lot) -> Serial? {
+  var lowest: Serial? = none
+  for _, entry in @entries {
+    serial = entry.record.serial
+    if not lot.holds(serial) or resized.holds(serial) { continue }
+    if lowest is some(found) and u64(found) < u64(serial) { continue }
+    lowest = serial
+  }
+
+  lowest
+}
+
+// Gives an open lot these numbers, in place of those that it had.
+pub fn Register.resize_lot(edit self, name: LotName, first: u64, last: u64) {
+  require first <= last
+
+  lot = @lot(name)
+  if lot.is_closed { fail Refusal.closed_range(name) }
+
+  resized = Lot { name, first, last }
+  if @lowest_left_out(lot, resized) is some(serial) { fail Refusal.left_out(serial, name) }
+  if @lots.replace(lot, resized) is some(other) { fail Refusal.overlap(other) }
 }
 
 pub fn Register.close_lot(edit self, name: LotName) {

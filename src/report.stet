@@ -1,6 +1,6 @@
 // The wording of what the station prints. People count slots from 1.
 import ./layout { ChipId, Image }
-import ./lots { Lot }
+import ./lots { Lot, LotName }
 import ./memory { Calibration, Memory, Record, Slot }
 import ./register { Refusal, Register, Verdict }
 import ./station { Outcome }
@@ -35,6 +35,10 @@ pub fn board_text(image: Image) -> Text {
 
 fn state_text(lot: Lot) -> Str {
   if lot.is_closed { "closed" } else { "open" }
+}
+
+pub fn range_text(name: LotName, first: u64, last: u64) -> Text {
+  "lot {name}: serials {first} to {last}"
 }
 
 // The lots as CSV, in the order of their numbers. No name has a character that needs quoting.
@@ -107,6 +111,9 @@ pub fn refusal_text(refusal: Refusal) -> Text {
     :in_no_lot(serial) => "serial {u64(serial)} isn't in any lot"
     :outside_lot(serial, name) =>
       "this board was given serial {u64(serial)}, which isn't in lot {name}"
+    :closed_range(name) => "lot {name} is closed, and can't be resized"
+    :left_out(serial, name) =>
+      "that range leaves out serial {u64(serial)}, which a board in lot {name} was given"
   }
 }
 

@@ -107,6 +107,14 @@ pub fn open_lot(register_path: Path, name: LotName, first: u64, last: u64) {
   register_file.update(register_path, (edit register) => register.open_lot(name, first, last))
 }
 
+// The boards are checked and the range is changed in one turn at the register, so no station can
+// draw a number in between.
+pub fn resize_lot(register_path: Path, name: LotName, first: u64, last: u64) {
+  require first <= last
+
+  register_file.update(register_path, (edit register) => register.resize_lot(name, first, last))
+}
+
 pub fn close_lot(register_path: Path, name: LotName) {
   claim before register_file.encode(saved) { keeps_boards_and_lots(saved) }
   claim if succeeds {
