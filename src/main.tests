@@ -1585,9 +1585,53 @@ test "resize-lot needs a sound name, a sound range and a sound register" with sc
   })
 }
 
+test "whatever fails, a lot has its old range or its new one" with scenarios {
+  in_factory(() => {
+    expect_done([open_lot("A", 3, 5), draw("a", "A")])
+    check_all_or_nothing(resize_lot("A", 1, 4))
+  })
+}
+
+test "a resize and another station's command act as if one ran after the other" with scenarios {
+  set_time_limit(120s)
+  in_factory(() => {
+    expect_done([open_lot("A", 1, 2), open_lot("B", 4, 4)])
+    rival = each(
+      draw("a", "A"),
+      program("a", 1, 1),
+      resize_lot("A", 0, 1),
+      resize_lot("B", 3, 4),
+      open_lot("C", 3, 3),
+      "close-lot r A",
+    )
+
+    check_concurrent(resize_lot("A", 2, 3), rival)
+  })
+}
+
+test "wherever a draw has got to, a resize doesn't leave its board out" with scenarios {
+  set_time_limit(120s)
+  in_factory(() => {
+    expect_done([open_lot("A", 1, 2)])
+    check_concurrent(draw("a", "A"), resize_lot("A", 2, 3))
+  })
+}
+
+test "boards stay in their lot while several stations draw from it and resize it" with scenarios {
+  in_factory(() => {
+    expect_done([open_lot("A", 5, 6)])
+    commands = [draw("a", "A"), resize_lot("A", 6, 9), draw("b", "A"), resize_lot("A", 1, 5)]
+    codes = simulate(only: [], () => tasks.map_index(4, i => run_command(commands[i]).exit_code))
+
+    expect codes[0] == 0 and codes[2] == 0
+    expect rows().size == 2 and rows("list r --lot A") == rows()
+  })
+}
+
 // Commands on a few lots and boards, with so few numbers that they often meet.
 type LotStep =
   | open(lot: LotIndex, first: Number, extra: Extra)
+  | resize(lot: LotIndex, first: Number, extra: Extra)
   | close(lot: LotIndex)
   | by_serial(board: BoardIndex, serial: Number, is_killed: Bool)
   | by_lot(board: BoardIndex, lot: LotIndex, is_killed: Bool)
@@ -1599,7 +1643,7 @@ type Extra = Int where 0 <= it < 4
 // Board 0 has no slot to use, and board 1 has only a spare.
 type BoardIndex = Int where 0 <= it < 6
 
-// A model of lots, from their ticket's words. It shares nothing with the program.
+// A model of lots, from their tickets' words. It shares nothing with the program.
 data LotModel {
   lot_of: Map<Int, Int> = Map(),  // Each number that's in a lot, and which.
   closed: Set<Int> = Set(),
@@ -1635,6 +1679,16 @@ fn LotModel.apply(edit self, step: LotStep) -> Int {
       wanted = List.filled_by(extra + 1, offset => first + offset)
       if @numbers_in(lot) == wanted and not @closed.has(lot) { return 0 }
       if @numbers_in(lot) != [] or wanted.any(number => @lot_of.has(number)) { return 3 }
+      for number in wanted { @lot_of[number] = lot }
+      0
+    }
+    :resize(lot, first, extra) => {
+      wanted = List.filled_by(extra + 1, offset => first + offset)
+      had = @numbers_in(lot)
+      if had == [] or @closed.has(lot) { return 3 }
+      if had.any(number => not @is_free(number) and not wanted.has(number)) { return 3 }
+      if wanted.any(number => @lot_of.has(number) and not had.has(number)) { return 3 }
+      @lot_of.retain((_, holder) => holder != lot)
       for number in wanted { @lot_of[number] = lot }
       0
     }
@@ -1675,6 +1729,7 @@ fn LotModel.lot_rows(self) -> List<Text> {
 fn command_for(step: LotStep) -> Text {
   command = match step {
     :open(lot, first, extra) => open_lot("L{lot}", u64(first), u64(first + extra))
+    :resize(lot, first, extra) => resize_lot("L{lot}", u64(first), u64(first + extra))
     :close(lot) => "close-lot r L{lot}"
     :by_serial(board, serial, _) => program("{board}", u64(serial), 1)
     :by_lot(board, lot, _) => draw("{board}", "L{lot}")

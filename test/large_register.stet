@@ -18,9 +18,9 @@ fn fill_register() {
   )
 }
 
-// Draws from a lot that has every board, in a register that has many other lots too.
+// Resizes a lot that has every board and draws from it, in a register that has many other lots too.
 fn try_lots(station: Setting) {
-  _ = exec.output("{station} open-lot register year --first 0 --last 999999")
+  _ = exec.output("{station} open-lot register year --first 0 --last 500000")
   register_file.update(
     "register",
     (edit register) => for number in 1..=lot_count {
@@ -29,6 +29,10 @@ fn try_lots(station: Setting) {
     },
   )
 
+  narrowed = exec.run("{station} resize-lot register year --first 0 --last 499999")
+  if narrowed.status != :exited(3) { panic("a range that leaves out a board wasn't refused") }
+
+  _ = exec.output("{station} resize-lot register year --first 0 --last 999999")
   _ = exec.output("{station} blank next")
   drawn = exec.output("{station} program register next --lot year --calibration 00000000000000f0")
   if not drawn.contains("serial 500001,") { panic("the draw printed {drawn}") }

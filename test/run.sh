@@ -86,6 +86,23 @@ seq 1003 1052 | diff - serials
 expect_exit 0 "$PROGRAM" lots register
 expect_text out 'W02-a,1001,1052,open,0,0,52,0,1'
 
+# Three stations draw while a fourth keeps lowering the lot's first number and trying to raise it.
+expect_exit 0 "$PROGRAM" open-lot register W03 --first 2500 --last 2999
+for station in 1 2 3; do
+  for n in $(seq 8); do
+    "$PROGRAM" blank "resize$station-$n.otp"
+    "$PROGRAM" program register "resize$station-$n.otp" --lot W03 --calibration 01f4ffe20a8c0000
+  done > "resize$station.log" 2>&1 &
+done
+for first in $(seq 2490 -10 2300); do
+  expect_exit 0 "$PROGRAM" resize-lot register W03 --first "$first" --last 2999
+  "$PROGRAM" resize-lot register W03 --first $((first + 5)) --last 2999 > out 2> err ||
+    expect_text err "leaves out serial $first,"
+done
+wait
+expect_exit 0 "$PROGRAM" list register --lot W03
+[ "$(grep -c ',programmed,' out)" = 24 ]
+
 expect_exit 4 "$PROGRAM" show missing
 expect_text err 'no such file or folder'
 
