@@ -80,6 +80,16 @@ pub fn Lots.add(edit self, take lot: Lot) -> LotName? {
 pub fn Lots.replace(edit self, known: Lot, take lot: Lot) -> LotName? {
   require @all.has(known)
 
+  claim (result is none)
+    == every other in old @all { other == known or not share_a_number(other, old lot) }
+  claim if result is some(name) {
+    identical(self, old self) and any other in @all {
+      other != known and other.name == name and share_a_number(other, old lot)
+    }
+  }
+
+  claim if result is none { is_permutation(@all + [known], old @all + [old lot]) }
+
   var changed = self
   _ = changed.all.remove(@all.find(known) else panic("the lot is known"))
   if changed.add(lot) is some(other) { return other }

@@ -59,8 +59,8 @@ pub type Register {
     }
   }
 
-  // A lot keeps its name and its numbers for good, and closing is final.
-  claim every method { keeps_lots(old self, self) }
+  // A lot keeps its name and its boards for good, and a closed one never changes.
+  claim every method { keeps_boards_in_lots(old self, self) }
 
 pub Register is Bytes { is_saved = true }
 
@@ -154,6 +154,29 @@ pub spec fn may_be_given(register: Register, serial: Serial) -> Bool {
 pub spec fn keeps_lots(was: Register, now: Register) -> Bool {
   every lot in was.lots.all {
     now.lots.all.has(lot) or now.lots.all.has(Lot { ..lot, is_closed: true })
+  }
+}
+
+// Whether this lot has taken the place of the one with its name, and the others are as they were.
+pub spec fn is_resized(was: Register, now: Register, resized: Lot) -> Bool {
+  was.lots.named(resized.name) is some(known)
+    and is_permutation(now.lots.all + [known], was.lots.all + [resized])
+}
+
+// Whether a board has a number that's in `lot`, but isn't in `later`.
+spec fn leaves_a_board_out(register: Register, lot: Lot, later: Lot) -> Bool {
+  any _, entry in register.entries {
+    is_in(entry.record.serial, lot) and not is_in(entry.record.serial, later)
+  }
+}
+
+pub spec fn keeps_boards_in_lots(was: Register, now: Register) -> Bool {
+  every lot in was.lots.all {
+    any later in now.lots.all {
+      later.name == lot.name
+        and (if lot.is_closed { later == lot })
+        and not leaves_a_board_out(was, lot, later)
+    }
   }
 }
 
@@ -466,6 +489,18 @@ pub fn Register.open_lot(edit self, name: LotName, first: u64, last: u64) {
 // Returns the lowest number of a board that's in `lot`, but isn't in `resized`. It looks through
 // the boards and not the numbers, of which a lot may have 2^64.
 fn Register.lowest_left_out(self, lot: Lot, resized: Lot) -> Serial? {
+  claim (result is not none) == leaves_a_board_out(self, lot, resized)
+  claim if result is some(serial) {
+    is_in(serial, lot)
+      and not is_in(serial, resized)
+      and (any _, entry in @entries { entry.record.serial == serial })
+      and every _, entry in @entries {
+        if is_in(entry.record.serial, lot) and not is_in(entry.record.serial, resized) {
+          u64(serial) <= u64(entry.record.serial)
+        }
+      }
+  }
+
   var lowest: Serial? = none
   for _, entry in @entries {
     serial = entry.record.serial
@@ -480,6 +515,20 @@ fn Register.lowest_left_out(self, lot: Lot, resized: Lot) -> Serial? {
 // Gives an open lot these numbers, in place of those that it had.
 pub fn Register.resize_lot(edit self, name: LotName, first: u64, last: u64) {
   require first <= last
+
+  claim identical(self, Register { ..old self, lots: @lots })
+  claim if fails { identical(self, old self) }
+  claim if succeeds { is_resized(old self, self, Lot { name, first, last }) }
+
+  // It's refused just if the lot is unknown or closed, a board would be left out, or a number is
+  // another lot's.
+  claim succeeds
+    == ((old @lots).named(name) is some(known)
+      and not known.is_closed
+      and not leaves_a_board_out(old self, known, Lot { name, first, last })
+      and every other in old @lots.all {
+        other == known or not share_a_number(other, Lot { name, first, last })
+      })
 
   lot = @lot(name)
   if lot.is_closed { fail Refusal.closed_range(name) }

@@ -10,7 +10,7 @@ import ./memory { Calibration, Memory, Record }
 import ./plan { Decision }
 import ./register {
   Order, Refusal, Register, Request, Verdict, accounts_for, fills, holds_whole_serial,
-  is_recoverable, keeps_lots, may_be_given, stays_recoverable,
+  is_recoverable, is_resized, keeps_boards_in_lots, keeps_lots, may_be_given, stays_recoverable,
 }
 import ./register_file
 
@@ -111,6 +111,20 @@ pub fn open_lot(register_path: Path, name: LotName, first: u64, last: u64) {
 // draw a number in between.
 pub fn resize_lot(register_path: Path, name: LotName, first: u64, last: u64) {
   require first <= last
+
+  // By the register that was read for this very save, no board changes or leaves its lot.
+  claim before register_file.encode(saved) {
+    last register_file.decode(_) returned some(was)
+      and identical(saved.entries, was.entries)
+      and keeps_boards_in_lots(was, saved)
+      and is_resized(was, saved, Lot { name, first, last })
+  }
+
+  claim if succeeds {
+    is_last_saved_in(register_path)
+      and last register_file.encode(saved) returned _
+      and saved.lots.all.has(Lot { name, first, last })
+  }
 
   register_file.update(register_path, (edit register) => register.resize_lot(name, first, last))
 }
