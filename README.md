@@ -43,6 +43,7 @@ which has every bit that was written before the kill.
 | `show BOARD` | Prints the slots, and the identity that the controller would read. |
 | `list REGISTER [--lot NAME]` | Prints the register's boards as CSV, or just one lot's. A board is pending, programmed or rejected. |
 | `open-lot REGISTER NAME --first N --last M` | Opens a lot of the serial numbers from N to M inclusive. |
+| `resize-lot REGISTER NAME --first N --last M` | Gives an open lot those numbers, in place of the ones that it had. |
 | `close-lot REGISTER NAME` | Stops the lot taking new boards, for good. |
 | `lots REGISTER` | Prints each lot's counts as CSV. |
 
@@ -98,11 +99,13 @@ With a lot, nobody has to pick serial numbers, and stations can draw from it at 
     chip: 07e1a4c09b3d52f8
     $ station program register b.otp --lot W02-a --calibration 01f4ffe20a8c0000
     complete slot 1: serial 1002, calibration 01f4ffe20a8c0000
+    $ station resize-lot register W02-a --first 1001 --last 1008
+    lot W02-a: serials 1001 to 1008
     $ station close-lot register W02-a
     lot W02-a: closed
     $ station lots register
     lot,first,last,state,unused,pending,programmed,rejected,on_spare
-    W02-a,1001,1005,closed,3,0,2,0,1
+    W02-a,1001,1008,closed,6,0,2,0,1
 
 - A name is 1 to 32 ASCII letters, digits and hyphens, and doesn't begin with a hyphen. Case
   matters.
@@ -113,6 +116,10 @@ With a lot, nobody has to pick serial numbers, and stations can draw from it at 
   is used up. A board that's in the register keeps its number, and is refused if that isn't in the
   lot. So after a kill, repeat the same command.
 - Once a register has any lot, `--serial` gives a new board only a number that's in an open one.
+- `resize-lot` may move either end, up or down, and is safe to repeat. The lot is then as if it had
+  been opened with the new range, and the numbers that it gave up are free for another. It's refused
+  if the lot is closed, or the range leaves out one of its boards, whatever that board's status, or
+  shares a number with another lot.
 - A closed lot takes no new board. Its own can still be finished, recalibrated, rejected and
   verified.
 - `lots` is in order of first number. `unused` counts the numbers that no board has been given, the
@@ -186,8 +193,14 @@ These hold for any bits on a board, and for any subset of a step's bits that a k
   whole serial number or a reject mark.
 - The register opens a lot unless its name or one of its numbers is another's, or it's been closed.
   Opening it again changes nothing.
-- No save drops a lot, changes its name or numbers, or reopens it. Opening or closing one changes no
-  board's entry, and succeeds only once a register that shows it has been saved.
+- The register resizes a lot unless it's unknown or closed, or the range leaves out one of its
+  boards or shares a number with another lot. The lot then has just that range, and is still open,
+  and the other lots are as they were.
+- A board never leaves its lot. A resize goes by the boards in the register that was read for that
+  very save.
+- No save drops or renames a lot, or changes a closed one, and only a resize changes a lot's
+  numbers. Opening, resizing or closing one changes no board's entry, and succeeds only once a
+  register that shows it has been saved.
 - A lot's counts are those of the register's entries with numbers in it, and `unused` is exactly how
   many of its numbers no entry has. So the four add up to its size. Printing them is only tested.
 
@@ -210,16 +223,18 @@ a serial number are also tested whenever it's read.
 - Parsing the command line, including a calibration's hex digits and a lot's name, which files
   each command opens, `--kill-after` and `--pulse`, the messages, the exit codes, and that chip IDs
   are random.
-- That `open-lot` and `close-lot` act on the lot that the command line gives, what `lots` and `list
-  --lot` print, and that older registers open. A model checks random histories of lots.
+- That `open-lot`, `resize-lot` and `close-lot` act on the lot and the range that the command line
+  gives, which reason and serial number a refused resize gives, what `lots` and `list --lot` print,
+  and that older registers open. A model checks random histories of lots.
 - That a register with a second hard link is refused, and that symbolic links all reach one
   register.
 - That the last look at a board's name is made with the board still locked, and passes the same
   board.
 - That the locks keep stations apart. Races are tried on blank, half-written and finished boards,
-  and between draws, openings and closings. Stations that draw at once all succeed, and burn at the
-  same time.
-- That a lot is opened or closed whole or not at all, and that a killed draw skips no number.
+  and between draws, openings, resizes and closings. Stations that draw at once all succeed, and
+  burn at the same time.
+- That a lot is opened, resized or closed whole or not at all, and that a killed draw skips no
+  number.
 - That what's saved survives a power cut, and that recovery runs to its end, where the board and the
   register agree. Simulations try kills, power cuts and failing disks, `program` and `recover` are
   each killed at every bit, a model checks random histories of both, and a script uses a real
