@@ -144,75 +144,89 @@ A mark is set if its byte isn't 0. Unless the board is rejected, the controller 
 that isn't cancelled, and accepts it if it's marked valid and both inverses are exact.
 
 ## What's proved
-These hold for any bits on a board, and for any subset of a step's bits that a kill may leave.
+The station writes a board in steps, each of which sets one record or one mark. These rules hold
+whatever bits a board starts with, and whichever of a step's bits a kill leaves set. A board's
+*entry* is its row in the register.
 
 **The board**
-- No step of the plan needs a bit cleared. The only write to a board keeps every bit that it has
-  just read there, and adds none but the step's.
-- A board is written only if it has just been read, and was still the same chip with the bits that
-  it had when the step began.
+- No step needs a bit cleared. A write keeps every bit that it has just read from the board, and
+  adds only the step's.
+- Just before each write, the board is read. It's written only if it's still the same chip, and has
+  lost no bit since the step began.
 - A record that lacks any bit is never valid, and stray bits can't turn a valid record into another.
   After a kill, a board presents what it did before, nothing, or the whole intended record.
-- A slot is cancelled only if no further bits could make it valid with the intended record. A spare
-  is written only if that's so of every slot before it, and a board is rejected only if it's so of
-  all four. A kill doesn't change which slot that record gets.
-- The validity mark is set only over the whole record, and a run that succeeds leaves the board
-  presenting that record, or rejected.
+- A slot is cancelled only if it can't be completed with the intended record. A spare is written
+  only if no earlier slot can be, and a board is rejected only if none of the four can. A kill
+  doesn't change which slot that record gets.
+- The station sets the validity mark only over the whole record. Unless a run is killed, is refused
+  or meets an error, it leaves the board presenting that record, or rejected.
 - A board's file is read and written as the table above says, so these rules hold of its bytes too.
 
 **The register**
-- It never gives a serial number to two chips, or changes a chip's. Burning never makes a board
-  present any number but its own, so no two boards of one register present the same.
-- Nothing is burned until a register that has this very record for this chip has been saved. That's
-  the record that `program` was given or drew, or for `recover` the saved one, with any newer
+- It never gives a serial number to two chips, or changes a chip's number. Burning never makes a
+  board present any number but its own, so the stations of one register never make two boards
+  present the same.
+- No bit is burned until the register has been saved with that record for that chip. For `program`,
+  it's the record that was given or drawn. For `recover`, it's the saved one, with any newer
   calibration.
 - `program` never changes the calibration that the register has for a board.
-- If a board passes `verify` when a command comes to save its intention, then without
-  `--allow-reject` that command neither rejects it, nor saves an intention that no slot can take.
+- Without `--allow-reject`, a command that finds a board passing `verify` doesn't reject it, or save
+  an intention that no slot can take.
 - A board that holds a whole serial number gets no bit from a register that doesn't list it, and
-  isn't added to one. No step, and no kill, leaves such a board without a whole serial number.
-- A save keeps every other chip's entry, and the register's file reads back as it was written.
-- An entry becomes programmed or rejected only if the bits that were read back show that, and a
-  rejection is final. Once a board has the reject mark, no intention changes its entry's record.
-- The register refuses a new board just if it has a whole serial number or a reject mark, or the
-  serial number has been given out, or there are lots and the number isn't in an open one.
-- It refuses a board that it knows if another serial number is asked for or presented, or the board
-  lacks bits that its chip was last finished with (NOTES.md says which). That holds in any slot, and
-  no number of interrupted runs makes it forget those bits. Otherwise it refuses a known board just
-  for a `program` with another calibration, if the board has no reject mark, or for a `recover` that
-  would reject a good board without `--allow-reject`.
-- Once the intention is saved, no kill leaves a board that the register will refuse to recover.
-- `verify`'s comparison passes exactly the boards that present what a programmed entry says. It asks
-  for a recovery just if the entry is pending and the register would accept the board.
+  isn't added to one. No step or kill spoils a whole serial number.
+- Saving one board's entry keeps all the others, and the register reads back as it was written.
+- An entry becomes programmed or rejected only if the bits that were read back show that. A
+  rejection is final, and once a board has the reject mark, its entry's record never changes.
+- The register accepts a new board, unless:
+  - the board has a whole serial number or a reject mark,
+  - the serial number has been given out, or
+  - there are lots, and the number isn't in an open one.
+- It accepts a board that it lists, unless:
+  - the command asks for another serial number, or the board presents another,
+  - the board lacks bits that it had when it was last finished (NOTES.md says which), however many
+    runs have been interrupted since,
+  - `program` asks for another calibration, and the board has no reject mark, or
+  - `recover` would reject a board that passes `verify`, and `--allow-reject` wasn't given.
+- Once the intention is saved, the register still accepts the board after any kill.
+- `verify` finds a board good exactly when its entry is programmed, and the board presents that
+  record from that slot. It asks for a recovery exactly when the entry is pending, and the register
+  would accept the board.
 
 **Lots**
 - No two lots share a number. Once there's a lot, a new board gets its number only from an open one.
-- A draw gives a new board the lot's lowest number that hasn't been given out, by the register that
-  was read for that very save. It gives a known board its own number, and only if that's in the lot.
-- A draw finds a new board a number unless the lot is unknown, closed or used up, or the board has a
-  whole serial number or a reject mark.
-- The register opens a lot unless its name or one of its numbers is another's, or it's been closed.
-  Opening it again changes nothing.
-- The register resizes a lot unless it's unknown or closed, or the range leaves out one of its
-  boards or shares a number with another lot. The lot then has just that range, and is still open,
-  and the other lots are as they were.
-- A board never leaves its lot. A resize goes by the boards in the register that was read for that
-  very save.
-- No save drops or renames a lot, or changes a closed one, and only a resize changes a lot's
-  numbers. Opening, resizing or closing one changes no board's entry, and succeeds only once a
-  register that shows it has been saved.
-- A lot's counts are those of the register's entries with numbers in it, and `unused` is exactly how
-  many of its numbers no entry has. So the four add up to its size. Printing them is only tested.
+- A draw gives a new board the lot's lowest number that hasn't been given out. A board that's in the
+  register keeps its own number, and is refused if that isn't in the lot.
+- The register finds a new board a number, unless the lot is unknown, closed or used up, or the
+  board has a whole serial number or a reject mark.
+- The register opens a new lot, unless another has its name or one of its numbers. Opening an open
+  lot again with the same range changes nothing, and a closed one can't be reopened.
+- The register resizes a lot, unless the lot is unknown or closed, or the range leaves out one of
+  its boards or shares a number with another lot. The lot then has just that range, and is still
+  open, and the other lots are as they were.
+- A board never leaves its lot.
+- No lot is ever dropped or renamed, and a closed one never changes. Only a resize changes a lot's
+  numbers.
+- Opening, resizing or closing a lot changes no board's entry, and succeeds only once it's saved.
+- A lot's pending, programmed and rejected counts are those of the entries with numbers in it, and
+  `unused` is exactly how many of its numbers no entry has. So the four add up to its size.
 
 **The answer**
 - `program`, `recover`, `verify` and `show` answer or refuse only if, after all their work, they
-  have read the board by its name again, and found the same chip. They answer only if it also had
-  just the bits that they inspected or confirmed.
+  have read the board by its name again, and found the same chip. They answer only if it also has
+  just the bits that their answer is about.
 
-**Where the proofs stop.** They start from the command line once it's parsed, and end at the calls
-that read, write and sync a file. They take it that a file holds what was written, that nothing but
-a station changes it, and that each board has its own chip ID. So a board that's swapped in between
-one bit's read and its write can still be damaged.
+**Where the proofs stop**
+- Where a rule says that the register accepts a board, finds a number, or opens or resizes a lot,
+  it's the register's decision that's proved. That the command then goes through is only tested.
+  That includes `recover` finding a killed board's intention, and finishing it.
+- Each change reads the register and then saves it, and the proofs go by what was read. That no
+  other station saves in between depends on the locks, which are only tested. So when stations race,
+  as with a draw during a resize, the rules rest on those tests too.
+- The proofs are about one register. They say nothing of a second one, a copy or a restored backup.
+- They start from the command line once it's parsed, and end at the calls that read, write and sync
+  a file. They assume that a file holds what was written, that nothing but a station changes it,
+  and that each board has its own chip ID. So a board that's swapped in between one bit's read and
+  its write can still be damaged.
 
 ## What's checked at run time
 Each step is synced and then read back whole, and the register's checksum is tested whenever it's
