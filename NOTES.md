@@ -1,9 +1,7 @@
 # Notes
 
 ## Open questions
-- Should `resize-lot` refuse a range that shares a number with another lot? Its ticket doesn't list
-  that among the refusals, but to accept it would break rule 11, and a board could be in two lots.
-  So it's refused with exit 3, whether the other lot is open or closed.
+None.
 
 ## Rules that must always hold
 1. The station never needs a set bit to be cleared, and never clears one.
