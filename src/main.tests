@@ -277,6 +277,34 @@ test "a killed rejection is finished by a plain recover, or called off by the bo
   })
 }
 
+test "a pending board that presents its identity is refused, and stays pending, without the option"
+    with scenarios {
+  in_factory(() => {
+    cancelled = List.filled(33, u8(0)) + [1]
+    write_file("a", concat(["SCOOTOTPAAAAAAAA", cancelled, cancelled, cancelled, [u8(0); 35]]))
+    older: u64 = 0x01f4ffe20a8c0000
+    newer: u64 = 0x0208ffe20a8c0000
+    kept = printed("keep slot 4: serial 1001, calibration 01f4ffe20a8c0000")
+
+    // It's killed just after its last bit.
+    expect run_command("{program("a", 1001, older)} --kill-after 129").exit_code == 137
+    expect_refused(recalibrate("a", newer), no_spare(older))
+    expect run_command("recover r a") == kept
+
+    // A rejection is killed before its only bit.
+    expect run_command("{recalibrate("a", newer)} --allow-reject --kill-after 0").exit_code == 137
+    expect_refused("recover r a", no_spare(older))
+    expect_refused(program("a", 1001, newer), no_spare(older))
+    expect rows() == ["1001,4141414141414141,0208ffe20a8c0000,pending,"]
+    expect run_command(recalibrate("a", older)) == kept
+  })
+}
+
+fn no_spare(presented: u64) -> Text {
+  "this board presents calibration {presented.hex(16)}, and no spare is left for the new one. "
+    + "To reject it, use recover with --allow-reject"
+}
+
 test "--allow-reject is recover's alone, and takes no value" with scenarios {
   in_factory(() => {
     finish_in(4)
