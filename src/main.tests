@@ -984,9 +984,22 @@ fn model_choice(file: [u8], wanted: [u8]) -> Int? {
   none
 }
 
+// Whether the first slot that isn't cancelled has a whole record, on a board that isn't rejected.
+fn model_presents(file: [u8]) -> Bool {
+  for index in 0..4 {
+    slot = model_slot(file, index)
+    if slot[33] == 0 { return file[152] == 0 and slot == model_record(slot[23]) }
+  }
+
+  false
+}
+
 test "any history of kills and calibrations matches a model" (attempts: [Attempt; 7])
     with scenarios {
   in_factory(() => {
+    // Few histories use up a blank board's spares, so each is also tried on a board with none.
+    put_board("a", memory_of(List.filled(each(0, 3), Slot { is_cancelled: true })))
+
     var calibration: u8 = 0
     for number, attempt in attempts {
       verb: Verb = if number == 0 { :program } else { attempt.verb }
@@ -1003,10 +1016,11 @@ test "any history of kills and calibrations matches a model" (attempts: [Attempt
       bits_before = bit_count()
       wanted = model_record(asked)
       choice = model_choice(before, wanted)
+      would_spoil = choice is none and model_presents(before)
       is_refused = match verb {
-        :program => number > 0 and asked != calibration and before[152] == 0
-        :recover => choice is none and run_command("verify r a").exit_code == 0
-        :recover_or_reject | :resume => false
+        :program => would_spoil or (number > 0 and asked != calibration and before[152] == 0)
+        :recover | :resume => would_spoil
+        :recover_or_reject => false
       }
 
       kill = if attempt.kill_after is some(n) { " --kill-after {n}" } else { "" }

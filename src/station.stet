@@ -156,9 +156,12 @@ fn finish(register_path: Path, edit held: Board, order: Order, request: Request)
     not holds_whole_serial(old held.image.memory) or was_listed(old held.image.chip)
   }
 
-  // A board that passed `verify` when its intention was saved is rejected only if that's allowed.
-  claim before Board.burn(_, target) {
-    not target.is_rejected or not was_good(old held.image) or request is :recover(true)
+  // Whatever the register says, a board that presents an identity is rejected only if this very
+  // command allows that.
+  claim before Board.burn(burned, target) {
+    not target.is_rejected
+      or request is :recover(true)
+      or (old held.image.memory.identity() is none and burned.image.memory.identity() is none)
   }
 
   // Every burn is the plan's next step towards the record that was saved.
