@@ -14,7 +14,7 @@ None.
 6. The register matches the boards. It calls a board programmed or rejected only once the board
    shows that, and after a kill, recovering the board makes the two agree.
 7. `program` never changes the calibration that the register has for a board.
-8. A board that passes `verify` is never rejected unless `--allow-reject` was given.
+8. A board that presents an identity is rejected only by a command with `--allow-reject`.
 9. A board that holds a whole serial number gets no bit from a register that doesn't list it.
 10. However stations race or are killed, no number goes to two boards, no board takes two numbers,
     and no free number is skipped by a draw.
@@ -36,8 +36,7 @@ None.
 - The newer calibration is whichever `recover` was given last, even if the board has had it before.
 - If `program` has the wrong serial number for a board, or the board contradicts its entry, the
   refusal says that and not the calibration, since `recover` wouldn't be the remedy.
-- If an `--allow-reject` run is killed before the reject mark is set, `recover` with the calibration
-  that the board presents makes it good again.
+- The lack of `--allow-reject` is the last reason for which `program` or `recover` refuses a board.
 - A board that's given a newer calibration has its old slot cancelled first, so it presents no
   identity until the spare is finished.
 - A finished board that has since gained a stray bit fails `verify`, and `recover` treats it like a

@@ -50,9 +50,11 @@ which has every bit that was written before the kill.
 It's safe to repeat `program`. Only `recover --calibration` changes a board's calibration, so if the
 register has another one for the board, `program` refuses, and says which.
 
-If a board passes `verify`, and no slot can take a newer calibration, `recover` refuses. Add
-`--allow-reject` to reject it. A board that doesn't pass `verify` is rejected without that option,
-and so is one whose `--allow-reject` run was killed after saving its intention.
+If a board presents an identity, and no slot can take the intended calibration, `program` and
+`recover` refuse, and say which calibration it presents. Only a `recover` that has `--allow-reject`
+rejects it. If that run is killed first, the board stays pending until it's recovered with the
+option again, or with a calibration that it can take, such as the one that it presents. A board that
+presents nothing is rejected without the option.
 
 A serial number is from 0 to 2^64 - 1, and a calibration is exactly 16 hex digits. To interrupt
 `program` or `recover`, `--kill-after N` ends it once it has set N bits, of which a blank board
@@ -170,8 +172,8 @@ whatever bits a board starts with, and whichever of a step's bits a kill leaves 
   it's the record that was given or drawn. For `recover`, it's the saved one, with any newer
   calibration.
 - `program` never changes the calibration that the register has for a board.
-- Without `--allow-reject`, a command that finds a board passing `verify` doesn't reject it, or save
-  an intention that no slot can take.
+- Without `--allow-reject`, a command that finds a board presenting an identity doesn't reject it,
+  or save an intention that no slot can take.
 - A board that holds a whole serial number gets no bit from a register that doesn't list it, and
   isn't added to one. No step or kill spoils a whole serial number.
 - Saving one board's entry keeps all the others, and the register reads back as it was written.
@@ -186,11 +188,11 @@ whatever bits a board starts with, and whichever of a step's bits a kill leaves 
   - the board lacks bits that it had when it was last finished (NOTES.md says which), however many
     runs have been interrupted since,
   - `program` asks for another calibration, and the board has no reject mark, or
-  - `recover` would reject a board that passes `verify`, and `--allow-reject` wasn't given.
-- Once the intention is saved, the register still accepts the board after any kill.
+  - the board presents an identity and would be rejected, and `--allow-reject` wasn't given.
+- Once the intention is saved, no kill leaves the board contradicting its entry.
 - `verify` finds a board good exactly when its entry is programmed, and the board presents that
-  record from that slot. It asks for a recovery exactly when the entry is pending, and the register
-  would accept the board.
+  record from that slot. It asks for a recovery exactly when the entry is pending, and the board's
+  bits don't contradict it.
 
 **Lots**
 - No two lots share a number. Once there's a lot, a new board gets its number only from an open one.

@@ -68,7 +68,7 @@ data Program {
 
 data Recover {
   calibration: CalibrationDigits?,  // a newer calibration than the one that was intended
-  allow_reject: Bool,               // reject even a good board, if it has no spare for that
+  allow_reject: Bool,               // reject even a board that presents an identity
   pulse: Duration = 0s,             // how long each bit takes to set
   kill_after: Size?,                // die as if killed, after setting N bits
 }

@@ -202,10 +202,7 @@ test "one mistyped calibration doesn't ruin a good board that has no spare" with
     finish_in(4)
 
     before = (bytes_of("a"), bytes_of("r"))
-    expect run_command(recalibrate("a", 5)) == stopped(
-      3,
-      "this board is good, and no spare is left for that calibration. To reject it, add --allow-reject",
-    )
+    expect run_command(recalibrate("a", 5)) == stopped(3, no_spare(4))
     expect (bytes_of("a"), bytes_of("r")) == before
     expect run_command("verify r a") == printed("good: serial 1001, calibration 0000000000000004")
   })
@@ -241,7 +238,7 @@ test "a good board in any slot needs --allow-reject just if no spare can take th
 // Ways for a board in slot 4 to fail `verify`.
 type Flaw = half_written | unconfirmed | damaged | killed_rejection
 
-test "a board that doesn't pass verify is rejected without --allow-reject" (flaw: Flaw)
+test "a board that fails verify needs --allow-reject just if it presents an identity" (flaw: Flaw)
     with scenarios {
   in_factory(() => {
     finish_in(if flaw is :half_written | :unconfirmed { 3 } else { 4 })
@@ -257,19 +254,33 @@ test "a board that doesn't pass verify is rejected without --allow-reject" (flaw
     }
 
     expect run_command("verify r a").exit_code == 1 and not memory_in("a").is_rejected
-    expect run_command(recalibrate("a", 5))
+    var command = recalibrate("a", 5)
+    if flaw is :unconfirmed | :killed_rejection {
+      expect_refused(command, no_spare(4))
+      command += " --allow-reject"
+    }
+
+    expect run_command(command)
       == printed("reject the board: it can't take serial 1001, calibration 0000000000000005", 1)
     expect rows() == ["1001,0000000000000061,0000000000000005,rejected,"]
   })
 }
 
-test "a killed rejection is finished by a plain recover, or called off by the board's calibration"
+test "a killed rejection is finished by --allow-reject, or called off by the board's calibration"
     with scenarios {
   in_factory(() => {
     finish_in(4)
     expect run_command("{recalibrate("a", 5)} --allow-reject --kill-after 0").exit_code == 137
+
+    // The other reasons to refuse come first.
+    expect_refused(program("a", 1002, 5), "this board was given serial 1001")
+    expect_refused(
+      program("a", 1001, 6),
+      "this board was given calibration 0000000000000005, which only recover --calibration changes",
+    )
+
     if each(true, false) {
-      expect run_command("recover r a").exit_code == 1 and memory_in("a").is_rejected
+      expect run_command("recover r a --allow-reject").exit_code == 1 and memory_in("a").is_rejected
     } else {
       expect run_command(recalibrate("a", 4)).exit_code == 0
       expect run_command("verify r a").exit_code == 0

@@ -77,7 +77,7 @@ pub type Refusal =
   | serial_taken(by: ChipId)
   | other_serial(Serial)            // The chip was given this one.
   | other_calibration(Calibration)  // And this one, which `program` can't change.
-  | no_spare                        // A good board would have to be rejected.
+  | no_spare(Calibration)           // The board presents this one, and would have to be rejected.
   | no_intention
   | begun_elsewhere  // The board has a serial number from some other register.
   | foreign          // It has none, but was rejected under one.
@@ -126,21 +126,14 @@ pub spec fn is_recoverable(register: Register, board: Image) -> Bool {
   register.entries.get(board.chip) is some(entry) and is_consistent(entry, board.memory)
 }
 
-spec fn is_good(register: Register, board: Image) -> Bool {
-  board.memory.identity() is some(shown)
-    and register.entries.get(board.chip)
-      == Entry { record: shown.record, status: :programmed(shown.slot) }
-}
-
 // Whether the command may give this record to a board that's in the register.
 spec fn is_permitted(register: Register, board: Image, record: Record, request: Request) -> Bool {
-  match request {
-    :program => board.memory.is_rejected
-      or register.entries.get(board.chip)?.record.calibration == record.calibration
-    :recover(allow_reject) => allow_reject
-      or not is_good(register, board)
-      or any slot in board.memory.slots { could_become(slot, record) }
-  }
+  (request is :recover(_)
+      or board.memory.is_rejected
+      or register.entries.get(board.chip)?.record.calibration == record.calibration)
+    and (request is :recover(true)
+      or board.memory.identity() is none
+      or any slot in board.memory.slots { could_become(slot, record) })
 }
 
 pub spec fn is_given(register: Register, serial: Serial) -> Bool { register.owners.has(serial) }
@@ -270,10 +263,14 @@ fn Register.refusal(self, board: Image, record: Record, request: Request) -> Ref
   if @entries.get(board.chip) is some(entry) {
     if entry.record.serial != record.serial { return :other_serial(entry.record.serial) }
     if not entry.could_describe(board.memory) { return :contradicted }
-    if board.memory.is_rejected or entry.record == record { return none }
-    :recover(allow_reject) = request else return :other_calibration(entry.record.calibration)
-    would_spoil = entry.matches(board.memory) and plan.decide(board.memory, record) is :reject
-    return if would_spoil and not allow_reject { :no_spare } else { none }
+    if board.memory.is_rejected or request is :recover(true) { return none }
+    if request is :program and entry.record != record {
+      return :other_calibration(entry.record.calibration)
+    }
+
+    shown = board.memory.identity() else return none
+    would_spoil = plan.decide(board.memory, record) is :reject
+    return if would_spoil { :no_spare(shown.record.calibration) } else { none }
   }
 
   if use_elsewhere(board.memory) is some(reason) { return reason }
@@ -440,7 +437,7 @@ pub fn Register.verdict(self, board: Image) -> Verdict {
           == Entry { record: identity.record, status: :programmed(identity.slot) })
   }
 
-  // The operator is told to recover a board only if `intend` will accept it.
+  // The operator is told to recover a board only if `intend` will take it for this chip.
   claim (result is :pending)
     == (@entries.get(board.chip)?.status is some(:pending(_)) and is_recoverable(self, board))
   claim (result is :rejected)

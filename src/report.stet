@@ -93,9 +93,9 @@ pub fn refusal_text(refusal: Refusal) -> Text {
       "this board was given calibration {calibration_text(calibration)}, "
         + "which only recover --calibration changes"
     }
-    :no_spare => {
-      "this board is good, and no spare is left for that calibration. "
-        + "To reject it, add --allow-reject"
+    :no_spare(presented) => {
+      "this board presents calibration {calibration_text(presented)}, and no spare is left for "
+        + "the new one. To reject it, use recover with --allow-reject"
     }
     :no_intention => "this board isn't in the register"
     :begun_elsewhere => "this board isn't in the register, and was begun under another register"

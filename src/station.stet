@@ -193,6 +193,9 @@ fn finish(register_path: Path, edit held: Board, order: Order, request: Request)
   held.settle()
   while plan.next_step(held.image.memory, record) is some(target) {
     invariant decision is :reject or plan.decide(held.image.memory, record) is not :reject
+    invariant decision is not :reject
+      or held.image.memory.is_rejected
+      or held.image == old held.image
 
     proof plan.kill_never_costs_a_slot(held.image.memory, record, target)
     held.burn(target)
@@ -241,11 +244,6 @@ spec fn was_listed(chip: ChipId) -> Bool {
   last register_file.decode(_) returned some(was) and was.entries.has(chip)
 }
 
-// Whether the board passes `verify`, by the register that was last read from the file.
-spec fn was_good(image: Image) -> Bool {
-  last register_file.decode(_) returned some(was) and was.verdict(image) is :good(_)
-}
-
 spec fn keeps_calibrations(saved: Register) -> Bool {
   last register_file.decode(_) returned some(was) and every chip, entry in was.entries {
     saved.entries.get(chip)?.record.calibration == entry.record.calibration
@@ -259,9 +257,9 @@ fn save_intention(register_path: Path, image: Image, order: Order, request: Requ
   claim if succeeds { io.update returned _ and Register.intend never failed }
   claim before register_file.encode(saved) { keeps_what_was_read(saved, image.chip) }
 
-  // Unless it's allowed, no intention is saved that would have a later run reject a good board.
+  // Unless it's allowed, a board that presents an identity gets no intention that it can't take.
   claim before register_file.encode(saved) {
-    not was_good(image)
+    image.memory.identity() is none
       or request is :recover(true)
       or (saved.entries.get(image.chip) is some(entry)
         and plan.decide(image.memory, entry.record) is not :reject)
