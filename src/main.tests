@@ -1820,3 +1820,36 @@ test "any history of lots, draws and kills matches a model" (steps: [LotStep; 24
     }
   })
 }
+
+// Runs a command that sets a bit each second, and changes the files during its first.
+fn change_during_burn(command: Str, change: fn()) -> CommandResult {
+  (ended, _) = tasks.all(
+    () => run_command("{command} --pulse 1s"),
+    () => {
+      _ = tasks.sleep(500ms)
+      main_host().run_function(change)
+    },
+  )
+
+  ended
+}
+
+fn unconfirmed(serial: u64) -> CommandResult {
+  stopped(
+    4,
+    `the register "r" was swapped or lost during the work on this board, `
+      + "which was given serial {serial}",
+  )
+}
+
+test "a board that's burned while a backup replaces the register isn't reported as refused"
+    with scenarios {
+  in_factory(() => {
+    expect_done([open_lot("L", 1, 9), draw("b", "L")])
+    backup = bytes_of("r")
+    write_file("backup", backup)
+
+    expect change_during_burn(draw("a", "L"), () => io.rename("backup", "r")) == unconfirmed(2)
+    expect bytes_of("r") == backup and memory_in("a").identity()?.record == record_of(2, 1)
+  })
+}
