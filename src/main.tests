@@ -1853,3 +1853,66 @@ test "a board that's burned while a backup replaces the register isn't reported 
     expect bytes_of("r") == backup and memory_in("a").identity()?.record == record_of(2, 1)
   })
 }
+
+// Each kind of change to the register r, which has a lot L. Those that burn make board a serial 2.
+table Job   | command: Str                                         | exit_code: Int {
+  open      | "open-lot r M --first 11 --last 19"                  | 0
+  resize    | "resize-lot r L --first 1 --last 8"                  | 0
+  close     | "close-lot r L"                                      | 0
+  draw      | "program r a --lot L --calibration 0000000000000001" | 0
+  number    | "program r a --serial 2 --calibration 0000000000000001" | 0
+  resume    | "recover r a"                                        | 0
+  repair    | "recover r a"                                        | 0
+  supersede | "recover r a --calibration 0000000000000002"         | 0
+  reject    | "recover r a --calibration 0000000000000002 --allow-reject" | 1
+}
+
+// Gives board z serial 1, and takes board a to where the job begins.
+fn prepare(job: Job) {
+  put_board("z")
+  expect_done([open_lot("L", 1, 9), draw("z", "L")])
+  if job is :reject { put_board("a", memory_of([Slot { is_cancelled: true }; 3])) }
+  if job is :resume {
+    expect run_command("{draw("a", "L")} --kill-after 127").exit_code == 137
+  }
+
+  if job is :repair | :supersede | :reject { expect_done([draw("a", "L")]) }
+  if job is :repair {
+    var damaged = memory_in("a")
+    damaged.slots[0].serial.bits |= 1
+    put_board("a", damaged)
+  }
+}
+
+// What takes the register's place.
+type Substitute = backup | other_register | other_file | no_file | exact_copy
+
+test "whatever replaces the register during a burn, it's saved only if it has the run's intention"
+    with scenarios {
+  in_factory(() => {
+    job = each(Job.draw, :number, :resume, :repair, :supersede, :reject)
+    substitute = each(Substitute.all)
+    prepare(job)
+    expect_done(["init other"])
+
+    contents: List<u8>? = match substitute {
+      :backup => bytes_of("r")
+      :other_register => bytes_of("other")
+      :other_file => bytes_of("b")
+      :no_file | :exact_copy => none
+    }
+
+    ended = change_during_burn(job.command, () => {
+      io.rename("r", "moved")
+      if substitute is :exact_copy { io.copy_file("moved", "r") }
+      if contents is some(bytes) { write_file("r", bytes) }
+    })
+
+    // The intention that a run resumes is in the backup too.
+    if substitute is :exact_copy or (substitute is :backup and job is :resume) {
+      expect ended.exit_code == job.exit_code and not rows()[1].contains("pending")
+    } else {
+      expect ended == unconfirmed(2) and read_file_bytes("r") == contents
+    }
+  })
+}

@@ -164,6 +164,9 @@ fn finish(register_path: Path, edit held: Board, order: Order, request: Request)
       or (old held.image.memory.identity() is none and burned.image.memory.identity() is none)
   }
 
+  // A board that's refused hasn't been touched.
+  claim if fails Refusal(_) { Board.burn never called }
+
   // Every burn is the plan's next step towards the record that was saved.
   claim before Board.burn(burned, target) {
     every save_intention returned record { plan.next_step(burned.image.memory, record) == target }
