@@ -49,6 +49,9 @@ None.
   just the reject mark, and for one that has never been finished there are none.
 - A station stops with exit 4, before its next bit, if the board's file turns into another chip's or
   loses a bit that it had when the step began.
+- The register still has a run's intention only if the board's entry is just as the run saved it,
+  status and all. One that's missing or damaged after the burn is reported as a swapped one is. A
+  swap is noticed when the burn is over, and doesn't stop it.
 - The last look at a board's name comes before a refusal too, which then gives way to exit 4. An
   exact copy of the board passes that look, and a file with its chip ID and other bits doesn't.
 - A rejection is final once the board has the reject mark. Later commands don't change the serial

@@ -75,6 +75,11 @@ that's gone, or leads to another board, it prints no answer, and exits with 4. T
 whatever was done to the board that left, so verify or recover that under its new name. A swap after
 this last look can't be seen.
 
+If the register no longer has the intention that a run saved, as when a backup was moved over it
+during the burn, `program` and `recover` leave it as it is, print no answer, and exit with 4. The
+message gives the board's serial number, which that register may give out again. So stop the
+stations, and put the right register back and recover the board, or else set the board aside.
+
 Several stations may share a register, and take turns at it and at each board by file locks. Each
 change rewrites the register, so with 500,000 boards in it (24 MB), the next takes about 0.2 s and
 130 MB of memory, whether its number is given or drawn.
@@ -177,6 +182,8 @@ whatever bits a board starts with, and whichever of a step's bits a kill leaves 
 - A board that holds a whole serial number gets no bit from a register that doesn't list it, and
   isn't added to one. No step or kill spoils a whole serial number.
 - Saving one board's entry keeps all the others, and the register reads back as it was written.
+- A board that's refused has had no bit burned. The end of a run is saved only in a register that
+  still has the entry that the run saved.
 - An entry becomes programmed or rejected only if the bits that were read back show that. A
   rejection is final, and once a board has the reject mark, its entry's record never changes.
 - The register accepts a new board, unless:

@@ -1835,11 +1835,8 @@ fn change_during_burn(command: Str, change: fn()) -> CommandResult {
 }
 
 fn unconfirmed(serial: u64) -> CommandResult {
-  stopped(
-    4,
-    `the register "r" was swapped or lost during the work on this board, `
-      + "which was given serial {serial}",
-  )
+  message = "the register r was swapped or lost during the work on this board"
+  stopped(4, "{message}, which was given serial {serial}")
 }
 
 test "a board that's burned while a backup replaces the register isn't reported as refused"

@@ -6,15 +6,27 @@ import io
 import ./board { Board, Programmer }
 import ./layout { ChipId, Image }
 import ./lots { Lot, LotName }
-import ./memory { Calibration, Memory, Record }
+import ./memory { Calibration, Memory, Record, Serial }
 import ./plan { Decision }
 import ./register {
-  Order, Refusal, Register, Request, Verdict, accounts_for, fills, holds_whole_serial,
+  Entry, Order, Refusal, Register, Request, Verdict, accounts_for, fills, holds_whole_serial,
   is_recoverable, is_resized, keeps_boards_in_lots, keeps_lots, may_be_given, stays_recoverable,
 }
-import ./register_file
+import ./register_file { NotARegister }
 
 pub data Outcome { decision: Decision, record: Record }
+
+// The record that a run is to burn, and the board's entry as the run saved it.
+data Intention { record: Record, entry: Entry }
+
+// The register no longer has a run's intention, though the board may now hold its serial number.
+pub data Unconfirmed { name: Text, serial: Serial }
+
+pub Unconfirmed is Shown {
+  fn text(self) -> LogLine {
+    "the register {@name} was swapped or lost during the work on this board, which was given serial {u64(@serial)}"
+  }
+}
 
 pub fn program(
   register_path: Path,
@@ -169,28 +181,38 @@ fn finish(register_path: Path, edit held: Board, order: Order, request: Request)
 
   // Every burn is the plan's next step towards the record that was saved.
   claim before Board.burn(burned, target) {
-    every save_intention returned record { plan.next_step(burned.image.memory, record) == target }
+    every save_intention returned saved {
+      plan.next_step(burned.image.memory, saved.record) == target
+    }
   }
 
   // The register is told only of bits that were read from the board.
-  claim before save_result(_, image) {
+  claim before save_result(_, image, _) {
     image == old held.image or any Board.burn(burned, _) returned _ { burned.image == image }
   }
 
+  // And only if it still has the entry that this run saved.
+  claim before save_result(_, _, intended) {
+    last save_intention returned saved and saved.entry == intended
+  }
+
   // The register hears of the end only once the board's bits are on the disk.
-  claim before save_result(_, _) { Board.settle returned _ and Board.burn never failed }
+  claim before save_result(_, _, _) { Board.settle returned _ and Board.burn never failed }
   claim if succeeds {
     (held.image.memory.is_rejected or held.image.memory.identity()?.record == result.record)
-      and any save_result(path, image) returned _ { path == register_path and image == held.image }
+      and any save_result(path, image, _) returned _ {
+        path == register_path and image == held.image
+      }
   }
 
   // The operator is told of the record that was burned, and of the decision that it came from.
   claim if succeeds {
-    last save_intention returned record
-      and result == Outcome { decision: plan.decide(old held.image.memory, record), record }
+    last save_intention returned saved
+      and result.record == saved.record
+      and result.decision == plan.decide(old held.image.memory, saved.record)
   }
 
-  record = save_intention(register_path, held.image, order, request)
+  Intention { record, entry } = save_intention(register_path, held.image, order, request)
   decision = plan.decide(held.image.memory, record)
 
   held.settle()
@@ -204,7 +226,7 @@ fn finish(register_path: Path, edit held: Board, order: Order, request: Request)
     held.burn(target)
   }
 
-  save_result(register_path, held.image)
+  save_result(register_path, held.image, entry)
   Outcome { decision, record }
 }
 
@@ -218,7 +240,7 @@ pub spec fn was_just_found_at(board_path: Path) -> Bool {
     and (after board.open(_, _) returned opened {
       io.read called and opened.image.chip == found.chip
     })
-    and (after save_result(_, image) returned _ { io.read called and image == found })
+    and (after save_result(_, image, _) returned _ { io.read called and image == found })
     and (after save_intention failed _ { io.read called })
 }
 
@@ -253,9 +275,8 @@ spec fn keeps_calibrations(saved: Register) -> Bool {
   }
 }
 
-// Returns the record that the board is to hold. A number is drawn and saved in one turn at the
-// register, so no other station can draw it too.
-fn save_intention(register_path: Path, image: Image, order: Order, request: Request) -> Record {
+// A number is drawn and saved in one turn at the register, so no other station can draw it too.
+fn save_intention(register_path: Path, image: Image, order: Order, request: Request) -> Intention {
   claim before register_file.encode(saved) { request is not :program or keeps_calibrations(saved) }
   claim if succeeds { io.update returned _ and Register.intend never failed }
   claim before register_file.encode(saved) { keeps_what_was_read(saved, image.chip) }
@@ -276,7 +297,7 @@ fn save_intention(register_path: Path, image: Image, order: Order, request: Requ
   // The record is the one that was ordered, and a number is drawn from the register as it was read
   // for this very save.
   claim if succeeds {
-    last register_file.decode(_) returned some(was) and fills(was, image.chip, order, result)
+    last register_file.decode(_) returned some(was) and fills(was, image.chip, order, result.record)
   }
 
   // A new board's number is one that the lots allow.
@@ -291,19 +312,26 @@ fn save_intention(register_path: Path, image: Image, order: Order, request: Requ
   claim if succeeds {
     is_last_saved_in(register_path)
       and last register_file.encode(saved) returned _
-      and saved.serial_of(image.chip) == result.serial
+      and saved.entries.get(image.chip) == result.entry
+      and result.entry.record.serial == result.record.serial
       and is_recoverable(saved, image)
-      and (image.memory.is_rejected or saved.entries.get(image.chip)?.record == result)
+      and (image.memory.is_rejected or result.entry.record == result.record)
   }
 
   register_file.update(register_path, (edit register) => {
     record = register.record_for(image, order)
     register.intend(image, record, request)
-    record
+    Intention { record, entry: register.entries[image.chip] }
   })
 }
 
-fn save_result(register_path: Path, image: Image) {
+// Only the station that has a board changes its entry. So if that's no longer `intended`, this is
+// another register, and is left as it is.
+fn save_result(register_path: Path, image: Image, intended: Entry) {
+  claim before register_file.encode(_) {
+    last register_file.decode(_) returned some(was) and was.entries.get(image.chip) == intended
+  }
+
   claim if succeeds { io.update returned _ and Register.confirm never failed }
   claim before register_file.encode(saved) { keeps_calibrations(saved) }
   claim before register_file.encode(saved) { keeps_what_was_read(saved, image.chip) }
@@ -318,7 +346,16 @@ fn save_result(register_path: Path, image: Image) {
       }
   }
 
-  register_file.update(register_path, (edit register) => register.confirm(image))
+  unconfirmed = Unconfirmed { name: register_path.display(), serial: intended.record.serial }
+  register_file.update(register_path, (edit register) => {
+    if register.entries.get(image.chip) != intended { fail unconfirmed }
+    register.confirm(image) catch _ {
+      panic("a finished board fits the entry that it was burned for")
+    }
+  }) catch e {
+    if e is NotARegister(_) | io.Error(io.Error { reason: :missing, .. }) { fail unconfirmed }
+    fail e
+  }
 }
 
 // `Register.intend` establishes the first two conditions, and this shows that burning keeps them.
