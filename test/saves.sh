@@ -61,4 +61,66 @@ without_locks() {
   "$PROGRAM" $job > /dev/null
 }
 
+# Starts a station under this name, and holds it at the first of this system call. It returns once
+# the station is there, or after this many hundredths of a second. Other options go to strace.
+hold() {
+  name=$1 call=$2 patience=$3 command=$4
+  shift 4
+  : > $name.trace
+  strace -D -o $name.trace -e inject=$call:delay_enter=60s:when=1 "$@" \
+    "$PROGRAM" $command > $name.out 2> $name.err &
+  echo $! > $name.pid
+  until grep -q "^$call(" $name.trace || [ "$patience" = 0 ]; do
+    sleep 0.01
+    patience=$((patience - 1))
+  done
+}
+
+# A station goes on as soon as its strace has ended.
+release() {
+  tracer=$(sed -n 's/^TracerPid:\t//p' "/proc/$(cat $1.pid)/status" 2> /dev/null) || return 0
+  [ "$tracer" = 0 ] || kill -KILL "$tracer" 2> /dev/null || true
+}
+
+finish() {
+  code=0
+  wait "$(cat $1.pid)" || code=$?
+}
+
+# Holds the job at the call $1 and runs $3, and then lets it go on while a draw for b is at the call
+# $2. Other options go to the job's strace.
+race() {
+  job_call=$1 rival_call=$2 disturb=$3
+  shift 3
+  hold job $job_call 3000 "$job" "$@"
+  $disturb
+  hold rival $rival_call 20 "program r b $draw"
+  release job
+  sleep 0.1
+  release rival
+
+  finish rival
+  [ "$code" = 0 ] || die "the draw's exit code is $code"
+  finish job
+  [ "$code" = 0 ] || [ "$code" = 4 ] || die "exit code $code"
+  [ "$code" = 0 ] || "$PROGRAM" $job > /dev/null || die "it can't be repeated"
+
+  boards="z b"
+  case $job in
+    open-lot*) "$PROGRAM" lots r | grep -q '^M,' ;;
+    resize-lot*) "$PROGRAM" lots r | grep -q '^L,1,8,' ;;
+    close-lot*) "$PROGRAM" lots r | grep -q '^K,21,29,closed' ;;
+    *) boards="z b a" ;;
+  esac || die "the change was lost"
+  for board in $boards; do
+    "$PROGRAM" verify r $board > /dev/null || die "the entry of $board was lost"
+  done
+}
+
+remove_hidden_files() { rm .r.*~; }
+
 for_each_job without_locks 0
+for rival_call in fchmod fsync; do
+  for_each_job race renameat $rival_call remove_hidden_files
+  for_each_job race renameat $rival_call true -e inject=fcntl:error=ENOLCK
+done
