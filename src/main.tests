@@ -2,6 +2,7 @@
 import codec
 import file_details
 import io
+import sim
 import tasks
 import server/scenarios {
   CommandResult, check_all_or_nothing, check_concurrent, main_host, power_loss, read_file_bytes,
@@ -1911,5 +1912,78 @@ test "whatever replaces the register during a burn, it's saved only if it has th
     } else {
       expect ended == unconfirmed(2) and read_file_bytes("r") == contents
     }
+  })
+}
+
+fn hidden_files() -> List<Text> {
+  main_host().run_function(() => io.list_names(".").filter(name => name.starts_with(".")))
+}
+
+fn remove_hidden_files() {
+  for name in hidden_files() { main_host().run_function(() => io.remove("./{name}")) }
+}
+
+// Runs the job afresh for each of its file operations, with `disturb` called just before that one.
+// `check` gets what the job and `disturb` returned.
+fn at_each_operation<T>(job: Job, disturb: concurrent fn() -> T, check: fn(CommandResult, T)) {
+  files = ["r", "a", "b"].map(name => (name, bytes_of(name)))
+  bits_before = bit_count()
+  var operation = 1
+  loop {
+    (ended, paused) = sim.pause_at_file_operation(
+      operation,
+      1m,
+      () => run_command(job.command),
+      _ => (bit_count() - bits_before, disturb()),
+    )
+
+    (bits_set, disturbed) = paused else return
+    check(ended, disturbed)
+    remove_hidden_files()
+    for (name, bytes) in files { write_file(name, bytes) }
+
+    // The bits in the middle of a record are all alike.
+    operation += if 1 <= bits_set < 100 and job is :draw | :number | :repair | :supersede {
+      50
+    } else {
+      1
+    }
+  }
+}
+
+test "whenever hidden files are removed, and another station starts, no change is lost"
+    with scenarios {
+  set_time_limit(120s)
+  in_factory(() => {
+    job = each(Job.all)
+    prepare(job)
+    expect_done([open_lot("K", 21, 29)])
+    before = (bytes_of("r"), bytes_of("a"), bytes_of("b"))
+    expect run_command(job.command).exit_code == job.exit_code
+    expect_done([draw("b", "K")])
+    wanted = (rows().sorted(), rows("lots r"), bytes_of("a"), bytes_of("b"))
+    write_file("r", before.0)
+    write_file("a", before.1)
+    write_file("b", before.2)
+
+    at_each_operation(
+      job,
+      () => {
+        remove_hidden_files()
+        rival = main_host().start_command(draw("b", "K"))
+        _ = tasks.sleep(100ms)
+        rival
+      },
+      (ended, rival) => {
+        expect rival.wait_for_exit(1m) == 0
+        if ended.exit_code != job.exit_code {
+          expect ended.exit_code == 4 and ended.stdout == ""
+          expect run_command(job.command).exit_code == job.exit_code
+        }
+
+        expect (rows().sorted(), rows("lots r"), bytes_of("a"), bytes_of("b")) == wanted
+        expect hidden_files() == []
+      },
+    )
   })
 }

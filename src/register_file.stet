@@ -61,6 +61,17 @@ fn check_single_name(path: Path) {
 // turns here. A missing file isn't taken for an empty register, or a mistyped name would free every
 // serial number.
 pub fn update<T: Plain, E>(path: Path, change: readonly fn(edit Register) -> T fails E) -> T {
+  // Nothing is read for a change until the system has granted a lock on the very file that's read.
+  // That fails if it can't be had, and no other file's removal can undo it.
+  claim before decode(decoded) {
+    any io.File.lock(locked, shared: is_shared) returned _ {
+      not is_shared
+        and last io.File.read_all(file, _) returned bytes
+        and file.name == locked.name
+        and bytes == decoded
+    }
+  }
+
   var answer: T? = none
   io.update(path, contents => {
     // The callers' claims name `decode` and `encode`, and these tie those calls to the file.
