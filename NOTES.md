@@ -25,6 +25,7 @@ None.
 13. A board never leaves its lot, even when a station draws while the lot is being resized.
 14. Resizing a lot changes no board, and no row of plain `list`.
 15. After a kill or a power cut, a lot that was being resized has its old range or its new one.
+16. A failed lock or a removed stray file never loses an entry, or puts one number on two boards.
 
 ## Other rules
 - A serial number stays with the first board that it was meant for, even if that board is rejected,
@@ -64,7 +65,9 @@ None.
   has a second hard link, even one that a backup made. Symbolic links are fine, and `list`, `lots`
   and `verify` still work.
 - An option that takes a value is refused if it's given twice. `--allow-reject` may be repeated.
-- A command waits as long as another station has its board or is changing the register.
+- A command waits as long as another station has its board or is changing the register. If the
+  system refuses a lock, it stops with exit 4. If that happens only after the burn, the board is left
+  pending, and repeating the command confirms it.
 - A closed lot's name stays in use, so repeating its `open-lot` line is refused.
 - If `open-lot` has both a name that's in use and a range that overlaps, the refusal is for the
   name. If the range overlaps several lots, it names the one with the lowest numbers.

@@ -84,6 +84,10 @@ Several stations may share a register, and take turns at it and at each board by
 change rewrites the register, so with 500,000 boards in it (24 MB), the next takes about 0.2 s and
 130 MB of memory, whether its number is given or drawn.
 
+The locks are on the register and the board themselves. A station that the system refuses one exits
+with 4, and saves nothing. Older stations locked a hidden file instead, and don't wait for this
+version, so update all the stations that share a register together.
+
 Serial numbers are unique within one register, and boards are told apart by their chip IDs. So a
 copy of the register, or an old backup, can issue a number again, and a copy of a board's file
 counts as the same board.

@@ -3,6 +3,7 @@ import io
 import tasks
 import ./layout { ChipId, Image, image_size }
 import ./memory { Memory }
+import ./shared_file
 
 // How the simulated programmer behaves. `pulse` is the time that a bit takes, and with `kill_after`
 // the station dies once it has set that many.
@@ -51,7 +52,7 @@ pub fn inspect(path: Path) -> Inspected {
   claim if succeeds { was_last_read(result.image) }
 
   file = io.open(path)
-  file.lock(shared: true)
+  shared_file.lock(file, shared: true)
   image = read_image(file)
   Inspected { file, image }
 }
@@ -62,7 +63,7 @@ pub fn open(path: Path, programmer: Programmer = Programmer {}) -> Board {
   claim if succeeds { was_last_read(result.image) }
 
   file = io.open_to_write(path, create: false)
-  file.lock()
+  shared_file.lock(file)
   image = read_image(file)
   Board { file, programmer, image }
 }

@@ -7,6 +7,7 @@ import crc
 import file_details
 import io
 import ./register { Register }
+import ./shared_file
 
 pub data NotARegister { name: Text }
 
@@ -67,23 +68,25 @@ pub fn update<T: Plain, E>(path: Path, change: readonly fn(edit Register) -> T f
     any io.File.lock(locked, shared: is_shared) returned _ {
       not is_shared
         and last io.File.read_all(file, _) returned bytes
-        and file.name == locked.name
+        and file.name == path.display()
+        and locked.name == file.name
         and bytes == decoded
     }
   }
 
-  var answer: T? = none
-  io.update(path, contents => {
-    // The callers' claims name `decode` and `encode`, and these tie those calls to the file.
-    claim before decode(decoded) { contents == decoded }
-    claim if succeeds { last encode(_) returned encoded and result == encoded }
+  // The callers' claims name `decode` and `encode`, and this and the claim above tie those calls to
+  // the file.
+  claim if succeeds {
+    last encode(_) returned encoded
+      and last shared_file.Turn.save(_, saved_at, contents) returned _
+      and saved_at == path
+      and contents == encoded
+  }
 
-    saved = contents else fail io.error(path, :missing)
-    var register = decode(saved) else fail NotARegister { name: path.display() }
-    check_single_name(path)
-    answer = change(edit register)
-    encode(register)
-  })
-
-  answer else panic("an update that succeeds has made its change")
+  turn = shared_file.take_turn(path, magic) else fail NotARegister { name: path.display() }
+  var register = decode(turn.contents) else fail NotARegister { name: path.display() }
+  check_single_name(path)
+  answer = change(edit register)
+  turn.save(path, encode(register))
+  answer
 }

@@ -245,7 +245,7 @@ pub spec fn was_just_found_at(board_path: Path) -> Bool {
 }
 
 spec fn is_last_saved_in(register_path: Path) -> Bool {
-  last io.update(path, _, _, _) returned _ and path == register_path
+  last register_file.update(path, _) returned _ and path == register_path
 }
 
 // The register is the one that was just read from the file, but for this chip's entry, which still
@@ -278,7 +278,10 @@ spec fn keeps_calibrations(saved: Register) -> Bool {
 // A number is drawn and saved in one turn at the register, so no other station can draw it too.
 fn save_intention(register_path: Path, image: Image, order: Order, request: Request) -> Intention {
   claim before register_file.encode(saved) { request is not :program or keeps_calibrations(saved) }
-  claim if succeeds { io.update returned _ and Register.intend never failed }
+  claim if succeeds {
+    register_file.update returned _ and Register.intend never failed
+  }
+
   claim before register_file.encode(saved) { keeps_what_was_read(saved, image.chip) }
 
   // Unless it's allowed, a board that presents an identity gets no intention that it can't take.
@@ -332,7 +335,10 @@ fn save_result(register_path: Path, image: Image, intended: Entry) {
     last register_file.decode(_) returned some(was) and was.entries.get(image.chip) == intended
   }
 
-  claim if succeeds { io.update returned _ and Register.confirm never failed }
+  claim if succeeds {
+    register_file.update returned _ and Register.confirm never failed
+  }
+
   claim before register_file.encode(saved) { keeps_calibrations(saved) }
   claim before register_file.encode(saved) { keeps_what_was_read(saved, image.chip) }
 

@@ -50,14 +50,17 @@ expect_stopped() {
   if ls -A | grep -q '~$'; then die "a hidden file was left"; fi
 }
 
-# The system gives the station its board's lock, and at most $1 more.
+# The system refuses the station each lock that comes before its first save, and all the later ones.
 without_locks() {
-  case $job in *-lot\ r\ *) first=$(($1 + 1)) ;; *) first=$(($1 + 2)) ;; esac
-  code=0
-  strace -o /dev/null -e inject=fcntl:error=ENOLCK -e inject=flock:error=ENOLCK:when=$first+ \
-    "$PROGRAM" $job > job.out 2> job.err || code=$?
-  expect_stopped "can't be locked"
-  cmp -s r r.before || die "the register has changed"
+  case $job in *-lot\ r\ *) locks=1 ;; *) locks=2 ;; esac
+  for first in $(seq $locks); do
+    code=0
+    strace -o /dev/null -e inject=fcntl:error=ENOLCK -e inject=flock:error=ENOLCK:when=$first+ \
+      "$PROGRAM" $job > job.out 2> job.err || code=$?
+    expect_stopped "can't be locked"
+    cmp -s r r.before || die "the register has changed"
+  done
+
   "$PROGRAM" $job > /dev/null
 }
 
@@ -119,7 +122,7 @@ race() {
 
 remove_hidden_files() { rm .r.*~; }
 
-for_each_job without_locks 0
+for_each_job without_locks
 for rival_call in fchmod fsync; do
   for_each_job race renameat $rival_call remove_hidden_files
   for_each_job race renameat $rival_call true -e inject=fcntl:error=ENOLCK
