@@ -122,8 +122,30 @@ race() {
 
 remove_hidden_files() { rm .r.*~; }
 
+# Holds the job at the call $1, at the very end of its first save, and then does $2 to the register.
+move_register() {
+  "$PROGRAM" init r2
+  "$PROGRAM" open-lot r2 N --first 101 --last 109 > /dev/null
+  cp r2 r2.before
+  hold job $1 3000 "$job"
+  $2
+  release job
+  finish job
+
+  expect_stopped swapped
+  if [ -e moved ]; then
+    [ ! -e r ] || die "the register was made anew"
+    cmp -s moved r.before || die "the register that was moved away has changed"
+  else
+    cmp -s r r2.before || die "the register that was moved in has changed"
+  fi
+}
+
 for_each_job without_locks
 for rival_call in fchmod fsync; do
   for_each_job race renameat $rival_call remove_hidden_files
   for_each_job race renameat $rival_call true -e inject=fcntl:error=ENOLCK
+done
+for move in "mv r2 r" "mv r moved" "cp r2 r"; do
+  for_each_job move_register renameat "$move"
 done
