@@ -1940,7 +1940,10 @@ fn at_each_operation<T>(job: Job, disturb: concurrent fn() -> T, check: fn(Comma
     (bits_set, disturbed) = paused else return
     check(ended, disturbed)
     remove_hidden_files()
-    for (name, bytes) in files { write_file(name, bytes) }
+    for (name, bytes) in files {
+      main_host().run_function(() => io.remove("./{name}"))
+      write_file(name, bytes)
+    }
 
     // The bits in the middle of a record are all alike.
     operation += if 1 <= bits_set < 100 and job is :draw | :number | :repair | :supersede {
@@ -1984,6 +1987,90 @@ test "whenever hidden files are removed, and another station starts, no change i
         expect (rows().sorted(), rows("lots r"), bytes_of("a"), bytes_of("b")) == wanted
         expect hidden_files() == []
       },
+    )
+  })
+}
+
+// Ways to take the register r from under a station. All but the first put r2 in its place.
+type Move = away | rename_over | copy_over | link_over
+
+// Returns what r held.
+fn move_register(move: Move, other: [u8]) -> List<u8> {
+  held = bytes_of("r")
+  write_file("r2", other)
+  main_host().run_function(() => match move {
+    :away => io.rename("r", "moved")
+    :rename_over => io.rename("r2", "r")
+    :copy_over => {
+      file = io.open_to_write("r")
+      file.resize(0)
+      file.write_at(0, other)
+    }
+    :link_over => {
+      file_details.make_symlink("r2", "link")
+      io.rename("link", "r")
+    }
+  })
+
+  held
+}
+
+// A register that refuses every job.
+fn closed_register() -> List<u8> {
+  expect_done(["init closed", "open-lot closed M --first 1 --last 19", "close-lot closed M"])
+  bytes_of("closed")
+}
+
+test "whenever the register is moved or replaced, that's left so, and no bit lacks an intention"
+    with scenarios {
+  set_time_limit(120s)
+  in_factory(() => {
+    job = each(Job.all)
+    move = each(Move.all)
+    prepare(job)
+    other = closed_register()
+    (register, board) = (bytes_of("r"), bytes_of("a"))
+    expect run_command(job.command).exit_code == job.exit_code
+    finished = bytes_of("r")
+    write_file("r", register)
+    write_file("a", board)
+
+    at_each_operation(
+      job,
+      () => move_register(move, other),
+      (ended, held) => {
+        if move is :away {
+          expect read_file_bytes("r") is none and bytes_of("moved") == held
+        } else {
+          expect main_host().run_function(() => io.read("r")) == other
+        }
+
+        expect hidden_files() == []
+        if held == register and job is not :resume { expect bytes_of("a") == board }
+
+        // It's done only if it was over before the move, and refused only if it hadn't begun.
+        if ended.exit_code == job.exit_code {
+          expect held == finished
+        } else if bytes_of("a") != board {
+          expect ended == unconfirmed(2)
+        } else {
+          expect ended.stdout == ""
+          expect ended.exit_code == 4 or (ended.exit_code == 3 and held == register)
+        }
+      },
+    )
+  })
+}
+
+test "whenever a register that lacks the board is moved in, recover doesn't add it" with scenarios {
+  in_factory(() => {
+    expect_done(["init empty"])
+    expect run_command("{program("a", 2, 1)} --kill-after 0").exit_code == 137
+    empty = bytes_of("empty")
+    at_each_operation(
+      :supersede,
+      () => move_register(:rename_over, empty),
+      (_, _) => { expect bytes_of("r") == empty },
     )
   })
 }
