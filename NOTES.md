@@ -26,6 +26,8 @@ None.
 14. Resizing a lot changes no board, and no row of plain `list`.
 15. After a kill or a power cut, a lot that was being resized has its old range or its new one.
 16. A failed lock or a removed stray file never loses an entry, or puts one number on two boards.
+17. A save never writes over a register that was moved in, or makes one anew that was moved away,
+    within the limits that README.md gives.
 
 ## Other rules
 - A serial number stays with the first board that it was meant for, even if that board is rejected,
@@ -60,6 +62,9 @@ None.
 - A station that's killed before it has saved its intention has changed nothing, so the command has
   to be repeated. A plain `recover` refuses a new board, and keeps a known one's earlier
   calibration.
+- A register that's moved in before a station has its turn is simply the one that it works on. From
+  then on, one that's moved, replaced or copied over stops the command with exit 4. If the save had
+  already taken effect, the register that left has it.
 - Only `init` makes a register, and neither it nor `blank` replaces a file.
 - `program`, `recover`, `open-lot`, `resize-lot` and `close-lot` stop with exit 4 while the register
   has a second hard link, even one that a backup made. Symbolic links are fine, and `list`, `lots`

@@ -101,6 +101,35 @@ Such a board is then in two registers, and a register that lists a board refuses
 another serial number only while the board presents that number. So if one register finishes the
 board, and is killed while recalibrating it, the other can still renumber it.
 
+## Moving a register, and the files beside it
+Stop the stations before you move, replace or restore a register. If one is saving it even so, that
+command exits with 4 and sets no further bit. A register that was moved in keeps its contents, and a
+name that was moved away stays free.
+
+A save writes a new file, swaps that with the register, and swaps them back if what came out isn't
+what it had read. So for a moment there's a hidden file beside the register, or beside the file that
+its link leads to. For a register named `r`, it's one of these. A station needs /proc to find it.
+
+| File | What it is | If a kill leaves it |
+|-|-|-|
+| `.r.HASH.saving~`, or with `-2` and so on after HASH if that's in use | The new register, as it's written. `init` and `blank` use such a file too. | The next save removes the first. You may remove any. |
+| `.r.HASH-NNNNN.saving~`, with five digits | The new register, and after the swap, the file that it displaced. | No station removes it. You may, unless a register was being moved in. |
+
+Removing either while stations work can at worst make a command exit with 4, and then repeating it
+works. These cases are beyond the station:
+- **A register is moved in just before the swap, and the station is killed, loses power or meets
+  another move or error before it has swapped back.** Then `r` may be the old register, and the one
+  that was moved in is the file with five digits, whose removal would lose it. So after moving a
+  register while stations ran, stop them, and check it with `station list`. If it's the old one,
+  look at the hidden files with `station list` too, and move the right one back. Any board that was
+  programmed meanwhile is listed only in the old one, so keep that. The same happens if what's moved
+  in at that instant is a symbolic link, which the station may not move back. It then exits with 4,
+  and names the hidden file.
+- **The disk can't swap two files,** as NFS and many other network folders can't. There the station
+  checks the register and then renames over it. One that's moved in between those two steps is lost,
+  and one that's moved away is made anew, with exit 0. On such a disk, always stop the stations
+  first, and keep a copy of the register that you move in.
+
 ## Lots
 With a lot, nobody has to pick serial numbers, and stations can draw from it at the same time.
 

@@ -1980,7 +1980,7 @@ test "whenever hidden files are removed, and another station starts, no change i
       (ended, rival) => {
         expect rival.wait_for_exit(1m) == 0
         if ended.exit_code != job.exit_code {
-          expect ended.exit_code == 4 and ended.stdout == ""
+          expect ended == stopped(4, `"r" had its hidden file removed during a save`)
           expect run_command(job.command).exit_code == job.exit_code
         }
 
@@ -2072,5 +2072,71 @@ test "whenever a register that lacks the board is moved in, recover doesn't add 
       () => move_register(:rename_over, empty),
       (_, _) => { expect bytes_of("r") == empty },
     )
+  })
+}
+
+// Once every change to the disk fails, the files are left as a kill would leave them.
+test "a register that's moved in outlasts later saves, even if the station dies putting it back"
+    with scenarios {
+  in_factory(() => {
+    prepare(:close)
+    other = closed_register()
+    changes_left = each(0..8)
+    at_each_operation(
+      :close,
+      () => {
+        _ = move_register(:rename_over, other)
+        main_host()
+          .edit_disk(disk => { disk.failing_changes = [changes_left] + List.filled(20, 0) })
+      },
+      (ended, _) => {
+        main_host().edit_disk(disk => { disk.failing_changes = [] })
+        if bytes_of("r") == other { return }
+
+        expect_done([open_lot("K", 21, 29)])
+        [hidden] = hidden_files() else panic("the register that was moved in is gone")
+        expect bytes_of(hidden) == other and ended.stderr.contains(hidden)
+        expect hidden.starts_with(".r.") and hidden.ends_with(".saving~")
+      },
+    )
+  })
+}
+
+test "a killed save's draft is removed by the next" with scenarios {
+  in_factory(() => {
+    main_host().set_disk_fault(:slow(1s))
+    killed = main_host().start_command(open_lot("A", 1, 5))
+    _ = tasks.sleep(500ms)
+    main_host().kill()
+    expect killed.wait_for_exit(1m) != 0 and hidden_files().size == 1
+
+    expect_done([open_lot("A", 1, 5)])
+    expect hidden_files() == []
+  })
+}
+
+// What a disk, or the register's folder, may not allow.
+type Lack = swaps | folder_syncs | listing
+
+test "the register is saved on a plainer disk too, and a swap before the last step is noticed" (
+  lack: Lack,
+) with scenarios {
+  in_factory(() => {
+    prepare(:draw)
+    other = closed_register()
+    match lack {
+      :swaps => main_host().edit_disk(disk => { disk.supports_swaps = false })
+      :folder_syncs => main_host().edit_disk(disk => { disk.can_sync_folders = false })
+      :listing => main_host().run_function(() => file_details.chmod(".", 0o300))
+    }
+
+    expect run_command(draw("a", "L")) == completed(2)
+    expect_done(["verify r a"])
+
+    main_host().set_disk_fault(:slow(1s))
+    closing = main_host().start_command("close-lot r L")
+    _ = tasks.sleep(500ms)
+    write_file("r", other)
+    expect closing.wait_for_exit(1m) == 4 and bytes_of("r") == other
   })
 }

@@ -1,16 +1,25 @@
 // Lets stations take turns at changing a file that's replaced whole at each save.
 //
 // The turn is a lock on the file itself. `io.update` locks a hidden file, which anyone may remove,
-// and goes on without the lock if the system refuses it.
-import file_details
+// and goes on without the lock if the system refuses it. Nor does a save just rename its file into
+// place, since that would destroy whatever had been moved there.
 import io
+import ./place { Place }
 
-pub type Fault = no_lock(io.Error)
+pub type Fault =
+  | no_lock(io.Error)
+  | swapped(name: Text)
+  | draft_removed(name: Text)
+  | set_aside(name: Text, hidden: Text)
 
 pub Fault is Shown {
   fn text(self) -> LogLine {
     match self {
       :no_lock(cause) => "{cause.path} can't be locked: {cause.reason}"
+      :swapped(name) => "{name} was moved or swapped during a save"
+      :draft_removed(name) => "{name} had its hidden file removed during a save"
+      :set_aside(name, hidden) =>
+        "{name} was swapped during a save. What was moved in may now be beside it, as {hidden}"
     }
   }
 }
@@ -39,13 +48,117 @@ pub fn take_turn(path: Path, magic: [u8]) -> Turn? {
   }
 }
 
-// Returns once the file has these contents on the disk.
-pub fn Turn.save(take self, path: Path, contents: [u8]) {
-  if contents != @contents { return io.save(path, contents) }
+// Returns once these contents are on the disk, and `path` has just been seen to lead to them.
+pub fn Turn.save(take self, path: Path, take contents: List<u8>) {
+  claim before io.File.write_at(_, at, written) { at == 0 and written == contents }
+  claim if succeeds and contents != @contents { Turn.give_way returned _ }
 
-  // The station that saved them may have been killed before it synced their name.
-  @file.sync()
-  io.sync_parent(file_details.resolve_link(path))
+  // The new file is locked and on the disk before it has the name.
+  claim before Turn.give_way(_, _, _, _) {
+    io.File.lock(shared: false) returned _
+      and io.File.write_at returned _
+      and after io.File.write_at returned _ { io.File.sync returned _ }
+  }
+
+  // Then the name is synced, and last of all it's looked up again.
+  claim if succeeds {
+    Place.sync returned _
+      and (after Turn.give_way returned _ { Place.sync returned _ })
+      and after Place.sync returned _ {
+        last Turn.check_name(checked, name) returned _
+          and name == path
+          and checked.contents == contents
+      }
+  }
+
+  place = Place.of(path) catch e {
+    @check_name(path)
+    fail e
+  }
+
+  saved = if contents == @contents { @keep(path) } else { @replace(path, place, contents) }
+  place.sync()
+  saved.check_name(path)
+}
+
+// The file is synced all the same, since whoever put it there may not have done that.
+fn Turn.keep(take self, path: Path) -> Turn {
+  @file.sync() catch io.Error { reason: :missing, .. } { fail Fault.swapped(path.display()) }
+  self
+}
+
+// Returns the turn at the new file, which is locked so that no station builds on it while it may
+// still be taken back.
+fn Turn.replace(self, path: Path, place: Place, take contents: List<u8>) -> Turn {
+  name = path.display()
+  (file, first_name) = place.create_draft() catch e {
+    @check_name(path)
+    if e.reason is :missing { fail Fault.draft_removed(name) }
+    fail e
+  }
+
+  draft = Turn { file, contents }
+  var hidden = first_name
+
+  {
+    lock(draft.file)
+    draft.file.write_at(0, draft.contents)
+    draft.file.sync()
+
+    // Only under a reserved name can the draft be trusted to stay this station's own.
+    hidden = place.reserve_name(hidden)
+    if not draft.is_file(place.stat(hidden)) { fail Fault.draft_removed(name) }
+
+    @check_name(path)
+    @give_way(place, hidden, name)
+  } catch e {
+    left = place.stat(hidden) else fail Fault.draft_removed(name)
+    if draft.is_file(left) {
+      place.remove(hidden)
+      @check_name(path)
+    } else if not @is_file(left) {
+      fail Fault.set_aside(name, hidden)
+    }
+
+    fail e
+  }
+
+  draft
+}
+
+// Puts the hidden file in this one's place. No call can do that only if this one is still there, so
+// the two are swapped, and are swapped back if what came out is anything else.
+fn Turn.give_way(self, place: Place, hidden: Str, name: Str) {
+  if not place.swap(hidden) { return place.overwrite(hidden) }
+
+  if not @is_unchanged(place.stat(hidden)) {
+    _ = place.swap(hidden)
+    place.sync()
+    fail Fault.swapped(name)
+  }
+
+  place.remove(hidden)
+}
+
+fn Turn.check_name(self, path: Path) {
+  if not @is_unchanged(io.stat(path)) { fail Fault.swapped(path.display()) }
+}
+
+fn Turn.is_file(self, found: io.Stat?) -> Bool {
+  found is some(stat) and stat.is_same_file(@file.stat())
+}
+
+// The bytes are compared too, since a file that has been copied over is still the same file.
+fn Turn.is_unchanged(self, found: io.Stat?) -> Bool {
+  if not @is_file(found) or found?.size != @contents.size { return false }
+
+  var at = 0
+  for chunk in @contents.chunks(1 << 16) {
+    if @file.read_exact(at, chunk.size) != chunk { return false }
+    at += chunk.size
+  }
+
+  true
 }
 
 // Waits for the lock. The system's own reason for refusing one doesn't say what was refused.

@@ -13,6 +13,7 @@ import ./register {
   is_recoverable, is_resized, keeps_boards_in_lots, keeps_lots, may_be_given, stays_recoverable,
 }
 import ./register_file { NotARegister }
+import ./shared_file
 
 pub data Outcome { decision: Decision, record: Record }
 
@@ -359,8 +360,11 @@ fn save_result(register_path: Path, image: Image, intended: Entry) {
       panic("a finished board fits the entry that it was burned for")
     }
   }) catch e {
-    if e is NotARegister(_) | io.Error(io.Error { reason: :missing, .. }) { fail unconfirmed }
-    fail e
+    match e {
+      NotARegister(_) | shared_file.Fault(:swapped(_)) => fail unconfirmed
+      io.Error(cause) if cause.reason is :missing => fail unconfirmed
+      else => fail e
+    }
   }
 }
 

@@ -52,7 +52,7 @@ expect_stopped() {
 
 # The system refuses the station each lock that comes before its first save, and all the later ones.
 without_locks() {
-  case $job in *-lot\ r\ *) locks=1 ;; *) locks=2 ;; esac
+  case $job in *-lot\ r\ *) locks=2 ;; *) locks=3 ;; esac
   for first in $(seq $locks); do
     code=0
     strace -o /dev/null -e inject=fcntl:error=ENOLCK -e inject=flock:error=ENOLCK:when=$first+ \
@@ -144,8 +144,10 @@ move_register() {
 for_each_job without_locks
 for rival_call in fchmod fsync; do
   for_each_job race renameat $rival_call remove_hidden_files
+  for_each_job race renameat2 $rival_call remove_hidden_files
   for_each_job race renameat $rival_call true -e inject=fcntl:error=ENOLCK
 done
 for move in "mv r2 r" "mv r moved" "cp r2 r"; do
   for_each_job move_register renameat "$move"
+  for_each_job move_register renameat2 "$move"
 done
