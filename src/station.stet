@@ -17,6 +17,9 @@ import ./shared_file
 
 pub data Outcome { decision: Decision, record: Record }
 
+// What a command asks of a board.
+type Job = program(Order) | recover(newer: Calibration?, allow_reject: Bool)
+
 // The record that a run is to burn, and the board's entry as the run saved it.
 data Intention { record: Record, entry: Entry }
 
@@ -35,13 +38,13 @@ pub fn program(
   order: Order,
   programmer: Programmer,
 ) -> Outcome {
-  claim before finish(_, _, finished, request) { finished == order and request is :program }
+  claim before finish(_, _, job) { job == :program(order) }
 
   // No save changes the calibration that the register has for any board.
   claim before register_file.encode(saved) { keeps_calibrations(saved) }
 
   var held = board.open(board_path, programmer)
-  outcome = finish(register_path, edit held, order, :program) catch Refusal(refusal) {
+  outcome = finish(register_path, edit held, :program(order)) catch Refusal(refusal) {
     board.check_name(board_path, held.image)
     fail refusal
   }
@@ -59,23 +62,13 @@ pub fn recover(
   programmer: Programmer,
 ) -> Outcome {
   // Until the board is locked, another station may still save a newer intention for it.
-  claim before register_file.load(_) { board.open returned _ }
-  claim before finish(_, _, _, request) { request == :recover(allow_reject) }
-  claim before finish(_, opened, order, _) {
-    last register_file.load(path) returned register
-      and path == register_path
-      and register.entries.get(opened.image.chip) is some(entry)
-      and order.numbering == :serial(entry.record.serial)
-      and order.calibration == (newer else entry.record.calibration)
+  claim before register_file.decode(_) { board.open returned _ }
+  claim before finish(path, _, job) {
+    path == register_path and job == :recover(newer, allow_reject)
   }
 
   var held = board.open(board_path, programmer)
-  outcome = {
-    intended = register_file.load(register_path).intention_for(held.image)
-    calibration = newer else intended.calibration
-    order = Order { numbering: :serial(intended.serial), calibration }
-    finish(register_path, edit held, order, :recover(allow_reject))
-  } catch Refusal(refusal) {
+  outcome = finish(register_path, edit held, :recover(newer, allow_reject)) catch Refusal(refusal) {
     board.check_name(board_path, held.image)
     fail refusal
   }
@@ -153,11 +146,11 @@ pub fn close_lot(register_path: Path, name: LotName) {
   register_file.update(register_path, (edit register) => register.close_lot(name))
 }
 
-fn finish(register_path: Path, edit held: Board, order: Order, request: Request) -> Outcome {
+fn finish(register_path: Path, edit held: Board, job: Job) -> Outcome {
   // No bit is set until the register has accepted this record for this chip, and has been saved.
   claim before Board.burn(burned, _) {
-    any save_intention(path, image, saved, _) returned _ {
-      path == register_path and image.chip == burned.image.chip and saved == order
+    any save_intention(path, image, saved) returned _ {
+      path == register_path and image.chip == burned.image.chip and saved == job
     }
   }
 
@@ -173,7 +166,7 @@ fn finish(register_path: Path, edit held: Board, order: Order, request: Request)
   // command allows that.
   claim before Board.burn(burned, target) {
     not target.is_rejected
-      or request is :recover(true)
+      or job is :recover(_, true)
       or (old held.image.memory.identity() is none and burned.image.memory.identity() is none)
   }
 
@@ -213,7 +206,7 @@ fn finish(register_path: Path, edit held: Board, order: Order, request: Request)
       and result.decision == plan.decide(old held.image.memory, saved.record)
   }
 
-  Intention { record, entry } = save_intention(register_path, held.image, order, request)
+  Intention { record, entry } = save_intention(register_path, held.image, job)
   decision = plan.decide(held.image.memory, record)
 
   held.settle()
@@ -277,8 +270,8 @@ spec fn keeps_calibrations(saved: Register) -> Bool {
 }
 
 // A number is drawn and saved in one turn at the register, so no other station can draw it too.
-fn save_intention(register_path: Path, image: Image, order: Order, request: Request) -> Intention {
-  claim before register_file.encode(saved) { request is not :program or keeps_calibrations(saved) }
+fn save_intention(register_path: Path, image: Image, job: Job) -> Intention {
+  claim before register_file.encode(saved) { job is not :program(_) or keeps_calibrations(saved) }
   claim if succeeds {
     register_file.update returned _ and Register.intend never failed
   }
@@ -288,7 +281,7 @@ fn save_intention(register_path: Path, image: Image, order: Order, request: Requ
   // Unless it's allowed, a board that presents an identity gets no intention that it can't take.
   claim before register_file.encode(saved) {
     image.memory.identity() is none
-      or request is :recover(true)
+      or job is :recover(_, true)
       or (saved.entries.get(image.chip) is some(entry)
         and plan.decide(image.memory, entry.record) is not :reject)
   }
@@ -298,10 +291,15 @@ fn save_intention(register_path: Path, image: Image, order: Order, request: Requ
     not holds_whole_serial(image.memory) or was_listed(image.chip)
   }
 
-  // The record is the one that was ordered, and a number is drawn from the register as it was read
-  // for this very save.
+  // The record is the one that was asked for. A number that's drawn, or an intention that's taken
+  // up again, comes from the register as it was read for this very save.
   claim if succeeds {
-    last register_file.decode(_) returned some(was) and fills(was, image.chip, order, result.record)
+    last register_file.decode(_) returned some(was) and match job {
+      :program(order) => fills(was, image.chip, order, result.record)
+      :recover(newer, _) => was.entries.get(image.chip) is some(entry)
+        and result.record.serial == entry.record.serial
+        and result.record.calibration == (newer else entry.record.calibration)
+    }
   }
 
   // A new board's number is one that the lots allow.
@@ -323,7 +321,17 @@ fn save_intention(register_path: Path, image: Image, order: Order, request: Requ
   }
 
   register_file.update(register_path, (edit register) => {
-    record = register.record_for(image, order)
+    (record, request) = match job {
+      :program(order) => (register.record_for(image, order), Request.program)
+      :recover(newer, allow_reject) => {
+        saved = register.intention_for(image)
+        (
+          Record { ..saved, calibration: newer else saved.calibration },
+          Request.recover(allow_reject),
+        )
+      }
+    }
+
     register.intend(image, record, request)
     Intention { record, entry: register.entries[image.chip] }
   })
