@@ -13,6 +13,7 @@ draw="--lot L --calibration 01f4ffe20a8c0000"
 
 die() {
   echo "$job: $*: $(cat ./*.err)"
+  for name in job rival; do [ ! -e $name.pid ] || release $name; done
   exit 1
 }
 
@@ -60,6 +61,15 @@ without_locks() {
     expect_stopped "can't be locked"
     cmp -s r r.before || die "the register has changed"
   done
+
+  # If it's refused one only after the burn, the board is left pending.
+  if [ $locks = 3 ]; then
+    code=0
+    strace -o /dev/null -e inject=flock:error=ENOLCK:when=4+ "$PROGRAM" $job > job.out 2> job.err ||
+      code=$?
+    [ "$code" = 4 ] && [ ! -s job.out ] || die "exit code $code after the burn"
+    "$PROGRAM" verify r a | grep -q 'has to be recovered' || die "the board isn't pending"
+  fi
 
   "$PROGRAM" $job > /dev/null
 }
