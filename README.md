@@ -66,7 +66,7 @@ takes 129. Or slow each bit with `--pulse 50ms`, and kill it yourself.
 | 1 | The board is rejected, or didn't pass `verify`. |
 | 2 | The command line is wrong. |
 | 3 | Refused, as when the serial number is another board's. |
-| 4 | A file is missing, is damaged, was swapped or couldn't be written. Mend that, and repeat the command. |
+| 4 | A file is missing, is damaged, was swapped, or couldn't be locked or written. Mend that, and repeat the command. |
 | 101 | The output couldn't be written, though the work may be done, or the station has a bug. |
 | 137 | `--kill-after` ended it. |
 
@@ -117,14 +117,14 @@ its link leads to. For a register named `r`, it's one of these. A station needs 
 
 Removing either while stations work can at worst make a command exit with 4, and then repeating it
 works. These cases are beyond the station:
-- **A register is moved in just before the swap, and the station is killed, loses power or meets
-  another move or error before it has swapped back.** Then `r` may be the old register, and the one
-  that was moved in is the file with five digits, whose removal would lose it. So after moving a
-  register while stations ran, stop them, and check it with `station list`. If it's the old one,
-  look at the hidden files with `station list` too, and move the right one back. Any board that was
-  programmed meanwhile is listed only in the old one, so keep that. The same happens if what's moved
-  in at that instant is a symbolic link, which the station may not move back. It then exits with 4,
-  and names the hidden file.
+- **A register is moved in just before the swap, and the station is killed, loses power or meets an
+  error, another move or another save before it has swapped back.** Then `r` may be the old
+  register, and the one that was moved in is the file with five digits, whose removal would lose it.
+  So after moving a register while stations ran, stop them, and check it with `station list`. If
+  it's the old one, look at the hidden files with `station list` too, and move the right one back.
+  Any board that was programmed meanwhile is listed only in the old one, so keep that. The same
+  happens if what's moved in at that instant is a symbolic link, which the station may not move
+  back. It then exits with 4, and names the hidden file.
 - **The disk can't swap two files,** as NFS and many other network folders can't. There the station
   checks the register and then renames over it. One that's moved in between those two steps is lost,
   and one that's moved away is made anew, with exit 0. On such a disk, always stop the stations
@@ -214,6 +214,9 @@ whatever bits a board starts with, and whichever of a step's bits a kill leaves 
   or save an intention that no slot can take.
 - A board that holds a whole serial number gets no bit from a register that doesn't list it, and
   isn't added to one. No step or kill spoils a whole serial number.
+- A change is made only to what was read from the register after an exclusive lock was granted, and
+  the name was found still to lead to the file. The new file is synced before it gets the name. A
+  save succeeds only once the name has been synced, and then checked again.
 - Saving one board's entry keeps all the others, and the register reads back as it was written.
 - A board that's refused has had no bit burned. The end of a run is saved only in a register that
   still has the entry that the run saved.
@@ -273,7 +276,8 @@ whatever bits a board starts with, and whichever of a step's bits a kill leaves 
 ## What's checked at run time
 Each step is synced and then read back whole, and the register's checksum is tested whenever it's
 read. It's proved that both checks are made. The register's rules that no two entries or lots share
-a serial number are also tested whenever it's read.
+a serial number are also tested whenever it's read. That a board fits its entry after its burn is
+checked on every run, which would otherwise end as a bug, with 101.
 
 ## What's only tested
 - Parsing the command line, including a calibration's hex digits and a lot's name, which files
@@ -289,6 +293,11 @@ a serial number are also tested whenever it's read.
 - That the locks keep stations apart. Races are tried on blank, half-written and finished boards,
   and between draws, openings, resizes and closings. Stations that draw at once all succeed, and
   burn at the same time.
+- That a refused lock or a removed hidden file loses nothing, and that the checks of the register's
+  name and the swap back protect one that's moved or replaced. Simulations remove the hidden files,
+  and move the register in four ways, before each file operation of each command that saves, apart
+  from those in the middle of a record's bits. A script uses strace to refuse real locks, and to
+  hold a real station at the end of its save. No real network folder has been tried.
 - That a lot is opened, resized or closed whole or not at all, and that a killed draw skips no
   number.
 - That what's saved survives a power cut, and that recovery runs to its end, where the board and the
