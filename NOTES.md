@@ -71,8 +71,8 @@ None.
   and `verify` still work.
 - An option that takes a value is refused if it's given twice. `--allow-reject` may be repeated.
 - A command waits as long as another station has its board or is changing the register. If the
-  system refuses a lock, it stops with exit 4. If that happens only after the burn, the board is left
-  pending, and repeating the command confirms it.
+  system refuses a lock, it stops with exit 4. If that happens only after the burn, the board is
+  left pending, and repeating the command confirms it.
 - A closed lot's name stays in use, so repeating its `open-lot` line is refused.
 - If `open-lot` has both a name that's in use and a range that overlaps, the refusal is for the
   name. If the range overlaps several lots, it names the one with the lowest numbers.
