@@ -8,31 +8,12 @@ import server/scenarios {
   CommandResult, check_all_or_nothing, check_concurrent, main_host, power_loss, read_file_bytes,
   run_command, write_file,
 }
-import ./factory {
-  bytes_of, draw, memory_in, open_lot, printed, program, put_board, recalibrate, resize_lot, rows,
-  stopped,
-}
 import ./memory { Field, Identity, Memory, Slot, SlotIndex }
 import ./samples { memory_of, record_of }
-
-// Starts with the blank boards a and b, and the empty register r.
-fn in_factory(scene: fn()) {
-  scenarios.run(main, autostart: false, () => {
-    put_board("a")
-    put_board("b")
-    expect run_command("init r").exit_code == 0
-    scene()
-  })
+import ./scenes/commands {
+  draw, expect_done, finish_in, open_lot, printed, program, recalibrate, resize_lot, rows, stopped,
 }
-
-// Finishes the blank board a as serial 1001 in this slot, from 1 to 4, which is its calibration
-// too.
-fn finish_in(slot: Int) {
-  expect run_command(program("a", 1001, 1)).exit_code == 0
-  for later in 2..=slot {
-    expect run_command(recalibrate("a", u64(later))).exit_code == 0
-  }
-}
+import ./scenes/factory { bytes_of, in_factory, memory_in, put_board }
 
 test "each new board is blank, and has its own chip ID" with scenarios {
   in_factory(() => {
@@ -152,7 +133,7 @@ fn expect_numbers_kept(serial: u64, calibration: u64) {
     expect run_command(program("b", serial, calibration)).exit_code == 3
     expect run_command(program("a", serial ^ (1 << 63), calibration))
       == stopped(3, "this board was given serial {serial}")
-    expect run_command(program("b", serial ^ (1 << 63), calibration)).exit_code == 0
+    expect_done([program("b", serial ^ (1 << 63), calibration)])
   })
 }
 
@@ -167,7 +148,7 @@ test "the board, the register and the reports agree on any numbers" (serial: u64
 
 test "each newer calibration takes a spare, until the board is rejected" with scenarios {
   in_factory(() => {
-    expect run_command(program("a", 1001, 1)).exit_code == 0
+    expect_done([program("a", 1001, 1)])
     for slot in 2..=4 {
       expect run_command(recalibrate("a", u64(slot))) == printed(
         "cancel slot {slot - 1}, use slot {slot}: serial 1001, calibration {slot.hex(16)}"
@@ -283,8 +264,7 @@ test "a killed rejection is finished by --allow-reject, or called off by the boa
     if each(true, false) {
       expect run_command("recover r a --allow-reject").exit_code == 1 and memory_in("a").is_rejected
     } else {
-      expect run_command(recalibrate("a", 4)).exit_code == 0
-      expect run_command("verify r a").exit_code == 0
+      expect_done([recalibrate("a", 4), "verify r a"])
     }
   })
 }
@@ -362,10 +342,10 @@ test "stray bits cost a slot only if the record doesn't have them" with scenario
 test "the list has every board, in the order that they first came" with scenarios {
   in_factory(() => {
     put_board("c", memory_of([Slot { is_cancelled: true }; 4]))
-    expect run_command(program("b", 3, 1)).exit_code == 0
+    expect_done([program("b", 3, 1)])
     expect run_command(program("c", 1, 1)).exit_code == 1
     expect run_command("{program("a", 2, 1)} --kill-after 1").exit_code == 137
-    expect run_command(recalibrate("b", 2)).exit_code == 0
+    expect_done([recalibrate("b", 2)])
     expect rows() == [
       "3,0000000000000062,0000000000000002,programmed,2",
       "1,0000000000000063,0000000000000001,rejected,",
@@ -389,7 +369,7 @@ test "a refusal changes no board and no register" (refused: Refused) with scenar
     put_board("a-twin")
     put_board("c", memory_of([Slot.finished(record_of(7, 1))]))
     put_board("d", Memory { is_rejected: true })
-    expect run_command(program("a", 1001, 1)).exit_code == 0
+    expect_done([program("a", 1001, 1)])
 
     files = ["r", "a", "a-twin", "b", "c", "d"]
     before = files.map(name => bytes_of(name))
@@ -402,9 +382,9 @@ test "a refusal changes no board and no register" (refused: Refused) with scenar
 test "a board that's killed in a recalibration gets no serial number from a second register"
     with scenarios {
   in_factory(() => {
-    expect run_command(program("a", 1002, 1)).exit_code == 0
+    expect_done([program("a", 1002, 1)])
     expect run_command("{recalibrate("a", 2)} --kill-after 1").exit_code == 137
-    expect run_command("init r2").exit_code == 0
+    expect_done(["init r2"])
 
     before = (bytes_of("a"), bytes_of("r2"))
     expect run_command("program r2 a --serial 5000 --calibration 0000000000000002")
@@ -458,7 +438,7 @@ test "a board that's in the register may hold an older serial number in a cancel
     expect run_command("{program("a", 5000, 1)} --kill-after 0").exit_code == 137
     older = Slot { ..Slot.finished(record_of(1002, 1)), is_cancelled: true }
     put_board("a", memory_of([older, Slot.finished(record_of(5000, 1))]))
-    expect run_command("recover r a").exit_code == 0 and run_command("verify r a").exit_code == 0
+    expect_done(["recover r a", "verify r a"])
   })
 }
 
@@ -506,7 +486,7 @@ test "an earlier copy of a board is refused, and verify doesn't ask for it to be
     for slot in 1..=each(1..=4) {
       write_file("a-twin", bytes_of("a"))
       command = if slot == 1 { program("a", 1001, 1) } else { recalibrate("a", u64(slot)) }
-      expect run_command(command).exit_code == 0
+      expect_done([command])
     }
 
     for kill in 0..each(0..=2) {
@@ -558,7 +538,7 @@ test "two hard links to a register don't each give out the same serial number" w
     expect memory_in("a") == Memory {} and memory_in("b") == Memory {}
 
     main_host().run_function(() => io.remove("r"))
-    expect run_command(by_second_name).exit_code == 0
+    expect_done([by_second_name])
   })
 }
 
@@ -598,7 +578,7 @@ test "whatever command is run by either name of a register, both names list the 
 test "only a board with a saved intention can be recovered" with scenarios {
   in_factory(() => {
     expect run_command("recover r a") == stopped(3, "this board isn't in the register")
-    expect run_command(program("a", 1001, 1)).exit_code == 0
+    expect_done([program("a", 1001, 1)])
     expect run_command("recover r a")
       == printed("keep slot 1: serial 1001, calibration 0000000000000001")
     expect run_command("recover r a --calibration 0000000000000002")
@@ -609,14 +589,14 @@ test "only a board with a saved intention can be recovered" with scenarios {
 test "verify passes a board only while it's finished and matches the register" with scenarios {
   in_factory(() => {
     expect run_command("verify r a") == printed("unfit: it isn't in the register", 1)
-    expect run_command(program("a", 1001, 1)).exit_code == 0
+    expect_done([program("a", 1001, 1)])
     expect run_command("verify r a") == printed("good: serial 1001, calibration 0000000000000001")
 
     // The board still presents the older calibration here.
     expect run_command("{recalibrate("a", 2)} --kill-after 0").exit_code == 137
     expect run_command("verify r a")
       == printed("unfit: its programming was interrupted, and has to be recovered", 1)
-    expect run_command("recover r a").exit_code == 0
+    expect_done(["recover r a"])
     expect run_command("verify r a") == printed("good: serial 1001, calibration 0000000000000002")
 
     var damaged = memory_in("a")
@@ -625,7 +605,7 @@ test "verify passes a board only while it's finished and matches the register" w
     expect run_command("verify r a") == printed("unfit: its bits don't match the register", 1)
     expect run_command("recover r a")
       == printed("cancel slot 2, use slot 3: serial 1001, calibration 0000000000000002")
-    expect run_command("verify r a").exit_code == 0
+    expect_done(["verify r a"])
 
     put_board("a", Memory { ..memory_in("a"), is_rejected: true })
     expect run_command("recover r a").exit_code == 1
@@ -654,10 +634,10 @@ test "whatever fails, the board is finished in its first slot, and no other gets
 
     if left == Memory {} {
       // Until a bit is set, a power cut may still undo the intention.
-      expect run_command(program("a", 1001, 0xf0)).exit_code == 0
+      expect_done([program("a", 1001, 0xf0)])
     } else {
       expect run_command(program("b", 1001, 0xf0)).exit_code == 3
-      expect run_command("recover r a").exit_code == 0
+      expect_done(["recover r a"])
     }
 
     power_loss()
@@ -683,7 +663,7 @@ test "whatever fails, a recalibration takes one spare" with scenarios {
   in_factory(() => {
     older = record_of(1001, 1)
     newer = record_of(1001, 2)
-    expect run_command(program("a", 1001, 1)).exit_code == 0
+    expect_done([program("a", 1001, 1)])
     _ = interrupt("recover r a --calibration 0000000000000002")
 
     shown = memory_in("a").identity()?.record
@@ -691,7 +671,7 @@ test "whatever fails, a recalibration takes one spare" with scenarios {
     if rows()[0].ends_with("programmed,1") { expect shown == older }
     if rows()[0].ends_with("programmed,2") { expect shown == newer }
 
-    expect run_command("recover r a --calibration 0000000000000002").exit_code == 0
+    expect_done(["recover r a --calibration 0000000000000002"])
     power_loss()
     expect memory_in("a")
       == memory_of([Slot { ..Slot.finished(older), is_cancelled: true }, Slot.finished(newer)])
@@ -772,7 +752,7 @@ test "after a kill at any bit, nothing is presented early and no spare is spent"
     expect rows() == ["1001,0000000000000061,00000000000000f0,pending,"]
     expect run_command(program("b", 1001, 0xf0)).exit_code == 3
 
-    expect run_command("recover r a").exit_code == 0
+    expect_done(["recover r a"])
     expect memory_in("a") == finished
   })
 }
@@ -786,7 +766,7 @@ test "recover can be killed at any bit of a half-written slot, and be run again"
     expect rows() == ["1001,0000000000000061,00000000000000f0,pending,"]
 
     // This limit is one more than the bits that are left, so it isn't reached.
-    expect run_command("recover r a --kill-after {60 - bits}").exit_code == 0
+    expect_done(["recover r a --kill-after {60 - bits}"])
     expect memory_in("a") == memory_of([Slot.finished(record_of(1001, 0xf0))])
   })
 }
@@ -796,7 +776,7 @@ test "recover can be killed at any bit of a recalibration, which still takes one
   in_factory(() => {
     older = record_of(1001, 1)
     newer = record_of(1001, 2)
-    expect run_command(program("a", 1001, 1)).exit_code == 0
+    expect_done([program("a", 1001, 1)])
 
     bits = each(0..=130)  // The cancel mark is first, and then the spare takes 129.
     expect run_command("recover r a --calibration 0000000000000002 --kill-after {bits}").exit_code
@@ -810,7 +790,7 @@ test "recover can be killed at any bit of a recalibration, which still takes one
 
     expect rows() == ["1001,0000000000000061,0000000000000002,pending,"]
 
-    expect run_command("recover r a").exit_code == 0
+    expect_done(["recover r a"])
     expect memory_in("a")
       == memory_of([Slot { ..Slot.finished(older), is_cancelled: true }, Slot.finished(newer)])
     expect rows() == ["1001,0000000000000061,0000000000000002,programmed,2"]
@@ -822,7 +802,7 @@ test "each bit takes one pulse, in program and in recover" with scenarios {
     start = Clock.monotonic()
     expect run_command("{program("a", 1001, 1)} --pulse 1s --kill-after 9").exit_code == 137
     expect (Clock.monotonic() - start).seconds() == 9
-    expect run_command("recover r a --pulse 100ms").exit_code == 0
+    expect_done(["recover r a --pulse 100ms"])
     expect (Clock.monotonic() - start).seconds() == 9 + 12
   })
 }
@@ -843,7 +823,7 @@ fn swap_during(command: Str, bits: Int, other: [u8]) -> CommandResult {
 test "a finished board that's put in place of one that's being burned is left alone"
     with scenarios {
   in_factory(() => {
-    expect run_command(program("b", 2, 7)).exit_code == 0
+    expect_done([program("b", 2, 7)])
     expect swap_during(program("a", 1, 0xf0), 40, bytes_of("b"))
       == stopped(4, `"a" is no longer the board that was being programmed`)
     expect bytes_of("a") == bytes_of("b")
@@ -931,7 +911,7 @@ test "a command answers only if its board's name still leads to the board" with 
   in_factory(() => {
     question = each(Question.all)
     successor = each(Successor.all)
-    expect run_command("init empty").exit_code == 0
+    expect_done(["init empty"])
     finish_in(4)
 
     ended = change_while_waiting(question.command, () => {
@@ -1064,10 +1044,6 @@ test "any history of kills and calibrations matches a model" (attempts: [Attempt
       }
     }
   })
-}
-
-fn expect_done(commands: [Text]) {
-  for command in commands { expect run_command(command).exit_code == 0 }
 }
 
 // The command is refused with this message, and changes neither the register nor a board.

@@ -1,26 +1,5 @@
-// A simulated factory, for the tests that run the real main.
-import server/scenarios { CommandResult, read_file_bytes, run_command, write_file }
-import ./layout { ChipId, Image }
-import ./memory { Memory }
-
-// Puts a board with this memory in a file. Its chip's number is the file's one letter, in ASCII.
-pub fn put_board(name: Str, memory: Memory = Memory {}) {
-  write_file(name, layout.encode(Image { chip: ChipId(u64(name[0])), memory }))
-}
-
-pub fn bytes_of(name: Str) -> List<u8> { read_file_bytes(name) else panic("{name} is missing") }
-
-pub fn memory_in(name: Str) -> Memory {
-  (layout.decode(bytes_of(name)) else panic("{name} isn't a board")).memory
-}
-
-pub fn printed(line: Str, exit_code: Int = 0) -> CommandResult {
-  CommandResult { exit_code, stdout: "{line}\n" }
-}
-
-pub fn stopped(exit_code: Int, message: Str) -> CommandResult {
-  CommandResult { exit_code, stderr: "station: {message}\n" }
-}
+// The station's command lines, and what the scenes expect of them.
+import server/scenarios { CommandResult, run_command }
 
 // The command that programs a board under the register r.
 pub fn program(name: Str, serial: u64, calibration: u64) -> Text {
@@ -47,7 +26,26 @@ pub fn resize_lot(name: Str, first: u64, last: u64) -> Text {
   "resize-lot r {name} --first {first} --last {last}"
 }
 
+pub fn printed(line: Str, exit_code: Int = 0) -> CommandResult {
+  CommandResult { exit_code, stdout: "{line}\n" }
+}
+
+pub fn stopped(exit_code: Int, message: Str) -> CommandResult {
+  CommandResult { exit_code, stderr: "station: {message}\n" }
+}
+
 // The register's rows, or another report's, without the header.
 pub fn rows(command: Str = "list r") -> List<Text> {
   run_command(command).stdout.lines()[1..].map(row => Text(row))
+}
+
+pub fn expect_done(commands: [Text]) {
+  for command in commands { expect run_command(command).exit_code == 0 }
+}
+
+// Finishes the blank board a as serial 1001 in this slot, from 1 to 4, which is its calibration
+// too.
+pub fn finish_in(slot: Int) {
+  expect_done([program("a", 1001, 1)])
+  for later in 2..=slot { expect_done([recalibrate("a", u64(later))]) }
 }
