@@ -11,9 +11,13 @@ import server/scenarios {
 import ./memory { Field, Identity, Memory, Slot, SlotIndex }
 import ./samples { memory_of, record_of }
 import ./scenes/commands {
-  draw, expect_done, finish_in, open_lot, printed, program, recalibrate, resize_lot, rows, stopped,
+  begun_elsewhere, completed, contradicted, draw, expect_done, expect_no_change, expect_refused,
+  finish_in, left_out, no_spare, open_lot, other_calibration, printed, program, recalibrate,
+  rejected_elsewhere, resize_lot, rows, serials, stopped, taken_by_a,
 }
-import ./scenes/factory { bytes_of, in_factory, memory_in, put_board }
+import ./scenes/factory {
+  bytes_of, file_names, in_factory, memory_in, put_board, remove, restore, snapshot,
+}
 
 test "each new board is blank, and has its own chip ID" with scenarios {
   in_factory(() => {
@@ -42,9 +46,7 @@ test "every bit of a chip ID varies, and is printed" with scenarios {
 
 test "a board can't be blanked again" with scenarios {
   in_factory(() => {
-    before = bytes_of("a")
-    expect run_command("blank a") == stopped(4, `"a": it already exists`)
-    expect bytes_of("a") == before
+    expect_no_change("blank a", stopped(4, `"a": it already exists`))
   })
 }
 
@@ -103,10 +105,8 @@ test "a blank board is programmed, and asking again changes nothing" with scenar
     expect memory_in("a") == memory_of([Slot.finished(record_of(1001, 0xfedcba98765432f0))])
     expect rows() == ["1001,0000000000000061,fedcba98765432f0,programmed,1"]
 
-    before = (bytes_of("a"), bytes_of("r"))
-    expect run_command(program("a", 1001, 0xfedcba98765432f0))
-      == printed("keep slot 1: serial 1001, calibration fedcba98765432f0")
-    expect (bytes_of("a"), bytes_of("r")) == before
+    kept = printed("keep slot 1: serial 1001, calibration fedcba98765432f0")
+    expect_no_change(program("a", 1001, 0xfedcba98765432f0), kept)
   })
 }
 
@@ -131,9 +131,9 @@ fn expect_numbers_kept(serial: u64, calibration: u64) {
 
     // The whole number is taken, and one that differs only in its top bit isn't.
     expect run_command(program("b", serial, calibration)).exit_code == 3
-    expect run_command(program("a", serial ^ (1 << 63), calibration))
-      == stopped(3, "this board was given serial {serial}")
-    expect_done([program("b", serial ^ (1 << 63), calibration)])
+    other = serial ^ (1 << 63)
+    expect_refused(program("a", other, calibration), "this board was given serial {serial}")
+    expect_done([program("b", other, calibration)])
   })
 }
 
@@ -169,23 +169,14 @@ test "repeating the first command after a recalibration costs neither a slot nor
   in_factory(() => {
     slot = each(2, 4)
     finish_in(slot)
-
-    before = (bytes_of("a"), bytes_of("r"))
-    expect run_command(program("a", 1001, 1)) == stopped(
-      3,
-      "this board was given calibration {slot.hex(16)}, which only recover --calibration changes",
-    )
-    expect (bytes_of("a"), bytes_of("r")) == before
+    expect_refused(program("a", 1001, 1), other_calibration(u64(slot)))
   })
 }
 
 test "one mistyped calibration doesn't ruin a good board that has no spare" with scenarios {
   in_factory(() => {
     finish_in(4)
-
-    before = (bytes_of("a"), bytes_of("r"))
-    expect run_command(recalibrate("a", 5)) == stopped(3, no_spare(4))
-    expect (bytes_of("a"), bytes_of("r")) == before
+    expect_refused(recalibrate("a", 5), no_spare(4))
     expect run_command("verify r a") == printed("good: serial 1001, calibration 0000000000000004")
   })
 }
@@ -203,7 +194,7 @@ test "a good board in any slot needs --allow-reject just if no spare can take th
 
     calibration = each(u64(slot), 6, 7)
     is_allowed = each(false, true)
-    before = (bytes_of("a"), bytes_of("r"))
+    before = snapshot()
     command = recalibrate("a", calibration) + if is_allowed { " --allow-reject" } else { "" }
     exit_code = run_command(command).exit_code
 
@@ -212,7 +203,7 @@ test "a good board in any slot needs --allow-reject just if no spare can take th
     } else if is_allowed {
       expect exit_code == 1 and memory_in("a") == Memory { ..memory, is_rejected: true }
     } else {
-      expect exit_code == 3 and (bytes_of("a"), bytes_of("r")) == before
+      expect exit_code == 3 and snapshot() == before
     }
   })
 }
@@ -256,10 +247,7 @@ test "a killed rejection is finished by --allow-reject, or called off by the boa
 
     // The other reasons to refuse come first.
     expect_refused(program("a", 1002, 5), "this board was given serial 1001")
-    expect_refused(
-      program("a", 1001, 6),
-      "this board was given calibration 0000000000000005, which only recover --calibration changes",
-    )
+    expect_refused(program("a", 1001, 6), other_calibration(5))
 
     if each(true, false) {
       expect run_command("recover r a --allow-reject").exit_code == 1 and memory_in("a").is_rejected
@@ -290,11 +278,6 @@ test "a pending board that presents its identity is refused, and stays pending, 
     expect rows() == ["1001,4141414141414141,0208ffe20a8c0000,pending,"]
     expect run_command(recalibrate("a", older)) == kept
   })
-}
-
-fn no_spare(presented: u64) -> Text {
-  "this board presents calibration {presented.hex(16)}, and no spare is left for the new one. "
-    + "To reject it, use recover with --allow-reject"
 }
 
 test "--allow-reject is recover's alone, and takes no value" with scenarios {
@@ -354,14 +337,12 @@ test "the list has every board, in the order that they first came" with scenario
   })
 }
 
-const begun_elsewhere = "this board isn't in the register, and was begun under another register"
-
 table Refused | command: Str           | message: Str {
-  taken       | "b --serial 1001"      | "that serial number belongs to chip 0000000000000061"
+  taken       | "b --serial 1001"      | taken_by_a
   renumbered  | "a --serial 1002"      | "this board was given serial 1001"
-  twin        | "a-twin --serial 1001" | "this board's bits contradict the register's entry for its chip"
-  finished    | "c --serial 7"         | begun_elsewhere
-  foreign     | "d --serial 7"         | "this board has an identity or a reject mark, but isn't in the register"
+  twin        | "a-twin --serial 1001" | contradicted
+  begun       | "c --serial 7"         | begun_elsewhere
+  rejected    | "d --serial 7"         | rejected_elsewhere
 }
 
 test "a refusal changes no board and no register" (refused: Refused) with scenarios {
@@ -370,12 +351,7 @@ test "a refusal changes no board and no register" (refused: Refused) with scenar
     put_board("c", memory_of([Slot.finished(record_of(7, 1))]))
     put_board("d", Memory { is_rejected: true })
     expect_done([program("a", 1001, 1)])
-
-    files = ["r", "a", "a-twin", "b", "c", "d"]
-    before = files.map(name => bytes_of(name))
-    expect run_command("program r {refused.command} --calibration 0000000000000001")
-      == stopped(3, refused.message)
-    expect files.map(name => bytes_of(name)) == before
+    expect_refused("program r {refused.command} --calibration 0000000000000001", refused.message)
   })
 }
 
@@ -386,10 +362,7 @@ test "a board that's killed in a recalibration gets no serial number from a seco
     expect run_command("{recalibrate("a", 2)} --kill-after 1").exit_code == 137
     expect_done(["init r2"])
 
-    before = (bytes_of("a"), bytes_of("r2"))
-    expect run_command("program r2 a --serial 5000 --calibration 0000000000000002")
-      == stopped(3, begun_elsewhere)
-    expect (bytes_of("a"), bytes_of("r2")) == before
+    expect_refused("program r2 a --serial 5000 --calibration 0000000000000002", begun_elsewhere)
     expect run_command("recover r a")
       == printed("complete slot 2: serial 1002, calibration 0000000000000002")
   })
@@ -405,15 +378,13 @@ test "an unknown board with a whole serial number in any slot is refused, whatev
     begun.slots[slot].serial = Field { bits: serial, inverse: ~serial }
     put_board("a", begun)
 
-    before = (bytes_of("a"), bytes_of("r"))
     for command in [
       program("a", serial, 1),
       program("a", 5000, 1),
       "recover r a",
       recalibrate("a", 1),
     ] {
-      expect run_command(command) == stopped(3, begun_elsewhere)
-      expect (bytes_of("a"), bytes_of("r")) == before
+      expect_refused(command, begun_elsewhere)
     }
   })
 }
@@ -464,14 +435,9 @@ test "a board with one usable slot survives each slip, until it's rejected on pu
 
     expect run_command(program("a", 1001, older))
       == printed("complete slot 4: serial 1001, calibration 01f4ffe20a8c0000")
-    for (command, hint) in [
-      (program("a", 1001, newer), "01f4ffe20a8c0000"),
-      (recalibrate("a", newer), "--allow-reject"),
-      (program("b", 5000, older), "another register"),
-    ] {
-      refused = run_command(command)
-      expect refused.exit_code == 3 and refused.stdout == "" and refused.stderr.contains(hint)
-    }
+    expect_refused(program("a", 1001, newer), other_calibration(older))
+    expect_refused(recalibrate("a", newer), no_spare(older))
+    expect_refused(program("b", 5000, older), begun_elsewhere)
 
     expect run_command("verify r a") == printed("good: serial 1001, calibration 01f4ffe20a8c0000")
     expect run_command("{recalibrate("a", newer)} --allow-reject")
@@ -494,12 +460,9 @@ test "an earlier copy of a board is refused, and verify doesn't ask for it to be
       expect run_command(command).exit_code == 137
     }
 
-    before = (bytes_of("a-twin"), bytes_of("r"))
-    refusal = stopped(3, Refused.twin.message)
-    expect run_command("verify r a-twin") == printed("unfit: its bits don't match the register", 1)
-    expect run_command("recover r a-twin") == refusal
-    expect run_command(program("a-twin", 1001, 1)) == refusal
-    expect (bytes_of("a-twin"), bytes_of("r")) == before
+    expect_no_change("verify r a-twin", printed("unfit: its bits don't match the register", 1))
+    expect_refused("recover r a-twin", contradicted)
+    expect_refused(program("a-twin", 1001, 1), contradicted)
   })
 }
 
@@ -537,7 +500,7 @@ test "two hard links to a register don't each give out the same serial number" w
     expect run_command(by_second_name).exit_code == 4
     expect memory_in("a") == Memory {} and memory_in("b") == Memory {}
 
-    main_host().run_function(() => io.remove("r"))
+    remove("r")
     expect_done([by_second_name])
   })
 }
@@ -577,7 +540,7 @@ test "whatever command is run by either name of a register, both names list the 
 
 test "only a board with a saved intention can be recovered" with scenarios {
   in_factory(() => {
-    expect run_command("recover r a") == stopped(3, "this board isn't in the register")
+    expect_refused("recover r a", "this board isn't in the register")
     expect_done([program("a", 1001, 1)])
     expect run_command("recover r a")
       == printed("keep slot 1: serial 1001, calibration 0000000000000001")
@@ -1046,22 +1009,13 @@ test "any history of kills and calibrations matches a model" (attempts: [Attempt
   })
 }
 
-// The command is refused with this message, and changes neither the register nor a board.
-fn expect_refused(command: Str, message: Str) {
-  before = (bytes_of("r"), bytes_of("a"), bytes_of("b"))
-  expect run_command(command) == stopped(3, message)
-  expect (bytes_of("r"), bytes_of("a"), bytes_of("b")) == before
-}
-
 test "a lot of any size is opened, and repeating its line changes nothing" with scenarios {
   in_factory(() => {
     first: u64 = each(0, 1001)
     last: u64 = each(first, 1005, u64.max_value())
     opened = printed("lot W02-a: serials {first} to {last}")
     expect run_command(open_lot("W02-a", first, last)) == opened
-
-    before = bytes_of("r")
-    expect run_command(open_lot("W02-a", first, last)) == opened and bytes_of("r") == before
+    expect_no_change(open_lot("W02-a", first, last), opened)
   })
 }
 
@@ -1184,7 +1138,7 @@ test "a board whose number is in no lot keeps it, and can be finished" with scen
   in_factory(() => {
     expect run_command("{program("a", 7, 1)} --kill-after 70").exit_code == 137
     expect_done([open_lot("A", 1001, 1005)])
-    expect_refused(program("b", 7, 1), Refused.taken.message)
+    expect_refused(program("b", 7, 1), taken_by_a)
     expect_done([each(program("a", 7, 1), "recover r a"), recalibrate("a", 2), "verify r a"])
   })
 }
@@ -1193,8 +1147,7 @@ test "closing a lot may be repeated, and is final" with scenarios {
   in_factory(() => {
     expect_done([open_lot("A", 1, 5), open_lot("B", 6, 9)])
     expect run_command("close-lot r A") == printed("lot A: closed")
-    before = bytes_of("r")
-    expect run_command("close-lot r A") == printed("lot A: closed") and bytes_of("r") == before
+    expect_no_change("close-lot r A", printed("lot A: closed"))
 
     expect_refused(open_lot("A", 1, 5), "lot A is closed already, with serials 1 to 5")
     expect_refused(open_lot("C", 1, 5), "that range shares a serial number with lot A")
@@ -1239,15 +1192,6 @@ test "closing a lot loses no other station's change" with scenarios {
     rival = each(program("a", 1, 1), open_lot("A", 1, 5), open_lot("C", 0, 0), "close-lot r B")
     check_concurrent("close-lot r A", rival)
   })
-}
-
-fn completed(serial: u64) -> CommandResult {
-  printed("complete slot 1: serial {serial}, calibration 0000000000000001")
-}
-
-// The serial numbers in the list, in its order.
-fn serials() -> List<u64> {
-  rows().map(row => row.cut(',').0.to_u64() else panic("a row begins with a number"))
 }
 
 test "a draw takes the lowest number that no board has, whether pending, programmed or rejected"
@@ -1322,11 +1266,10 @@ test "for a board in the lot, --lot acts as --serial does, even once it's used u
     if each(false, true) { expect_done(["close-lot r A"]) }
 
     calibration: u64 = each(1, 2)
-    (register, board) = (bytes_of("r"), bytes_of("a"))
-    by_serial = (run_command(program("a", 1001, calibration)), bytes_of("r"), bytes_of("a"))
-    write_file("r", register)
-    write_file("a", board)
-    expect (run_command(draw("a", "A", calibration)), bytes_of("r"), bytes_of("a")) == by_serial
+    before = snapshot()
+    by_serial = (run_command(program("a", 1001, calibration)), snapshot())
+    restore(before)
+    expect (run_command(draw("a", "A", calibration)), snapshot()) == by_serial
   })
 }
 
@@ -1336,7 +1279,7 @@ test "a board from another register is refused as that, and spends no number" wi
     put_board("a", memory_of([Slot.finished(record_of(1, 1))]))
     expect_refused(draw("a", each("A", "B")), begun_elsewhere)
     put_board("a", Memory { is_rejected: true })
-    expect_refused(draw("a", "A"), Refused.foreign.message)
+    expect_refused(draw("a", "A"), rejected_elsewhere)
     expect run_command(draw("b", "A")) == completed(1)
   })
 }
@@ -1488,26 +1431,22 @@ test "a used-up lot is widened, drawn from through a kill, and narrowed to its b
   })
 }
 
-fn left_out(serial: u64, lot: Str) -> Text {
-  "that range leaves out serial {serial}, which a board in lot {lot} was given"
-}
-
 test "either end of a lot may move either way, and it's then as if it had been opened so"
     with scenarios {
   in_factory(() => {
     first: u64 = each(0, 10, 15)
     last: u64 = each(15, 19, u64.max_value())
     expect_done([program("a", 15, 1)])
-    (without_lot, board) = (bytes_of("r"), bytes_of("a"))
+    without_lot = snapshot()
     expect_done([open_lot("A", first, last)])
-    opened_so = bytes_of("r")
+    opened_so = snapshot()
 
-    write_file("r", without_lot)
+    restore(without_lot)
     expect_done([open_lot("A", 10, 19)])
     for _ in 0..2 {
       expect run_command(resize_lot("A", first, last))
         == printed("lot A: serials {first} to {last}")
-      expect bytes_of("r") == opened_so and bytes_of("a") == board
+      expect snapshot() == opened_so and bytes_of("a") == without_lot.files["a"]
     }
   })
 }
@@ -1891,18 +1830,12 @@ test "whatever replaces the register during a burn, it's saved only if it has th
   })
 }
 
-fn hidden_files() -> List<Text> {
-  main_host().run_function(() => io.list_names(".").filter(name => name.starts_with(".")))
-}
-
-fn remove_hidden_files() {
-  for name in hidden_files() { main_host().run_function(() => io.remove("./{name}")) }
-}
+fn hidden_files() -> List<Text> { file_names().filter(name => name.starts_with(".")) }
 
 // Runs the job afresh for each of its file operations, with `disturb` called just before that one.
 // `check` gets what the job and `disturb` returned.
 fn at_each_operation<T>(job: Job, disturb: concurrent fn() -> T, check: fn(CommandResult, T)) {
-  files = ["r", "a", "b"].map(name => (name, bytes_of(name)))
+  before = snapshot()
   bits_before = bit_count()
   var operation = 1
   loop {
@@ -1915,11 +1848,7 @@ fn at_each_operation<T>(job: Job, disturb: concurrent fn() -> T, check: fn(Comma
 
     (bits_set, disturbed) = paused else return
     check(ended, disturbed)
-    remove_hidden_files()
-    for (name, bytes) in files {
-      main_host().run_function(() => io.remove("./{name}"))
-      write_file(name, bytes)
-    }
+    restore(before)
 
     // The bits in the middle of a record are all alike.
     operation += if 1 <= bits_set < 100 and job is :draw | :number | :repair | :supersede {
@@ -1937,18 +1866,16 @@ test "whenever hidden files are removed, and another station starts, no change i
     job = each(Job.all)
     prepare(job)
     expect_done([open_lot("K", 21, 29)])
-    before = (bytes_of("r"), bytes_of("a"), bytes_of("b"))
+    before = snapshot()
     expect run_command(job.command).exit_code == job.exit_code
     expect_done([draw("b", "K")])
     wanted = (rows().sorted(), rows("lots r"), bytes_of("a"), bytes_of("b"))
-    write_file("r", before.0)
-    write_file("a", before.1)
-    write_file("b", before.2)
+    restore(before)
 
     at_each_operation(
       job,
       () => {
-        remove_hidden_files()
+        for name in hidden_files() { remove(name) }
         rival = main_host().start_command(draw("b", "K"))
         _ = tasks.sleep(100ms)
         rival
@@ -2005,11 +1932,11 @@ test "whenever the register is moved or replaced, that's left so, and no bit lac
     move = each(Move.all)
     prepare(job)
     other = closed_register()
-    (register, board) = (bytes_of("r"), bytes_of("a"))
+    before = snapshot()
+    (register, board) = (before.files["r"], before.files["a"])
     expect run_command(job.command).exit_code == job.exit_code
     finished = bytes_of("r")
-    write_file("r", register)
-    write_file("a", board)
+    restore(before)
 
     at_each_operation(
       job,

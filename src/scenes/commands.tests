@@ -1,5 +1,6 @@
 // The station's command lines, and what the scenes expect of them.
 import server/scenarios { CommandResult, run_command }
+import ./factory { snapshot }
 
 // The command that programs a board under the register r.
 pub fn program(name: Str, serial: u64, calibration: u64) -> Text {
@@ -34,18 +35,58 @@ pub fn stopped(exit_code: Int, message: Str) -> CommandResult {
   CommandResult { exit_code, stderr: "station: {message}\n" }
 }
 
+// The answer for a blank board that's given this number, and calibration 1.
+pub fn completed(serial: u64) -> CommandResult {
+  printed("complete slot 1: serial {serial}, calibration 0000000000000001")
+}
+
 // The register's rows, or another report's, without the header.
 pub fn rows(command: Str = "list r") -> List<Text> {
   run_command(command).stdout.lines()[1..].map(row => Text(row))
+}
+
+// The serial numbers in the list, in its order.
+pub fn serials() -> List<u64> {
+  rows().map(row => row.cut(',').0.to_u64() else panic("a row begins with a number"))
 }
 
 pub fn expect_done(commands: [Text]) {
   for command in commands { expect run_command(command).exit_code == 0 }
 }
 
+// The command ends like this, and changes no file.
+pub fn expect_no_change(command: Str, ended: CommandResult) {
+  before = snapshot()
+  expect run_command(command) == ended
+  expect snapshot() == before
+}
+
+pub fn expect_refused(command: Str, message: Str) { expect_no_change(command, stopped(3, message)) }
+
 // Finishes the blank board a as serial 1001 in this slot, from 1 to 4, which is its calibration
 // too.
 pub fn finish_in(slot: Int) {
   expect_done([program("a", 1001, 1)])
   for later in 2..=slot { expect_done([recalibrate("a", u64(later))]) }
+}
+
+// The refusals that the scenes of several subjects expect.
+pub const taken_by_a = "that serial number belongs to chip 0000000000000061"
+pub const contradicted = "this board's bits contradict the register's entry for its chip"
+pub const begun_elsewhere = "this board isn't in the register, and was begun under another register"
+
+pub const rejected_elsewhere =
+  "this board has an identity or a reject mark, but isn't in the register"
+
+pub fn other_calibration(given: u64) -> Text {
+  "this board was given calibration {given.hex(16)}, which only recover --calibration changes"
+}
+
+pub fn no_spare(presented: u64) -> Text {
+  "this board presents calibration {presented.hex(16)}, and no spare is left for the new one. "
+    + "To reject it, use recover with --allow-reject"
+}
+
+pub fn left_out(serial: u64, lot: Str) -> Text {
+  "that range leaves out serial {serial}, which a board in lot {lot} was given"
 }

@@ -1,5 +1,6 @@
 // A simulated factory, for the scenes: the tests that run the real main on a simulated machine.
-import server/scenarios { read_file_bytes, run_command, write_file }
+import io
+import server/scenarios { main_host, read_file_bytes, run_command, write_file }
 import /src/layout { ChipId, Image }
 import /src/main
 import /src/memory { Memory }
@@ -23,4 +24,26 @@ pub fn bytes_of(name: Str) -> List<u8> { read_file_bytes(name) else panic("{name
 
 pub fn memory_in(name: Str) -> Memory {
   (layout.decode(bytes_of(name)) else panic("{name} isn't a board")).memory
+}
+
+// The name and bytes of every file in the factory.
+pub data Snapshot { files: Map<Text, List<u8>> }
+
+pub fn snapshot() -> Snapshot {
+  Snapshot { files: Map.of(file_names(), name => (name, bytes_of(name))) }
+}
+
+// Puts the files back as they were, and removes any others.
+pub fn restore(saved: Snapshot) {
+  for name in file_names() { remove(name) }
+  for name, bytes in saved.files { write_file(name, bytes) }
+}
+
+// Unlike the scenarios' own `remove_file`, this can remove a symbolic link.
+pub fn remove(name: Str) { main_host().run_function(() => io.remove("./{name}")) }
+
+// Leaves out the folder that the simulated machine comes with.
+pub fn file_names() -> List<Text> {
+  entries = main_host().run_function(() => io.list("."))
+  entries.filter(entry => entry.stat.kind is not :folder).map(entry => entry.name)
 }
