@@ -12,8 +12,8 @@ import ./memory { Field, Identity, Memory, Slot, SlotIndex }
 import ./samples { memory_of, record_of }
 import ./scenes/commands {
   begun_elsewhere, completed, contradicted, draw, expect_done, expect_no_change, expect_refused,
-  finish_in, left_out, no_spare, open_lot, other_calibration, printed, program, recalibrate,
-  rejected_elsewhere, resize_lot, rows, serials, stopped, taken_by_a,
+  finish_in, kill_after, left_out, no_spare, open_lot, other_calibration, printed, program,
+  recalibrate, rejected_elsewhere, resize_lot, rows, serials, stopped, taken_by_a,
 }
 import ./scenes/factory {
   bytes_of, file_names, in_factory, memory_in, put_board, remove, restore, snapshot,
@@ -113,7 +113,7 @@ test "a blank board is programmed, and asking again changes nothing" with scenar
 // Gives board a this identity and then another calibration, and looks at all that reports them.
 fn expect_numbers_kept(serial: u64, calibration: u64) {
   in_factory(() => {
-    expect run_command("{program("a", serial, calibration)} --kill-after 0").exit_code == 137
+    kill_after(0, program("a", serial, calibration))
     expect rows() == ["{serial},0000000000000061,{calibration.hex(16)},pending,"]
 
     for slot, (command, wanted) in [
@@ -216,9 +216,9 @@ test "a board that fails verify needs --allow-reject just if it presents an iden
   in_factory(() => {
     finish_in(if flaw is :half_written | :unconfirmed { 3 } else { 4 })
     match flaw {
-      :half_written => _ = run_command("{recalibrate("a", 4)} --kill-after 129")
-      :unconfirmed => _ = run_command("{recalibrate("a", 4)} --kill-after 130")
-      :killed_rejection => _ = run_command("{recalibrate("a", 5)} --allow-reject --kill-after 0")
+      :half_written => kill_after(129, recalibrate("a", 4))
+      :unconfirmed => kill_after(130, recalibrate("a", 4))
+      :killed_rejection => kill_after(0, "{recalibrate("a", 5)} --allow-reject")
       :damaged => {
         var damaged = memory_in("a")
         damaged.slots[3].serial.bits |= 2
@@ -243,7 +243,7 @@ test "a killed rejection is finished by --allow-reject, or called off by the boa
     with scenarios {
   in_factory(() => {
     finish_in(4)
-    expect run_command("{recalibrate("a", 5)} --allow-reject --kill-after 0").exit_code == 137
+    kill_after(0, "{recalibrate("a", 5)} --allow-reject")
 
     // The other reasons to refuse come first.
     expect_refused(program("a", 1002, 5), "this board was given serial 1001")
@@ -267,12 +267,12 @@ test "a pending board that presents its identity is refused, and stays pending, 
     kept = printed("keep slot 4: serial 1001, calibration 01f4ffe20a8c0000")
 
     // It's killed just after its last bit.
-    expect run_command("{program("a", 1001, older)} --kill-after 129").exit_code == 137
+    kill_after(129, program("a", 1001, older))
     expect_refused(recalibrate("a", newer), no_spare(older))
     expect run_command("recover r a") == kept
 
     // A rejection is killed before its only bit.
-    expect run_command("{recalibrate("a", newer)} --allow-reject --kill-after 0").exit_code == 137
+    kill_after(0, "{recalibrate("a", newer)} --allow-reject")
     expect_refused("recover r a", no_spare(older))
     expect_refused(program("a", 1001, newer), no_spare(older))
     expect rows() == ["1001,4141414141414141,0208ffe20a8c0000,pending,"]
@@ -298,7 +298,7 @@ test "a board that's killed at its reject mark is listed with the calibration th
     with scenarios {
   in_factory(() => {
     finish_in(4)
-    expect run_command("{recalibrate("a", 5)} --allow-reject --kill-after 1").exit_code == 137
+    kill_after(1, "{recalibrate("a", 5)} --allow-reject")
     expect memory_in("a").is_rejected
 
     expect run_command(program("a", 1001, 4)).exit_code == 1
@@ -327,7 +327,7 @@ test "the list has every board, in the order that they first came" with scenario
     put_board("c", memory_of([Slot { is_cancelled: true }; 4]))
     expect_done([program("b", 3, 1)])
     expect run_command(program("c", 1, 1)).exit_code == 1
-    expect run_command("{program("a", 2, 1)} --kill-after 1").exit_code == 137
+    kill_after(1, program("a", 2, 1))
     expect_done([recalibrate("b", 2)])
     expect rows() == [
       "3,0000000000000062,0000000000000002,programmed,2",
@@ -359,7 +359,7 @@ test "a board that's killed in a recalibration gets no serial number from a seco
     with scenarios {
   in_factory(() => {
     expect_done([program("a", 1002, 1)])
-    expect run_command("{recalibrate("a", 2)} --kill-after 1").exit_code == 137
+    kill_after(1, recalibrate("a", 2))
     expect_done(["init r2"])
 
     expect_refused("program r2 a --serial 5000 --calibration 0000000000000002", begun_elsewhere)
@@ -406,7 +406,7 @@ test "on an unknown board, bits that aren't a whole serial number count as stray
 test "a board that's in the register may hold an older serial number in a cancelled slot"
     with scenarios {
   in_factory(() => {
-    expect run_command("{program("a", 5000, 1)} --kill-after 0").exit_code == 137
+    kill_after(0, program("a", 5000, 1))
     older = Slot { ..Slot.finished(record_of(1002, 1)), is_cancelled: true }
     put_board("a", memory_of([older, Slot.finished(record_of(5000, 1))]))
     expect_done(["recover r a", "verify r a"])
@@ -456,8 +456,7 @@ test "an earlier copy of a board is refused, and verify doesn't ask for it to be
     }
 
     for kill in 0..each(0..=2) {
-      command = "{recalibrate("a", u64(10 + kill))} --allow-reject --kill-after 0"
-      expect run_command(command).exit_code == 137
+      kill_after(0, "{recalibrate("a", u64(10 + kill))} --allow-reject")
     }
 
     expect_no_change("verify r a-twin", printed("unfit: its bits don't match the register", 1))
@@ -522,7 +521,12 @@ test "whatever command is run by either name of a register, both names list the 
   link: Link,
 ) with scenarios {
   in_factory(() => {
-    expect run_command("{program("a", 1, 1)}{each("", " --kill-after 70")}").stderr == ""
+    if each(true, false) {
+      expect run_command(program("a", 1, 1)) == completed(1)
+    } else {
+      kill_after(70, program("a", 1, 1))
+    }
+
     second_name = link_register(link)
     name = each("r", second_name)
     ended = run_command(
@@ -556,7 +560,7 @@ test "verify passes a board only while it's finished and matches the register" w
     expect run_command("verify r a") == printed("good: serial 1001, calibration 0000000000000001")
 
     // The board still presents the older calibration here.
-    expect run_command("{recalibrate("a", 2)} --kill-after 0").exit_code == 137
+    kill_after(0, recalibrate("a", 2))
     expect run_command("verify r a")
       == printed("unfit: its programming was interrupted, and has to be recovered", 1)
     expect_done(["recover r a"])
@@ -614,7 +618,7 @@ test "however a save was interrupted, the next run sets no bit until the intenti
     with scenarios {
   in_factory(() => {
     _ = interrupt("{program("a", 1001, 0xf0)} --kill-after 0")
-    expect run_command("{program("a", 1001, 0xf0)} --kill-after 129").exit_code == 137
+    kill_after(129, program("a", 1001, 0xf0))
 
     power_loss()
     expect rows() == ["1001,0000000000000061,00000000000000f0,pending,"]
@@ -685,7 +689,12 @@ test "a recalibration waits for any other work on its board, and isn't undone by
     with scenarios {
   set_time_limit(120s)
   in_factory(() => {
-    expect run_command("{program("a", 1, 1)}{each("", " --kill-after 127")}").stderr == ""
+    if each(true, false) {
+      expect run_command(program("a", 1, 1)) == completed(1)
+    } else {
+      kill_after(127, program("a", 1, 1))
+    }
+
     rework = each(Rework.resume, :overrule, :repeat, :reprogram, :inspect, :read)
     check_concurrent(rework.command, Rework.recalibrate.command)
   })
@@ -710,7 +719,7 @@ test "after a kill at any bit, nothing is presented early and no spare is spent"
   in_factory(() => {
     finished = memory_of([Slot.finished(record_of(1001, 0xf0))])
     bits = each(0..=129)  // A record sets 128, and its mark one.
-    expect run_command("{program("a", 1001, 0xf0)} --kill-after {bits}").exit_code == 137
+    kill_after(bits, program("a", 1001, 0xf0))
     expect bit_count() == bits and (memory_in("a").identity() is none) == (bits < 129)
     expect rows() == ["1001,0000000000000061,00000000000000f0,pending,"]
     expect run_command(program("b", 1001, 0xf0)).exit_code == 3
@@ -722,9 +731,9 @@ test "after a kill at any bit, nothing is presented early and no spare is spent"
 
 test "recover can be killed at any bit of a half-written slot, and be run again" with scenarios {
   in_factory(() => {
-    expect run_command("{program("a", 1001, 0xf0)} --kill-after 70").exit_code == 137
+    kill_after(70, program("a", 1001, 0xf0))
     bits = each(0..=59)
-    expect run_command("recover r a --kill-after {bits}").exit_code == 137
+    kill_after(bits, "recover r a")
     expect bit_count() == 70 + bits and (memory_in("a").identity() is none) == (bits < 59)
     expect rows() == ["1001,0000000000000061,00000000000000f0,pending,"]
 
@@ -742,8 +751,7 @@ test "recover can be killed at any bit of a recalibration, which still takes one
     expect_done([program("a", 1001, 1)])
 
     bits = each(0..=130)  // The cancel mark is first, and then the spare takes 129.
-    expect run_command("recover r a --calibration 0000000000000002 --kill-after {bits}").exit_code
-      == 137
+    kill_after(bits, "recover r a --calibration 0000000000000002")
     expect bit_count() == 129 + bits
     expect memory_in("a").identity()?.record == match bits {
       0 => older
@@ -763,7 +771,7 @@ test "recover can be killed at any bit of a recalibration, which still takes one
 test "each bit takes one pulse, in program and in recover" with scenarios {
   in_factory(() => {
     start = Clock.monotonic()
-    expect run_command("{program("a", 1001, 1)} --pulse 1s --kill-after 9").exit_code == 137
+    kill_after(9, "{program("a", 1001, 1)} --pulse 1s")
     expect (Clock.monotonic() - start).seconds() == 9
     expect_done(["recover r a --pulse 100ms"])
     expect (Clock.monotonic() - start).seconds() == 9 + 12
@@ -1136,7 +1144,7 @@ test "once there's a lot, a new board's serial number has to be in one" with sce
 
 test "a board whose number is in no lot keeps it, and can be finished" with scenarios {
   in_factory(() => {
-    expect run_command("{program("a", 7, 1)} --kill-after 70").exit_code == 137
+    kill_after(70, program("a", 7, 1))
     expect_done([open_lot("A", 1001, 1005)])
     expect_refused(program("b", 7, 1), taken_by_a)
     expect_done([each(program("a", 7, 1), "recover r a"), recalibrate("a", 2), "verify r a"])
@@ -1169,7 +1177,7 @@ test "a closed lot's boards can still be finished, recalibrated, verified and re
     with scenarios {
   in_factory(() => {
     expect_done([open_lot("A", 1, 5)])
-    expect run_command("{program("a", 1, 1)} --kill-after 70").exit_code == 137
+    kill_after(70, program("a", 1, 1))
     expect_done(["close-lot r A", each(program("a", 1, 1), "recover r a")])
     expect_refused(program("b", 1, 1), "lot A is closed, and takes no new board")
 
@@ -1252,8 +1260,8 @@ test "for a board in the lot, --lot acts as --serial does, even once it's used u
 ) with scenarios {
   in_factory(() => {
     match stage {
-      :intended => _ = run_command("{program("a", 1001, 1)} --kill-after 0")
-      :half_written => _ = run_command("{program("a", 1001, 1)} --kill-after 70")
+      :intended => kill_after(0, program("a", 1001, 1))
+      :half_written => kill_after(70, program("a", 1001, 1))
       :finished | :rejected | :twin => finish_in(1)
     }
 
@@ -1366,7 +1374,7 @@ test "lots and list --lot count and show just each lot's boards" with scenarios 
     ]
 
     // A board that's being recalibrated is pending, and so isn't counted as on a spare.
-    expect run_command("{recalibrate("e", 3)} --kill-after 0").exit_code == 137
+    kill_after(0, recalibrate("e", 3))
     expect rows("lots r")[2] == "high,10,19,open,9,1,0,0,0"
   })
 }
@@ -1401,8 +1409,7 @@ test "a lot is opened over a board, drawn from through a kill, closed and counte
     expect run_command(program("a", 1002, calibration))
       == printed("complete slot 2: serial 1002, calibration 01f4ffe20a8c0000")
     expect run_command(open_lot("W02-a", 1001, 1005)) == printed("lot W02-a: serials 1001 to 1005")
-    expect run_command("{draw("b", "W02-a", calibration)} --kill-after 70")
-      == CommandResult { exit_code: 137 }
+    kill_after(70, draw("b", "W02-a", calibration))
     expect run_command(draw("c", "W02-a", calibration))
       == printed("complete slot 1: serial 1003, calibration 01f4ffe20a8c0000")
     expect run_command("close-lot r W02-a") == printed("lot W02-a: closed")
@@ -1423,8 +1430,7 @@ test "a used-up lot is widened, drawn from through a kill, and narrowed to its b
     expect run_command(draw("a", "W03", calibration))
       == printed("complete slot 1: serial 1001, calibration 01f4ffe20a8c0000")
     expect run_command(resize_lot("W03", 998, 1005)) == printed("lot W03: serials 998 to 1005")
-    expect run_command("{draw("b", "W03", calibration)} --kill-after 70")
-      == CommandResult { exit_code: 137 }
+    kill_after(70, draw("b", "W03", calibration))
     expect_refused(resize_lot("W03", 999, 1000), left_out(998, "W03"))
     expect run_command(resize_lot("W03", 998, 1001)) == printed("lot W03: serials 998 to 1001")
     expect run_command("lots r") == printed("{lots_header}\nW03,998,1001,open,2,1,1,0,0")
@@ -1785,9 +1791,7 @@ fn prepare(job: Job) {
   put_board("z")
   expect_done([open_lot("L", 1, 9), draw("z", "L")])
   if job is :reject { put_board("a", memory_of([Slot { is_cancelled: true }; 3])) }
-  if job is :resume {
-    expect run_command("{draw("a", "L")} --kill-after 127").exit_code == 137
-  }
+  if job is :resume { kill_after(127, draw("a", "L")) }
 
   if job is :repair | :supersede | :reject { expect_done([draw("a", "L")]) }
   if job is :repair {
@@ -1968,7 +1972,7 @@ test "whenever the register is moved or replaced, that's left so, and no bit lac
 test "whenever a register that lacks the board is moved in, recover doesn't add it" with scenarios {
   in_factory(() => {
     expect_done(["init empty"])
-    expect run_command("{program("a", 2, 1)} --kill-after 0").exit_code == 137
+    kill_after(0, program("a", 2, 1))
     empty = bytes_of("empty")
     at_each_operation(
       :supersede,

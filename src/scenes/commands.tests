@@ -54,6 +54,11 @@ pub fn expect_done(commands: [Text]) {
   for command in commands { expect run_command(command).exit_code == 0 }
 }
 
+// Kills the command once it has set this many bits, which it has to reach.
+pub fn kill_after(bits: Int, command: Str) {
+  expect run_command("{command} --kill-after {bits}") == CommandResult { exit_code: 137 }
+}
+
 // The command ends like this, and changes no file.
 pub fn expect_no_change(command: Str, ended: CommandResult) {
   before = snapshot()
