@@ -16,7 +16,8 @@ import ./scenes/commands {
   recalibrate, rejected_elsewhere, resize_lot, rows, serials, stopped, taken_by_a,
 }
 import ./scenes/factory {
-  bytes_of, file_names, in_factory, memory_in, put_board, remove, restore, snapshot,
+  add_stray_bit, bytes_of, cancelled_slot, file_names, in_factory, memory_in, put_board,
+  put_raw_board, remove, restore, snapshot,
 }
 
 test "each new board is blank, and has its own chip ID" with scenarios {
@@ -219,11 +220,7 @@ test "a board that fails verify needs --allow-reject just if it presents an iden
       :half_written => kill_after(129, recalibrate("a", 4))
       :unconfirmed => kill_after(130, recalibrate("a", 4))
       :killed_rejection => kill_after(0, "{recalibrate("a", 5)} --allow-reject")
-      :damaged => {
-        var damaged = memory_in("a")
-        damaged.slots[3].serial.bits |= 2
-        put_board("a", damaged)
-      }
+      :damaged => add_stray_bit("a")
     }
 
     expect run_command("verify r a").exit_code == 1 and not memory_in("a").is_rejected
@@ -260,8 +257,7 @@ test "a killed rejection is finished by --allow-reject, or called off by the boa
 test "a pending board that presents its identity is refused, and stays pending, without the option"
     with scenarios {
   in_factory(() => {
-    cancelled = List.filled(33, u8(0)) + [1]
-    write_file("a", concat(["SCOOTOTPAAAAAAAA", cancelled, cancelled, cancelled, [u8(0); 35]]))
+    put_raw_board("a", [cancelled_slot, cancelled_slot, cancelled_slot])
     older: u64 = 0x01f4ffe20a8c0000
     newer: u64 = 0x0208ffe20a8c0000
     kept = printed("keep slot 4: serial 1001, calibration 01f4ffe20a8c0000")
@@ -416,20 +412,10 @@ test "a board that's in the register may hold an older serial number in a cancel
 test "a board with one usable slot survives each slip, until it's rejected on purpose"
     with scenarios {
   in_factory(() => {
-    cancelled = List.filled(33, u8(0)) + [1]
-    write_file("a", concat([
-      "SCOOTOTPAAAAAAAA",
-      cancelled,
-      cancelled,
-      cancelled,
-      List.filled(35, u8(0)),
-    ]))
-    write_file("b", concat([
-      "SCOOTOTPBBBBBBBB",
-      "éééé<V<V<V<V",
-      cancelled[16..],
-      List.filled(103, u8(0)),
-    ]))
+    put_raw_board("a", [cancelled_slot, cancelled_slot, cancelled_slot])
+
+    // These 16 bytes are a serial number and its inverse.
+    put_raw_board("b", ["éééé<V<V<V<V", cancelled_slot[16..]])
     older: u64 = 0x01f4ffe20a8c0000
     newer: u64 = 0x0208ffe20a8c0000
 
@@ -566,9 +552,7 @@ test "verify passes a board only while it's finished and matches the register" w
     expect_done(["recover r a"])
     expect run_command("verify r a") == printed("good: serial 1001, calibration 0000000000000002")
 
-    var damaged = memory_in("a")
-    damaged.slots[1].serial.bits |= 2
-    put_board("a", damaged)
+    add_stray_bit("a")
     expect run_command("verify r a") == printed("unfit: its bits don't match the register", 1)
     expect run_command("recover r a")
       == printed("cancel slot 2, use slot 3: serial 1001, calibration 0000000000000002")
@@ -886,8 +870,6 @@ test "a command answers only if its board's name still leads to the board" with 
     finish_in(4)
 
     ended = change_while_waiting(question.command, () => {
-      var damaged = memory_in("a")
-      damaged.slots[3].serial.bits |= 2
       io.rename("a", "left")
       match successor {
         :nothing => {}
@@ -896,7 +878,10 @@ test "a command answers only if its board's name still leads to the board" with 
           io.rename("b", "a")
         }
         :blank_copy => put_board("a")
-        :damaged_copy => put_board("a", damaged)
+        :damaged_copy => {
+          write_file("a", bytes_of("left"))
+          add_stray_bit("a")
+        }
         :other_file => write_file("a", "hello")
         :link_to_board => file_details.make_symlink("left", "a")
       }
@@ -1399,11 +1384,9 @@ test "only a lot that was opened can be listed" with scenarios {
 
 test "a lot is opened over a board, drawn from through a kill, closed and counted" with scenarios {
   in_factory(() => {
-    var first_cancelled = List.filled(137, u8(0))
-    first_cancelled[33] = 1
-    write_file("a", concat(["SCOOTOTPAAAAAAAA", first_cancelled]))
-    write_file("b", concat(["SCOOTOTPBBBBBBBB", List.filled(137, u8(0))]))
-    write_file("c", concat(["SCOOTOTPCCCCCCCC", List.filled(137, u8(0))]))
+    put_raw_board("a", [cancelled_slot])
+    put_raw_board("b")
+    put_raw_board("c")
     calibration: u64 = 0x01f4ffe20a8c0000
 
     expect run_command(program("a", 1002, calibration))
@@ -1422,8 +1405,8 @@ test "a lot is opened over a board, drawn from through a kill, closed and counte
 test "a used-up lot is widened, drawn from through a kill, and narrowed to its boards"
     with scenarios {
   in_factory(() => {
-    write_file("a", concat(["SCOOTOTPAAAAAAAA", List.filled(137, u8(0))]))
-    write_file("b", concat(["SCOOTOTPBBBBBBBB", List.filled(137, u8(0))]))
+    put_raw_board("a")
+    put_raw_board("b")
     calibration: u64 = 0x01f4ffe20a8c0000
 
     expect run_command(open_lot("W03", 1001, 1001)) == printed("lot W03: serials 1001 to 1001")
@@ -1794,11 +1777,7 @@ fn prepare(job: Job) {
   if job is :resume { kill_after(127, draw("a", "L")) }
 
   if job is :repair | :supersede | :reject { expect_done([draw("a", "L")]) }
-  if job is :repair {
-    var damaged = memory_in("a")
-    damaged.slots[0].serial.bits |= 1
-    put_board("a", damaged)
-  }
+  if job is :repair { add_stray_bit("a") }
 }
 
 // What takes the register's place.

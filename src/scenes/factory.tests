@@ -20,11 +20,33 @@ pub fn put_board(name: Str, memory: Memory = Memory {}) {
   write_file(name, layout.encode(Image { chip: ChipId(u64(name[0])), memory }))
 }
 
+// The bytes of a slot that has only its cancel mark.
+pub const cancelled_slot = List.filled(33, u8(0)) + [1]
+
+// Writes a board by README.md's table, with none of the program's code. Its writable bytes begin
+// with these pieces, and are otherwise blank. The chip ID of board a is AAAAAAAA, in ASCII.
+pub fn put_raw_board(name: Str, pieces: [[u8]] = []) {
+  var bytes = concat(["SCOOTOTP", name.upper_ascii().repeat(8), concat(pieces)])
+  bytes.grow_to(153, 0)
+  write_file(name, bytes)
+}
+
+// Spoils the board's current slot, by setting the lowest bit that its serial number lacks.
+pub fn add_stray_bit(name: Str) {
+  var image = image_in(name)
+  slot = image.memory.current_slot() else panic("{name} has no slot left")
+  edit serial = image.memory.slots[slot].serial
+  serial.bits |= serial.bits + 1
+  write_file(name, layout.encode(image))
+}
+
 pub fn bytes_of(name: Str) -> List<u8> { read_file_bytes(name) else panic("{name} is missing") }
 
-pub fn memory_in(name: Str) -> Memory {
-  (layout.decode(bytes_of(name)) else panic("{name} isn't a board")).memory
+fn image_in(name: Str) -> Image {
+  layout.decode(bytes_of(name)) else panic("{name} isn't a board")
 }
+
+pub fn memory_in(name: Str) -> Memory { image_in(name).memory }
 
 // The name and bytes of every file in the factory.
 pub data Snapshot { files: Map<Text, List<u8>> }
