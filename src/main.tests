@@ -11,9 +11,10 @@ import server/scenarios {
 import ./memory { Field, Identity, Memory, Slot, SlotIndex }
 import ./samples { memory_of, record_of }
 import ./scenes/commands {
-  begun_elsewhere, completed, contradicted, draw, expect_done, expect_no_change, expect_refused,
-  finish_in, kill_after, left_out, no_spare, open_lot, other_calibration, printed, program,
-  recalibrate, rejected_elsewhere, resize_lot, rows, serials, stopped, taken_by_a,
+  begun_elsewhere, change_during_burn, completed, contradicted, draw, expect_done, expect_no_change,
+  expect_refused, finish_in, kill_after, left_out, no_spare, open_lot, other_calibration, printed,
+  program, recalibrate, rejected_elsewhere, resize_lot, rows, run_beside, serials, stopped,
+  taken_by_a,
 }
 import ./scenes/factory {
   add_stray_bit, bytes_of, cancelled_slot, file_names, in_factory, memory_in, put_board,
@@ -762,24 +763,11 @@ test "each bit takes one pulse, in program and in recover" with scenarios {
   })
 }
 
-// Runs a command on board a, and puts these bytes in its file during the pulse after `bits` bits.
-fn swap_during(command: Str, bits: Int, other: [u8]) -> CommandResult {
-  (ended, _) = tasks.all(
-    () => run_command("{command} --pulse 1s"),
-    () => {
-      _ = tasks.sleep(1s * bits + 500ms)
-      write_file("a", other)
-    },
-  )
-
-  ended
-}
-
 test "a finished board that's put in place of one that's being burned is left alone"
     with scenarios {
   in_factory(() => {
     expect_done([program("b", 2, 7)])
-    expect swap_during(program("a", 1, 0xf0), 40, bytes_of("b"))
+    expect change_during_burn(program("a", 1, 0xf0), 40, () => write_file("a", bytes_of("b")))
       == stopped(4, `"a" is no longer the board that was being programmed`)
     expect bytes_of("a") == bytes_of("b")
     expect run_command("verify r a") == printed("good: serial 2, calibration 0000000000000007")
@@ -798,7 +786,8 @@ test "whatever board is swapped in, during any step, it gets no bit and nothing 
     if each(true, false) { put_board("b", memory) } else { put_board("a-twin") }
     other = read_file_bytes("a-twin") else bytes_of("b")
 
-    expect swap_during("{recalibrate("a", 9)} --allow-reject", bits, other).exit_code == 4
+    command = "{recalibrate("a", 9)} --allow-reject"
+    expect change_during_burn(command, bits, () => write_file("a", other)).exit_code == 4
     expect bytes_of("a") == other
     expect rows() == ["1001,0000000000000061,0000000000000009,pending,"]
   })
@@ -845,23 +834,6 @@ table Question | command: Str                                 | exit_code: Int {
 // What takes the name a, once its board has been renamed.
 type Successor = nothing | other_chip | blank_copy | damaged_copy | other_file | link_to_board
 
-// Runs a command that has to wait for board a, which is changed meanwhile.
-fn change_while_waiting(command: Str, change: fn()) -> CommandResult {
-  (_, ended) = tasks.all(
-    () => main_host().run_function(() => {
-      _lock = io.lock("a")
-      _ = tasks.sleep(2s)
-      change()
-    }),
-    () => {
-      _ = tasks.sleep(1s)
-      run_command(command)
-    },
-  )
-
-  ended
-}
-
 test "a command answers only if its board's name still leads to the board" with scenarios {
   in_factory(() => {
     question = each(Question.all)
@@ -869,7 +841,10 @@ test "a command answers only if its board's name still leads to the board" with 
     expect_done(["init empty"])
     finish_in(4)
 
-    ended = change_while_waiting(question.command, () => {
+    // The command opens board a, and then has to wait for it.
+    ended = run_beside(question.command, () => {
+      _lock = io.lock("a")
+      _ = tasks.sleep(2s)
       io.rename("a", "left")
       match successor {
         :nothing => {}
@@ -1726,19 +1701,6 @@ test "any history of lots, draws and kills matches a model" (steps: [LotStep; 24
   })
 }
 
-// Runs a command that sets a bit each second, and changes the files during its first.
-fn change_during_burn(command: Str, change: fn()) -> CommandResult {
-  (ended, _) = tasks.all(
-    () => run_command("{command} --pulse 1s"),
-    () => {
-      _ = tasks.sleep(500ms)
-      main_host().run_function(change)
-    },
-  )
-
-  ended
-}
-
 fn unconfirmed(serial: u64) -> CommandResult {
   message = "the register r was swapped or lost during the work on this board"
   stopped(4, "{message}, which was given serial {serial}")
@@ -1751,7 +1713,7 @@ test "a board that's burned while a backup replaces the register isn't reported 
     backup = bytes_of("r")
     write_file("backup", backup)
 
-    expect change_during_burn(draw("a", "L"), () => io.rename("backup", "r")) == unconfirmed(2)
+    expect change_during_burn(draw("a", "L"), 0, () => io.rename("backup", "r")) == unconfirmed(2)
     expect bytes_of("r") == backup and memory_in("a").identity()?.record == record_of(2, 1)
   })
 }
@@ -1798,7 +1760,7 @@ test "whatever replaces the register during a burn, it's saved only if it has th
       :no_file | :exact_copy => none
     }
 
-    ended = change_during_burn(job.command, () => {
+    ended = change_during_burn(job.command, 0, () => {
       io.rename("r", "moved")
       if substitute is :exact_copy { io.copy_file("moved", "r") }
       if contents is some(bytes) { write_file("r", bytes) }

@@ -1,5 +1,6 @@
 // The station's command lines, and what the scenes expect of them.
-import server/scenarios { CommandResult, run_command }
+import tasks
+import server/scenarios { CommandResult, main_host, run_command }
 import ./factory { snapshot }
 
 // The command that programs a board under the register r.
@@ -67,6 +68,27 @@ pub fn expect_no_change(command: Str, ended: CommandResult) {
 }
 
 pub fn expect_refused(command: Str, message: Str) { expect_no_change(command, stopped(3, message)) }
+
+// Runs a command while an outsider works on the same machine. The outsider has a second's start.
+pub fn run_beside(command: Str, outsider: fn()) -> CommandResult {
+  (_, ended) = tasks.all(
+    () => main_host().run_function(outsider),
+    () => {
+      _ = tasks.sleep(1s)
+      run_command(command)
+    },
+  )
+
+  ended
+}
+
+// Runs a command that sets a bit each second, and changes the files once it has set this many.
+pub fn change_during_burn(command: Str, bits: Int, change: fn()) -> CommandResult {
+  run_beside("{command} --pulse 1s", () => {
+    _ = tasks.sleep(1s + 1s * bits + 500ms)
+    change()
+  })
+}
 
 // Finishes the blank board a as serial 1001 in this slot, from 1 to 4, which is its calibration
 // too.
