@@ -1718,28 +1718,29 @@ test "a board that's burned while a backup replaces the register isn't reported 
   })
 }
 
-// Each kind of change to the register r, which has a lot L. Those that burn make board a serial 2.
-table Job   | command: Str                                         | exit_code: Int {
-  open      | "open-lot r M --first 11 --last 19"                  | 0
-  resize    | "resize-lot r L --first 1 --last 8"                  | 0
-  close     | "close-lot r L"                                      | 0
-  draw      | "program r a --lot L --calibration 0000000000000001" | 0
-  number    | "program r a --serial 2 --calibration 0000000000000001" | 0
-  resume    | "recover r a"                                        | 0
-  repair    | "recover r a"                                        | 0
-  supersede | "recover r a --calibration 0000000000000002"         | 0
-  reject    | "recover r a --calibration 0000000000000002 --allow-reject" | 1
+// Each kind of command that saves the register r, which has a lot L. Those that burn make board a
+// serial 2.
+table Update | command: Str                                         | exit_code: Int {
+  open       | "open-lot r M --first 11 --last 19"                  | 0
+  resize     | "resize-lot r L --first 1 --last 8"                  | 0
+  close      | "close-lot r L"                                      | 0
+  draw       | "program r a --lot L --calibration 0000000000000001" | 0
+  number     | "program r a --serial 2 --calibration 0000000000000001" | 0
+  resume     | "recover r a"                                        | 0
+  repair     | "recover r a"                                        | 0
+  supersede  | "recover r a --calibration 0000000000000002"         | 0
+  reject     | "recover r a --calibration 0000000000000002 --allow-reject" | 1
 }
 
-// Gives board z serial 1, and takes board a to where the job begins.
-fn prepare(job: Job) {
+// Gives board z serial 1, and takes board a to where the update begins.
+fn prepare(update: Update) {
   put_board("z")
   expect_done([open_lot("L", 1, 9), draw("z", "L")])
-  if job is :reject { put_board("a", memory_of([Slot { is_cancelled: true }; 3])) }
-  if job is :resume { kill_after(127, draw("a", "L")) }
+  if update is :reject { put_board("a", memory_of([Slot { is_cancelled: true }; 3])) }
+  if update is :resume { kill_after(127, draw("a", "L")) }
 
-  if job is :repair | :supersede | :reject { expect_done([draw("a", "L")]) }
-  if job is :repair { add_stray_bit("a") }
+  if update is :repair | :supersede | :reject { expect_done([draw("a", "L")]) }
+  if update is :repair { add_stray_bit("a") }
 }
 
 // What takes the register's place.
@@ -1748,9 +1749,9 @@ type Substitute = backup | other_register | other_file | no_file | exact_copy
 test "whatever replaces the register during a burn, it's saved only if it has the run's intention"
     with scenarios {
   in_factory(() => {
-    job = each(Job.draw, :number, :resume, :repair, :supersede, :reject)
+    update = each(Update.draw, :number, :resume, :repair, :supersede, :reject)
     substitute = each(Substitute.all)
-    prepare(job)
+    prepare(update)
     expect_done(["init other"])
 
     contents: List<u8>? = match substitute {
@@ -1760,15 +1761,15 @@ test "whatever replaces the register during a burn, it's saved only if it has th
       :no_file | :exact_copy => none
     }
 
-    ended = change_during_burn(job.command, 0, () => {
+    ended = change_during_burn(update.command, 0, () => {
       io.rename("r", "moved")
       if substitute is :exact_copy { io.copy_file("moved", "r") }
       if contents is some(bytes) { write_file("r", bytes) }
     })
 
     // The intention that a run resumes is in the backup too.
-    if substitute is :exact_copy or (substitute is :backup and job is :resume) {
-      expect ended.exit_code == job.exit_code and not rows()[1].contains("pending")
+    if substitute is :exact_copy or (substitute is :backup and update is :resume) {
+      expect ended.exit_code == update.exit_code and not rows()[1].contains("pending")
     } else {
       expect ended == unconfirmed(2) and read_file_bytes("r") == contents
     }
@@ -1777,9 +1778,13 @@ test "whatever replaces the register during a burn, it's saved only if it has th
 
 fn hidden_files() -> List<Text> { file_names().filter(name => name.starts_with(".")) }
 
-// Runs the job afresh for each of its file operations, with `disturb` called just before that one.
-// `check` gets what the job and `disturb` returned.
-fn at_each_operation<T>(job: Job, disturb: concurrent fn() -> T, check: fn(CommandResult, T)) {
+// Runs the update afresh for each of its file operations, with `disturb` called just before that
+// one. `check` gets what the update and `disturb` returned.
+fn at_each_operation<T>(
+  update: Update,
+  disturb: concurrent fn() -> T,
+  check: fn(CommandResult, T),
+) {
   before = snapshot()
   bits_before = bit_count()
   var operation = 1
@@ -1787,7 +1792,7 @@ fn at_each_operation<T>(job: Job, disturb: concurrent fn() -> T, check: fn(Comma
     (ended, paused) = sim.pause_at_file_operation(
       operation,
       1m,
-      () => run_command(job.command),
+      () => run_command(update.command),
       _ => (bit_count() - bits_before, disturb()),
     )
 
@@ -1796,7 +1801,7 @@ fn at_each_operation<T>(job: Job, disturb: concurrent fn() -> T, check: fn(Comma
     restore(before)
 
     // The bits in the middle of a record are all alike.
-    operation += if 1 <= bits_set < 100 and job is :draw | :number | :repair | :supersede {
+    operation += if 1 <= bits_set < 100 and update is :draw | :number | :repair | :supersede {
       50
     } else {
       1
@@ -1808,17 +1813,17 @@ test "whenever hidden files are removed, and another station starts, no change i
     with scenarios {
   set_time_limit(120s)
   in_factory(() => {
-    job = each(Job.all)
-    prepare(job)
+    update = each(Update.all)
+    prepare(update)
     expect_done([open_lot("K", 21, 29)])
     before = snapshot()
-    expect run_command(job.command).exit_code == job.exit_code
+    expect run_command(update.command).exit_code == update.exit_code
     expect_done([draw("b", "K")])
     wanted = (rows().sorted(), rows("lots r"), bytes_of("a"), bytes_of("b"))
     restore(before)
 
     at_each_operation(
-      job,
+      update,
       () => {
         for name in hidden_files() { remove(name) }
         rival = main_host().start_command(draw("b", "K"))
@@ -1827,9 +1832,9 @@ test "whenever hidden files are removed, and another station starts, no change i
       },
       (ended, rival) => {
         expect rival.wait_for_exit(1m) == 0
-        if ended.exit_code != job.exit_code {
+        if ended.exit_code != update.exit_code {
           expect ended == stopped(4, `"r" had its hidden file removed during a save`)
-          expect run_command(job.command).exit_code == job.exit_code
+          expect run_command(update.command).exit_code == update.exit_code
         }
 
         expect (rows().sorted(), rows("lots r"), bytes_of("a"), bytes_of("b")) == wanted
@@ -1863,7 +1868,7 @@ fn move_register(move: Move, other: [u8]) -> List<u8> {
   held
 }
 
-// A register that refuses every job.
+// A register that refuses every update.
 fn closed_register() -> List<u8> {
   expect_done(["init closed", "open-lot closed M --first 1 --last 19", "close-lot closed M"])
   bytes_of("closed")
@@ -1873,18 +1878,18 @@ test "whenever the register is moved or replaced, that's left so, and no bit lac
     with scenarios {
   set_time_limit(120s)
   in_factory(() => {
-    job = each(Job.all)
+    update = each(Update.all)
     move = each(Move.all)
-    prepare(job)
+    prepare(update)
     other = closed_register()
     before = snapshot()
     (register, board) = (before.files["r"], before.files["a"])
-    expect run_command(job.command).exit_code == job.exit_code
+    expect run_command(update.command).exit_code == update.exit_code
     finished = bytes_of("r")
     restore(before)
 
     at_each_operation(
-      job,
+      update,
       () => move_register(move, other),
       (ended, held) => {
         if move is :away {
@@ -1894,10 +1899,10 @@ test "whenever the register is moved or replaced, that's left so, and no bit lac
         }
 
         expect hidden_files() == []
-        if held == register and job is not :resume { expect bytes_of("a") == board }
+        if held == register and update is not :resume { expect bytes_of("a") == board }
 
         // It's done only if it was over before the move, and refused only if it hadn't begun.
-        if ended.exit_code == job.exit_code {
+        if ended.exit_code == update.exit_code {
           expect held == finished
         } else if bytes_of("a") != board {
           expect ended == unconfirmed(2)
