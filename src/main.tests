@@ -1993,3 +1993,33 @@ test "the register is saved on a plainer disk too, and a swap before the last st
     expect closing.wait_for_exit(1m) == 4 and bytes_of("r") == other
   })
 }
+
+test "a board with a stray bit in a spare is killed, completed and then recalibrated past it"
+    with scenarios {
+  in_factory(() => {
+    put_raw_board("a", [List.filled(34, u8(0)), [1]])
+    put_raw_board("b")
+    put_raw_board("c", [List.filled(136, u8(0)), [1]])
+    calibration: u64 = 0x01f4ffe20a8c0000
+
+    kill_after(70, program("a", 1001, calibration))
+    expect run_command("verify r a")
+      == printed("unfit: its programming was interrupted, and has to be recovered", 1)
+    expect run_command(recalibrate("a", 0x01f4ffe20a8c0001))
+      == printed("complete slot 1: serial 1001, calibration 01f4ffe20a8c0001")
+    expect run_command(recalibrate("a", 0x0208ffe20a8c0000))
+      == printed("cancel slots 1 to 2, use slot 3: serial 1001, calibration 0208ffe20a8c0000")
+    expect run_command("show a") == printed("""
+      chip: 4141414141414141
+      slot 1: cancelled
+      slot 2: cancelled
+      slot 3: marked valid, serial 1001, calibration 0208ffe20a8c0000
+      slot 4: blank
+      identity: serial 1001, calibration 0208ffe20a8c0000
+      """)
+
+    taken = "that serial number belongs to chip 4141414141414141"
+    expect_refused(program("b", 1001, calibration), taken)
+    expect_refused(program("c", 1002, calibration), rejected_elsewhere)
+  })
+}
