@@ -1,5 +1,4 @@
 // These tests run the real main on a simulated machine.
-import codec
 import file_details
 import io
 import sim
@@ -12,13 +11,13 @@ import ./memory { Field, Identity, Memory, Slot, SlotIndex }
 import ./samples { memory_of, record_of }
 import ./scenes/commands {
   begun_elsewhere, change_during_burn, completed, contradicted, draw, expect_done, expect_no_change,
-  expect_refused, finish_in, kill_after, left_out, no_spare, open_lot, other_calibration, printed,
-  program, recalibrate, rejected_elsewhere, resize_lot, rows, run_beside, serials, stopped,
-  taken_by_a,
+  expect_refused, finish_in, interrupt, kill_after, left_out, lots_header, malformed_names,
+  malformed_ranges, no_spare, open_lot, other_calibration, printed, program, recalibrate,
+  rejected_elsewhere, resize_lot, rows, run_beside, serials, stopped, taken_by_a,
 }
 import ./scenes/factory {
-  add_stray_bit, bytes_of, cancelled_slot, file_names, in_factory, memory_in, put_board,
-  put_raw_board, remove, restore, snapshot,
+  Link, add_stray_bit, bit_count, bytes_of, cancelled_slot, file_names, in_factory, link_register,
+  memory_in, put_board, put_older_register, put_raw_board, remove, restore, snapshot,
 }
 
 test "each new board is blank, and has its own chip ID" with scenarios {
@@ -491,19 +490,6 @@ test "two hard links to a register don't each give out the same serial number" w
   })
 }
 
-type Link = symbolic | through_folder | hard
-
-// Gives the register r a second name, and returns that.
-fn link_register(link: Link) -> Text {
-  main_host().run_function(() => match link {
-    :symbolic => file_details.make_symlink("r", "r2")
-    :through_folder => file_details.make_symlink(".", "here")
-    :hard => file_details.make_hard_link("r", "r2")
-  })
-
-  if link is :through_folder { "here/r" } else { "r2" }
-}
-
 test "whatever command is run by either name of a register, both names list the same boards" (
   link: Link,
 ) with scenarios {
@@ -563,14 +549,6 @@ test "verify passes a board only while it's finished and matches the register" w
     expect run_command("recover r a").exit_code == 1
     expect run_command("verify r a") == printed("unfit: it was rejected", 1)
   })
-}
-
-// Runs a command under faults, and checks that board a loses no bit.
-fn interrupt(command: Str) -> Int {
-  before = bytes_of("a")
-  exit_code = simulate(() => run_command(command)).exit_code
-  for at, byte in bytes_of("a") { expect (before[at] & ~byte) == 0 }
-  exit_code
 }
 
 test "whatever fails, the board is finished in its first slot, and no other gets its serial"
@@ -696,9 +674,6 @@ test "of three stations, two that want the same serial don't both get it" with s
     expect rows().size == 2 and rows().all(row => row.ends_with("programmed,1"))
   })
 }
-
-// How many bits are set in board a's writable bytes.
-fn bit_count() -> Int { bytes_of("a")[16..].sum(byte => Int(byte.count_ones())) }
 
 test "after a kill at any bit, nothing is presented early and no spare is spent" with scenarios {
   in_factory(() => {
@@ -1016,17 +991,6 @@ test "a range that shares a number with a lot is refused, and one beside it isn'
   })
 }
 
-const malformed_names = ["-a", "-1", "-", "''", "a_b", "a,b", "'a b'", "é", "a.b"]
-
-const malformed_ranges = [
-  "--first 2 --last 1",
-  "--first 1",
-  "--last 1",
-  "--first -1 --last 1",
-  "--first 0 --last 18446744073709551616",
-  "--first 1 --first 1 --last 2",
-]
-
 test "open-lot needs a sound name and a sound range" with scenarios {
   in_factory(() => {
     before = bytes_of("r")
@@ -1064,16 +1028,6 @@ test "two stations that open lots at once act as if one ran after the other" wit
     rival = each(open_lot("A", 6, 9), open_lot("B", 5, 9), open_lot("B", 6, 9))
     check_concurrent(open_lot("A", 1, 5), rival)
   })
-}
-
-// A register that was saved before there were lots. Board a is programmed as 1, b is pending as 2,
-// and c is rejected as 4.
-const older_register = "53434f4f5452454771d1c268827852abed6601186102186204186366186182fc01a4cd82b4"
-  + "167aed0101c112ac00186282fc01a4cd82b4167aed0201c183e6e0186382fc01a4cd82b4167aed0401c0389e"
-
-fn put_older_register() {
-  write_file("r", codec.from_hex(older_register) else panic("those are hex digits"))
-  put_board("a", memory_of([Slot.finished(record_of(1, 1))]))
 }
 
 test "a register from before there were lots still opens, and can be given one" with scenarios {
@@ -1304,8 +1258,6 @@ test "stations that draw at once all succeed while numbers last, and burn at the
     }
   })
 }
-
-const lots_header = "lot,first,last,state,unused,pending,programmed,rejected,on_spare"
 
 test "lots and list --lot count and show just each lot's boards" with scenarios {
   in_factory(() => {

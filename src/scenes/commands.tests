@@ -1,7 +1,7 @@
 // The station's command lines, and what the scenes expect of them.
 import tasks
 import server/scenarios { CommandResult, main_host, run_command }
-import ./factory { snapshot }
+import ./factory { bytes_of, snapshot }
 
 // The command that programs a board under the register r.
 pub fn program(name: Str, serial: u64, calibration: u64) -> Text {
@@ -27,6 +27,19 @@ pub fn open_lot(name: Str, first: u64, last: u64) -> Text {
 pub fn resize_lot(name: Str, first: u64, last: u64) -> Text {
   "resize-lot r {name} --first {first} --last {last}"
 }
+
+pub const malformed_names = ["-a", "-1", "-", "''", "a_b", "a,b", "'a b'", "é", "a.b"]
+
+pub const malformed_ranges = [
+  "--first 2 --last 1",
+  "--first 1",
+  "--last 1",
+  "--first -1 --last 1",
+  "--first 0 --last 18446744073709551616",
+  "--first 1 --first 1 --last 2",
+]
+
+pub const lots_header = "lot,first,last,state,unused,pending,programmed,rejected,on_spare"
 
 pub fn printed(line: Str, exit_code: Int = 0) -> CommandResult {
   CommandResult { exit_code, stdout: "{line}\n" }
@@ -68,6 +81,14 @@ pub fn expect_no_change(command: Str, ended: CommandResult) {
 }
 
 pub fn expect_refused(command: Str, message: Str) { expect_no_change(command, stopped(3, message)) }
+
+// Runs a command under faults, and checks that board a loses no bit.
+pub fn interrupt(command: Str) -> Int {
+  before = bytes_of("a")
+  exit_code = simulate(() => run_command(command)).exit_code
+  for at, byte in bytes_of("a") { expect (before[at] & ~byte) == 0 }
+  exit_code
+}
 
 // Runs a command while an outsider works on the same machine. The outsider has a second's start.
 pub fn run_beside(command: Str, outsider: fn()) -> CommandResult {

@@ -1,9 +1,12 @@
 // A simulated factory, for the scenes: the tests that run the real main on a simulated machine.
+import codec
+import file_details
 import io
 import server/scenarios { main_host, read_file_bytes, run_command, write_file }
 import /src/layout { ChipId, Image }
 import /src/main
-import /src/memory { Memory }
+import /src/memory { Memory, Slot }
+import /src/samples { memory_of, record_of }
 
 // Starts with the blank boards a and b, and the empty register r.
 pub fn in_factory(scene: fn()) {
@@ -47,6 +50,32 @@ fn image_in(name: Str) -> Image {
 }
 
 pub fn memory_in(name: Str) -> Memory { image_in(name).memory }
+
+// How many bits are set in board a's writable bytes.
+pub fn bit_count() -> Int { bytes_of("a")[16..].sum(byte => Int(byte.count_ones())) }
+
+// A register that was saved before there were lots. Board a is programmed as 1, b is pending as 2,
+// and c is rejected as 4.
+const older_register = "53434f4f5452454771d1c268827852abed6601186102186204186366186182fc01a4cd82b4"
+  + "167aed0101c112ac00186282fc01a4cd82b4167aed0201c183e6e0186382fc01a4cd82b4167aed0401c0389e"
+
+pub fn put_older_register() {
+  write_file("r", codec.from_hex(older_register) else panic("those are hex digits"))
+  put_board("a", memory_of([Slot.finished(record_of(1, 1))]))
+}
+
+pub type Link = symbolic | through_folder | hard
+
+// Gives the register r a second name, and returns that.
+pub fn link_register(link: Link) -> Text {
+  main_host().run_function(() => match link {
+    :symbolic => file_details.make_symlink("r", "r2")
+    :through_folder => file_details.make_symlink(".", "here")
+    :hard => file_details.make_hard_link("r", "r2")
+  })
+
+  if link is :through_folder { "here/r" } else { "r2" }
+}
 
 // The name and bytes of every file in the factory.
 pub data Snapshot { files: Map<Text, List<u8>> }
