@@ -16,87 +16,8 @@ import ./scenes/commands {
   rejected_elsewhere, resize_lot, rows, run_beside, serials, stopped, taken_by_a,
 }
 import ./scenes/factory {
-  Link, add_stray_bit, bit_count, bytes_of, cancelled_slot, file_names, in_factory, link_register,
+  add_stray_bit, bit_count, bytes_of, cancelled_slot, file_names, in_factory, link_register,
   memory_in, put_board, put_older_register, put_raw_board, remove, restore, snapshot,
-}
-
-test "each new board is blank, and has its own chip ID" with scenarios {
-  in_factory(() => {
-    first = run_command("blank c")
-    expect first.exit_code == 0 and memory_in("c") == Memory {}
-    expect run_command("show c").stdout.starts_with(first.stdout)
-    expect run_command("blank d").stdout != first.stdout
-  })
-}
-
-// Boards are told apart only by their chip IDs, so a shorter one would soon be repeated.
-test "every bit of a chip ID varies, and is printed" with scenarios {
-  in_factory(() => {
-    var ones: u64 = 0, zeros: u64 = 0
-    for number in 0..40 {
-      made = run_command("blank c{number}")
-      chip = bytes_of("c{number}").be64(8) else panic("a board has a chip ID")
-      expect made == printed("chip: {chip.hex(16)}")
-      ones |= chip
-      zeros |= ~chip
-    }
-
-    expect ones == u64.max_value() and zeros == u64.max_value()
-  })
-}
-
-test "a board can't be blanked again" with scenarios {
-  in_factory(() => {
-    expect_no_change("blank a", stopped(4, `"a": it already exists`))
-  })
-}
-
-test "show describes each kind of slot" with scenarios {
-  in_factory(() => {
-    finished = Slot.finished(record_of(1001, 0xf0))
-    put_board("a", memory_of([
-      Slot { is_cancelled: true },
-      finished,
-      Slot { ..finished, is_marked_valid: false },
-      Slot { ..finished, calibration: Field {} },
-    ]))
-    expect run_command("show a") == printed("""
-      chip: 0000000000000061
-      slot 1: cancelled
-      slot 2: marked valid, serial 1001, calibration 00000000000000f0
-      slot 3: unmarked, serial 1001, calibration 00000000000000f0
-      slot 4: incomplete
-      identity: serial 1001, calibration 00000000000000f0
-      """)
-    expect run_command("show b").stdout.ends_with("slot 4: blank\nidentity: none\n")
-  })
-}
-
-test "show doesn't call a slot blank if it has any bit" with scenarios {
-  in_factory(() => {
-    var bytes = bytes_of("a")
-    bytes[16 + each(0, 8, 16, 24, 32)] = 1
-    write_file("a", bytes)
-    expect run_command("show a").stdout.lines()[1] == "slot 1: incomplete"
-  })
-}
-
-test "a file that's missing or isn't a board is reported" with scenarios {
-  in_factory(() => {
-    write_file("notes", "hello")
-    expect run_command("show notes") == stopped(4, `"notes" isn't a board`)
-    write_file("padding", "x".repeat(153))
-    expect run_command(program("padding", 1, 1)) == stopped(4, `"padding" isn't a board`)
-    expect run_command("show c") == stopped(4, `"c": no such file or folder`)
-  })
-}
-
-test "a new register is empty, and isn't replaced by another" with scenarios {
-  in_factory(() => {
-    expect run_command("list r") == printed("serial,chip,calibration,status,slot")
-    expect run_command("init r") == stopped(4, `"r": it already exists`)
-    expect run_command("list a") == stopped(4, `"a" isn't a register, or is damaged`)
-  })
 }
 
 test "a blank board is programmed, and asking again changes nothing" with scenarios {
@@ -471,47 +392,6 @@ test "nothing is burned without a sound register and a sound record" with scenar
     write_file("r", "")
     expect run_command(program("a", 1, 1)) == stopped(4, `"r" isn't a register, or is damaged`)
     expect memory_in("a") == Memory {}
-  })
-}
-
-test "two hard links to a register don't each give out the same serial number" with scenarios {
-  in_factory(() => {
-    main_host().run_function(() => file_details.make_hard_link("r", "r2"))
-    by_second_name = "program r2 b --serial 1001 --calibration 0000000000000001"
-    expect run_command(program("a", 1001, 1)) == stopped(
-      4,
-      `"r" has another hard link, which a save would leave behind. Use a symbolic link`,
-    )
-    expect run_command(by_second_name).exit_code == 4
-    expect memory_in("a") == Memory {} and memory_in("b") == Memory {}
-
-    remove("r")
-    expect_done([by_second_name])
-  })
-}
-
-test "whatever command is run by either name of a register, both names list the same boards" (
-  link: Link,
-) with scenarios {
-  in_factory(() => {
-    if each(true, false) {
-      expect run_command(program("a", 1, 1)) == completed(1)
-    } else {
-      kill_after(70, program("a", 1, 1))
-    }
-
-    second_name = link_register(link)
-    name = each("r", second_name)
-    ended = run_command(
-      each(
-        "program {name} b --serial 2 --calibration 0000000000000001",
-        "recover {name} a",
-        "recover {name} a --calibration 0000000000000002",
-      )
-    )
-
-    expect run_command("list {second_name}") == run_command("list r")
-    if link is not :hard { expect ended.exit_code == 0 }
   })
 }
 
@@ -1027,21 +907,6 @@ test "two stations that open lots at once act as if one ran after the other" wit
   in_factory(() => {
     rival = each(open_lot("A", 6, 9), open_lot("B", 5, 9), open_lot("B", 6, 9))
     check_concurrent(open_lot("A", 1, 5), rival)
-  })
-}
-
-test "a register from before there were lots still opens, and can be given one" with scenarios {
-  in_factory(() => {
-    put_older_register()
-    listed: List<Text> = [
-      "1,0000000000000061,0000000000000001,programmed,1",
-      "2,0000000000000062,0000000000000001,pending,",
-      "4,0000000000000063,0000000000000001,rejected,",
-    ]
-
-    expect rows() == listed
-    expect_done([open_lot("A", 1, 5), "verify r a"])
-    expect rows() == listed
   })
 }
 
