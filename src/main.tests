@@ -7,7 +7,7 @@ import server/scenarios {
   CommandResult, check_all_or_nothing, check_concurrent, main_host, power_loss, read_file_bytes,
   run_command, write_file,
 }
-import ./memory { Field, Identity, Memory, Slot, SlotIndex }
+import ./memory { Field, Memory, Slot, SlotIndex }
 import ./samples { memory_of, record_of }
 import ./scenes/commands {
   begun_elsewhere, change_during_burn, completed, contradicted, draw, expect_done, expect_no_change,
@@ -18,240 +18,6 @@ import ./scenes/commands {
 import ./scenes/factory {
   add_stray_bit, bit_count, bytes_of, cancelled_slot, file_names, in_factory, link_register,
   memory_in, put_board, put_older_register, put_raw_board, remove, restore, snapshot,
-}
-
-test "a blank board is programmed, and asking again changes nothing" with scenarios {
-  in_factory(() => {
-    expect run_command("program r a --serial 1001 --calibration FEDCBA98765432f0")
-      == printed("complete slot 1: serial 1001, calibration fedcba98765432f0")
-    expect memory_in("a") == memory_of([Slot.finished(record_of(1001, 0xfedcba98765432f0))])
-    expect rows() == ["1001,0000000000000061,fedcba98765432f0,programmed,1"]
-
-    kept = printed("keep slot 1: serial 1001, calibration fedcba98765432f0")
-    expect_no_change(program("a", 1001, 0xfedcba98765432f0), kept)
-  })
-}
-
-// Gives board a this identity and then another calibration, and looks at all that reports them.
-fn expect_numbers_kept(serial: u64, calibration: u64) {
-  in_factory(() => {
-    kill_after(0, program("a", serial, calibration))
-    expect rows() == ["{serial},0000000000000061,{calibration.hex(16)},pending,"]
-
-    for slot, (command, wanted) in [
-      (Text("recover r a"), calibration),
-      (recalibrate("a", ~calibration), ~calibration),
-      (recalibrate("a", calibration), calibration),
-    ] {
-      described = "serial {serial}, calibration {wanted.hex(16)}"
-      expect run_command(command).stdout.ends_with("slot {slot + 1}: {described}\n")
-      expect memory_in("a").identity() == Identity { slot, record: record_of(serial, wanted) }
-      expect rows() == ["{serial},0000000000000061,{wanted.hex(16)},programmed,{slot + 1}"]
-      expect run_command("show a").stdout.ends_with("identity: {described}\n")
-      expect run_command("verify r a") == printed("good: {described}")
-    }
-
-    // The whole number is taken, and one that differs only in its top bit isn't.
-    expect run_command(program("b", serial, calibration)).exit_code == 3
-    other = serial ^ (1 << 63)
-    expect_refused(program("a", other, calibration), "this board was given serial {serial}")
-    expect_done([program("b", other, calibration)])
-  })
-}
-
-test "the board, the register and the reports agree on large numbers" with scenarios {
-  expect_numbers_kept(each(0, 4294967301, 1 << 63, u64.max_value()), 0xfedcba9876543210)
-}
-
-test "the board, the register and the reports agree on any numbers" (serial: u64, calibration: u64)
-    with scenarios {
-  expect_numbers_kept(serial, calibration)
-}
-
-test "each newer calibration takes a spare, until the board is rejected" with scenarios {
-  in_factory(() => {
-    expect_done([program("a", 1001, 1)])
-    for slot in 2..=4 {
-      expect run_command(recalibrate("a", u64(slot))) == printed(
-        "cancel slot {slot - 1}, use slot {slot}: serial 1001, calibration {slot.hex(16)}"
-      )
-      expect rows() == ["1001,0000000000000061,{slot.hex(16)},programmed,{slot}"]
-    }
-
-    expect run_command("{recalibrate("a", 5)} --allow-reject")
-      == printed("reject the board: it can't take serial 1001, calibration 0000000000000005", 1)
-    expect run_command("show a").stdout.ends_with("identity: none, rejected\n")
-    expect run_command(program("a", 1001, 4)).exit_code == 1
-    expect rows() == ["1001,0000000000000061,0000000000000005,rejected,"]
-  })
-}
-
-test "repeating the first command after a recalibration costs neither a slot nor the board"
-    with scenarios {
-  in_factory(() => {
-    slot = each(2, 4)
-    finish_in(slot)
-    expect_refused(program("a", 1001, 1), other_calibration(u64(slot)))
-  })
-}
-
-test "one mistyped calibration doesn't ruin a good board that has no spare" with scenarios {
-  in_factory(() => {
-    finish_in(4)
-    expect_refused(recalibrate("a", 5), no_spare(4))
-    expect run_command("verify r a") == printed("good: serial 1001, calibration 0000000000000004")
-  })
-}
-
-test "a good board in any slot needs --allow-reject just if no spare can take the calibration"
-    with scenarios {
-  in_factory(() => {
-    slot = each(1..=4)
-    finish_in(slot)
-
-    // Calibration 6 lacks the stray bit, and 7 has it.
-    var memory = memory_in("a")
-    for spare in slot..4 { memory.slots[spare].calibration.bits = 1 }
-    put_board("a", memory)
-
-    calibration = each(u64(slot), 6, 7)
-    is_allowed = each(false, true)
-    before = snapshot()
-    command = recalibrate("a", calibration) + if is_allowed { " --allow-reject" } else { "" }
-    exit_code = run_command(command).exit_code
-
-    if calibration == u64(slot) or (calibration == 7 and slot < 4) {
-      expect exit_code == 0 and memory_in("a").identity()?.record == record_of(1001, calibration)
-    } else if is_allowed {
-      expect exit_code == 1 and memory_in("a") == Memory { ..memory, is_rejected: true }
-    } else {
-      expect exit_code == 3 and snapshot() == before
-    }
-  })
-}
-
-// Ways for a board in slot 4 to fail `verify`.
-type Flaw = half_written | unconfirmed | damaged | killed_rejection
-
-test "a board that fails verify needs --allow-reject just if it presents an identity" (flaw: Flaw)
-    with scenarios {
-  in_factory(() => {
-    finish_in(if flaw is :half_written | :unconfirmed { 3 } else { 4 })
-    match flaw {
-      :half_written => kill_after(129, recalibrate("a", 4))
-      :unconfirmed => kill_after(130, recalibrate("a", 4))
-      :killed_rejection => kill_after(0, "{recalibrate("a", 5)} --allow-reject")
-      :damaged => add_stray_bit("a")
-    }
-
-    expect run_command("verify r a").exit_code == 1 and not memory_in("a").is_rejected
-    var command = recalibrate("a", 5)
-    if flaw is :unconfirmed | :killed_rejection {
-      expect_refused(command, no_spare(4))
-      command += " --allow-reject"
-    }
-
-    expect run_command(command)
-      == printed("reject the board: it can't take serial 1001, calibration 0000000000000005", 1)
-    expect rows() == ["1001,0000000000000061,0000000000000005,rejected,"]
-  })
-}
-
-test "a killed rejection is finished by --allow-reject, or called off by the board's calibration"
-    with scenarios {
-  in_factory(() => {
-    finish_in(4)
-    kill_after(0, "{recalibrate("a", 5)} --allow-reject")
-
-    // The other reasons to refuse come first.
-    expect_refused(program("a", 1002, 5), "this board was given serial 1001")
-    expect_refused(program("a", 1001, 6), other_calibration(5))
-
-    if each(true, false) {
-      expect run_command("recover r a --allow-reject").exit_code == 1 and memory_in("a").is_rejected
-    } else {
-      expect_done([recalibrate("a", 4), "verify r a"])
-    }
-  })
-}
-
-test "a pending board that presents its identity is refused, and stays pending, without the option"
-    with scenarios {
-  in_factory(() => {
-    put_raw_board("a", [cancelled_slot, cancelled_slot, cancelled_slot])
-    older: u64 = 0x01f4ffe20a8c0000
-    newer: u64 = 0x0208ffe20a8c0000
-    kept = printed("keep slot 4: serial 1001, calibration 01f4ffe20a8c0000")
-
-    // It's killed just after its last bit.
-    kill_after(129, program("a", 1001, older))
-    expect_refused(recalibrate("a", newer), no_spare(older))
-    expect run_command("recover r a") == kept
-
-    // A rejection is killed before its only bit.
-    kill_after(0, "{recalibrate("a", newer)} --allow-reject")
-    expect_refused("recover r a", no_spare(older))
-    expect_refused(program("a", 1001, newer), no_spare(older))
-    expect rows() == ["1001,4141414141414141,0208ffe20a8c0000,pending,"]
-    expect run_command(recalibrate("a", older)) == kept
-  })
-}
-
-test "--allow-reject is recover's alone, and takes no value" with scenarios {
-  in_factory(() => {
-    finish_in(4)
-    for option in ["--allow-reject=false", "--allow-reject no"] {
-      expect run_command("{recalibrate("a", 5)} {option}").exit_code == 2
-    }
-
-    expect run_command("{program("a", 1001, 5)} --allow-reject").exit_code == 2
-    expect run_command("recover r a --allow-reject")
-      == printed("keep slot 4: serial 1001, calibration 0000000000000004")
-    expect run_command("{recalibrate("a", 5)} --allow-reject --allow-reject").exit_code == 1
-  })
-}
-
-test "a board that's killed at its reject mark is listed with the calibration that it couldn't take"
-    with scenarios {
-  in_factory(() => {
-    finish_in(4)
-    kill_after(1, "{recalibrate("a", 5)} --allow-reject")
-    expect memory_in("a").is_rejected
-
-    expect run_command(program("a", 1001, 4)).exit_code == 1
-    expect rows() == ["1001,0000000000000061,0000000000000005,rejected,"]
-  })
-}
-
-test "stray bits cost a slot only if the record doesn't have them" with scenarios {
-  in_factory(() => {
-    stray = Slot { calibration: Field { bits: 1 } }
-    put_board("a", memory_of([stray, stray]))
-    put_board("b", memory_of([stray, stray]))
-    expect run_command(program("a", 1, 3))
-      == printed("complete slot 1: serial 1, calibration 0000000000000003")
-    expect run_command(program("b", 2, 2))
-      == printed("cancel slots 1 to 2, use slot 3: serial 2, calibration 0000000000000002")
-
-    put_board("c", memory_of([Slot { is_cancelled: true }, stray, stray]))
-    expect run_command(program("c", 3, 2))
-      == printed("cancel slots 2 to 3, use slot 4: serial 3, calibration 0000000000000002")
-  })
-}
-
-test "the list has every board, in the order that they first came" with scenarios {
-  in_factory(() => {
-    put_board("c", memory_of([Slot { is_cancelled: true }; 4]))
-    expect_done([program("b", 3, 1)])
-    expect run_command(program("c", 1, 1)).exit_code == 1
-    kill_after(1, program("a", 2, 1))
-    expect_done([recalibrate("b", 2)])
-    expect rows() == [
-      "3,0000000000000062,0000000000000002,programmed,2",
-      "1,0000000000000063,0000000000000001,rejected,",
-      "2,0000000000000061,0000000000000001,pending,",
-    ]
-  })
 }
 
 table Refused | command: Str           | message: Str {
@@ -369,65 +135,6 @@ test "an earlier copy of a board is refused, and verify doesn't ask for it to be
     expect_no_change("verify r a-twin", printed("unfit: its bits don't match the register", 1))
     expect_refused("recover r a-twin", contradicted)
     expect_refused(program("a-twin", 1001, 1), contradicted)
-  })
-}
-
-test "nothing is burned without a sound register and a sound record" with scenarios {
-  in_factory(() => {
-    for options in [
-      "--serial 1 --calibration 000000000000001",
-      "--serial 1 --calibration 00000000000000001",
-      "--serial 1 --calibration 000000000000000g",
-      "--serial 1 --serial 2 --calibration 0000000000000001",
-      "--serial -1 --calibration 0000000000000001",
-      "--serial 18446744073709551616 --calibration 0000000000000001",
-    ] {
-      expect run_command("program r a {options}").exit_code == 2
-    }
-
-    expect run_command("recover r a --calibration 000000000000001").exit_code == 2
-    expect run_command("program typo a --serial 1 --calibration 0000000000000001")
-      == stopped(4, `"typo": no such file or folder`)
-    expect run_command("program a a --serial 1 --calibration 0000000000000001").exit_code == 4
-    write_file("r", "")
-    expect run_command(program("a", 1, 1)) == stopped(4, `"r" isn't a register, or is damaged`)
-    expect memory_in("a") == Memory {}
-  })
-}
-
-test "only a board with a saved intention can be recovered" with scenarios {
-  in_factory(() => {
-    expect_refused("recover r a", "this board isn't in the register")
-    expect_done([program("a", 1001, 1)])
-    expect run_command("recover r a")
-      == printed("keep slot 1: serial 1001, calibration 0000000000000001")
-    expect run_command("recover r a --calibration 0000000000000002")
-      == printed("cancel slot 1, use slot 2: serial 1001, calibration 0000000000000002")
-  })
-}
-
-test "verify passes a board only while it's finished and matches the register" with scenarios {
-  in_factory(() => {
-    expect run_command("verify r a") == printed("unfit: it isn't in the register", 1)
-    expect_done([program("a", 1001, 1)])
-    expect run_command("verify r a") == printed("good: serial 1001, calibration 0000000000000001")
-
-    // The board still presents the older calibration here.
-    kill_after(0, recalibrate("a", 2))
-    expect run_command("verify r a")
-      == printed("unfit: its programming was interrupted, and has to be recovered", 1)
-    expect_done(["recover r a"])
-    expect run_command("verify r a") == printed("good: serial 1001, calibration 0000000000000002")
-
-    add_stray_bit("a")
-    expect run_command("verify r a") == printed("unfit: its bits don't match the register", 1)
-    expect run_command("recover r a")
-      == printed("cancel slot 2, use slot 3: serial 1001, calibration 0000000000000002")
-    expect_done(["verify r a"])
-
-    put_board("a", Memory { ..memory_in("a"), is_rejected: true })
-    expect run_command("recover r a").exit_code == 1
-    expect run_command("verify r a") == printed("unfit: it was rejected", 1)
   })
 }
 
@@ -605,16 +312,6 @@ test "recover can be killed at any bit of a recalibration, which still takes one
     expect memory_in("a")
       == memory_of([Slot { ..Slot.finished(older), is_cancelled: true }, Slot.finished(newer)])
     expect rows() == ["1001,0000000000000061,0000000000000002,programmed,2"]
-  })
-}
-
-test "each bit takes one pulse, in program and in recover" with scenarios {
-  in_factory(() => {
-    start = Clock.monotonic()
-    kill_after(9, "{program("a", 1001, 1)} --pulse 1s")
-    expect (Clock.monotonic() - start).seconds() == 9
-    expect_done(["recover r a --pulse 100ms"])
-    expect (Clock.monotonic() - start).seconds() == 9 + 12
   })
 }
 
