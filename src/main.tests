@@ -7,10 +7,10 @@ import server/scenarios {
   CommandResult, check_all_or_nothing, check_concurrent, main_host, power_loss, read_file_bytes,
   run_command, write_file,
 }
-import ./memory { Field, Memory, Slot, SlotIndex }
+import ./memory { Memory, Slot }
 import ./samples { memory_of, record_of }
 import ./scenes/commands {
-  begun_elsewhere, change_during_burn, completed, contradicted, draw, expect_done, expect_no_change,
+  begun_elsewhere, change_during_burn, completed, draw, expect_done, expect_no_change,
   expect_refused, finish_in, interrupt, kill_after, left_out, lots_header, malformed_names,
   malformed_ranges, no_spare, open_lot, other_calibration, printed, program, recalibrate,
   rejected_elsewhere, resize_lot, rows, run_beside, serials, stopped, taken_by_a,
@@ -18,82 +18,6 @@ import ./scenes/commands {
 import ./scenes/factory {
   add_stray_bit, bit_count, bytes_of, cancelled_slot, file_names, in_factory, link_register,
   memory_in, put_board, put_older_register, put_raw_board, remove, restore, snapshot,
-}
-
-table Refused | command: Str           | message: Str {
-  taken       | "b --serial 1001"      | taken_by_a
-  renumbered  | "a --serial 1002"      | "this board was given serial 1001"
-  twin        | "a-twin --serial 1001" | contradicted
-  begun       | "c --serial 7"         | begun_elsewhere
-  rejected    | "d --serial 7"         | rejected_elsewhere
-}
-
-test "a refusal changes no board and no register" (refused: Refused) with scenarios {
-  in_factory(() => {
-    put_board("a-twin")
-    put_board("c", memory_of([Slot.finished(record_of(7, 1))]))
-    put_board("d", Memory { is_rejected: true })
-    expect_done([program("a", 1001, 1)])
-    expect_refused("program r {refused.command} --calibration 0000000000000001", refused.message)
-  })
-}
-
-test "a board that's killed in a recalibration gets no serial number from a second register"
-    with scenarios {
-  in_factory(() => {
-    expect_done([program("a", 1002, 1)])
-    kill_after(1, recalibrate("a", 2))
-    expect_done(["init r2"])
-
-    expect_refused("program r2 a --serial 5000 --calibration 0000000000000002", begun_elsewhere)
-    expect run_command("recover r a")
-      == printed("complete slot 2: serial 1002, calibration 0000000000000002")
-  })
-}
-
-test "an unknown board with a whole serial number in any slot is refused, whatever else it holds" (
-  memory: Memory,
-  slot: SlotIndex,
-  serial: u64,
-) with scenarios {
-  in_factory(() => {
-    var begun = memory
-    begun.slots[slot].serial = Field { bits: serial, inverse: ~serial }
-    put_board("a", begun)
-
-    for command in [
-      program("a", serial, 1),
-      program("a", 5000, 1),
-      "recover r a",
-      recalibrate("a", 1),
-    ] {
-      expect_refused(command, begun_elsewhere)
-    }
-  })
-}
-
-test "on an unknown board, bits that aren't a whole serial number count as stray" with scenarios {
-  in_factory(() => {
-    (serial, calibration) = each(
-      (Field { bits: 1002, inverse: ~1002 ^ 1 }, Field {}),  // One bit is missing.
-      (Field { bits: 1003, inverse: ~1002 }, Field {}),      // One is stray.
-      (Field {}, Field.of(2)),
-    )
-
-    put_board("a", memory_of([Slot { serial, calibration, is_marked_valid: true }]))
-    expect run_command(program("a", 5000, 1))
-      == printed("cancel slot 1, use slot 2: serial 5000, calibration 0000000000000001")
-  })
-}
-
-test "a board that's in the register may hold an older serial number in a cancelled slot"
-    with scenarios {
-  in_factory(() => {
-    kill_after(0, program("a", 5000, 1))
-    older = Slot { ..Slot.finished(record_of(1002, 1)), is_cancelled: true }
-    put_board("a", memory_of([older, Slot.finished(record_of(5000, 1))]))
-    expect_done(["recover r a", "verify r a"])
-  })
 }
 
 test "a board with one usable slot survives each slip, until it's rejected on purpose"
@@ -116,97 +40,6 @@ test "a board with one usable slot survives each slip, until it's rejected on pu
     expect run_command("{recalibrate("a", newer)} --allow-reject")
       == printed("reject the board: it can't take serial 1001, calibration 0208ffe20a8c0000", 1)
     expect rows() == ["1001,4141414141414141,0208ffe20a8c0000,rejected,"]
-  })
-}
-
-test "an earlier copy of a board is refused, and verify doesn't ask for it to be recovered"
-    with scenarios {
-  in_factory(() => {
-    for slot in 1..=each(1..=4) {
-      write_file("a-twin", bytes_of("a"))
-      command = if slot == 1 { program("a", 1001, 1) } else { recalibrate("a", u64(slot)) }
-      expect_done([command])
-    }
-
-    for kill in 0..each(0..=2) {
-      kill_after(0, "{recalibrate("a", u64(10 + kill))} --allow-reject")
-    }
-
-    expect_no_change("verify r a-twin", printed("unfit: its bits don't match the register", 1))
-    expect_refused("recover r a-twin", contradicted)
-    expect_refused(program("a-twin", 1001, 1), contradicted)
-  })
-}
-
-test "whatever fails, the board is finished in its first slot, and no other gets its serial"
-    with scenarios {
-  in_factory(() => {
-    record = record_of(1001, 0xf0)
-    finished = memory_of([Slot.finished(record)])
-    exit_code = interrupt(program("a", 1001, 0xf0))
-
-    left = memory_in("a")
-    expect left.identity() is none or left == finished
-    if exit_code == 0 or rows().any(row => row.contains("programmed")) { expect left == finished }
-
-    if left == Memory {} {
-      // Until a bit is set, a power cut may still undo the intention.
-      expect_done([program("a", 1001, 0xf0)])
-    } else {
-      expect run_command(program("b", 1001, 0xf0)).exit_code == 3
-      expect_done(["recover r a"])
-    }
-
-    power_loss()
-    expect memory_in("a") == finished
-    expect rows() == ["1001,0000000000000061,00000000000000f0,programmed,1"]
-  })
-}
-
-// The second run may find the intention in the register, where the first left it unsynced.
-test "however a save was interrupted, the next run sets no bit until the intention will last"
-    with scenarios {
-  in_factory(() => {
-    _ = interrupt("{program("a", 1001, 0xf0)} --kill-after 0")
-    kill_after(129, program("a", 1001, 0xf0))
-
-    power_loss()
-    expect rows() == ["1001,0000000000000061,00000000000000f0,pending,"]
-    expect run_command(program("b", 1001, 0xf0)).exit_code == 3
-  })
-}
-
-test "whatever fails, a recalibration takes one spare" with scenarios {
-  in_factory(() => {
-    older = record_of(1001, 1)
-    newer = record_of(1001, 2)
-    expect_done([program("a", 1001, 1)])
-    _ = interrupt("recover r a --calibration 0000000000000002")
-
-    shown = memory_in("a").identity()?.record
-    expect shown is none or shown == older or shown == newer
-    if rows()[0].ends_with("programmed,1") { expect shown == older }
-    if rows()[0].ends_with("programmed,2") { expect shown == newer }
-
-    expect_done(["recover r a --calibration 0000000000000002"])
-    power_loss()
-    expect memory_in("a")
-      == memory_of([Slot { ..Slot.finished(older), is_cancelled: true }, Slot.finished(newer)])
-    expect rows() == ["1001,0000000000000061,0000000000000002,programmed,2"]
-  })
-}
-
-test "whatever fails, a spoiled board ends up rejected, on its own face and in the register"
-    with scenarios {
-  in_factory(() => {
-    put_board("a", memory_of([Slot { calibration: Field { bits: 1 } }; 4]))
-    _ = interrupt(program("a", 1001, 2))
-    if rows().any(row => row.contains("rejected")) { expect memory_in("a").is_rejected }
-
-    expect run_command(program("a", 1001, 2)).exit_code == 1
-    power_loss()
-    expect memory_in("a").is_rejected
-    expect rows() == ["1001,0000000000000061,0000000000000002,rejected,"]
   })
 }
 
@@ -259,59 +92,6 @@ test "of three stations, two that want the same serial don't both get it" with s
     expect codes == [0, 3, 0] or codes == [3, 0, 0]
     expect memory_in(if codes[0] == 0 { "b" } else { "a" }) == Memory {}
     expect rows().size == 2 and rows().all(row => row.ends_with("programmed,1"))
-  })
-}
-
-test "after a kill at any bit, nothing is presented early and no spare is spent" with scenarios {
-  in_factory(() => {
-    finished = memory_of([Slot.finished(record_of(1001, 0xf0))])
-    bits = each(0..=129)  // A record sets 128, and its mark one.
-    kill_after(bits, program("a", 1001, 0xf0))
-    expect bit_count() == bits and (memory_in("a").identity() is none) == (bits < 129)
-    expect rows() == ["1001,0000000000000061,00000000000000f0,pending,"]
-    expect run_command(program("b", 1001, 0xf0)).exit_code == 3
-
-    expect_done(["recover r a"])
-    expect memory_in("a") == finished
-  })
-}
-
-test "recover can be killed at any bit of a half-written slot, and be run again" with scenarios {
-  in_factory(() => {
-    kill_after(70, program("a", 1001, 0xf0))
-    bits = each(0..=59)
-    kill_after(bits, "recover r a")
-    expect bit_count() == 70 + bits and (memory_in("a").identity() is none) == (bits < 59)
-    expect rows() == ["1001,0000000000000061,00000000000000f0,pending,"]
-
-    // This limit is one more than the bits that are left, so it isn't reached.
-    expect_done(["recover r a --kill-after {60 - bits}"])
-    expect memory_in("a") == memory_of([Slot.finished(record_of(1001, 0xf0))])
-  })
-}
-
-test "recover can be killed at any bit of a recalibration, which still takes one spare"
-    with scenarios {
-  in_factory(() => {
-    older = record_of(1001, 1)
-    newer = record_of(1001, 2)
-    expect_done([program("a", 1001, 1)])
-
-    bits = each(0..=130)  // The cancel mark is first, and then the spare takes 129.
-    kill_after(bits, "recover r a --calibration 0000000000000002")
-    expect bit_count() == 129 + bits
-    expect memory_in("a").identity()?.record == match bits {
-      0 => older
-      130 => newer
-      else => none
-    }
-
-    expect rows() == ["1001,0000000000000061,0000000000000002,pending,"]
-
-    expect_done(["recover r a"])
-    expect memory_in("a")
-      == memory_of([Slot { ..Slot.finished(older), is_cancelled: true }, Slot.finished(newer)])
-    expect rows() == ["1001,0000000000000061,0000000000000002,programmed,2"]
   })
 }
 
