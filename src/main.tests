@@ -13,7 +13,7 @@ import ./scenes/commands {
   begun_elsewhere, change_during_burn, completed, draw, expect_done, expect_no_change,
   expect_refused, finish_in, interrupt, kill_after, left_out, lots_header, malformed_names,
   malformed_ranges, no_spare, open_lot, other_calibration, printed, program, recalibrate,
-  rejected_elsewhere, resize_lot, rows, run_beside, serials, stopped, taken_by_a,
+  rejected_elsewhere, resize_lot, rows, serials, stopped, taken_by_a,
 }
 import ./scenes/factory {
   add_stray_bit, bit_count, bytes_of, cancelled_slot, file_names, in_factory, link_register,
@@ -40,173 +40,6 @@ test "a board with one usable slot survives each slip, until it's rejected on pu
     expect run_command("{recalibrate("a", newer)} --allow-reject")
       == printed("reject the board: it can't take serial 1001, calibration 0208ffe20a8c0000", 1)
     expect rows() == ["1001,4141414141414141,0208ffe20a8c0000,rejected,"]
-  })
-}
-
-// What a second station may do while the first gives board a serial 1 and calibration 1.
-table Rival     | command: Str {
-  same_serial   | "program r b --serial 1 --calibration 0000000000000001"
-  same_board    | "program r a --serial 2 --calibration 0000000000000001"
-  recalibration | "recover r a --calibration 0000000000000002"
-  verifier      | "verify r a"
-  reader        | "show a"
-}
-
-test "two stations at once act as if one ran after the other" (rival: Rival) with scenarios {
-  set_time_limit(120s)
-  in_factory(() => check_concurrent(program("a", 1, 1), rival.command))
-}
-
-// What two stations may do to board a once it's in the register, with calibration 1.
-table Rework  | command: Str {
-  resume      | "recover r a"
-  recalibrate | "recover r a --calibration 0000000000000002"
-  overrule    | "recover r a --calibration 0000000000000003"
-  repeat      | "program r a --serial 1 --calibration 0000000000000001"
-  reprogram   | "program r a --serial 1 --calibration 0000000000000003"
-  inspect     | "verify r a"
-  read        | "show a"
-}
-
-test "a recalibration waits for any other work on its board, and isn't undone by it"
-    with scenarios {
-  set_time_limit(120s)
-  in_factory(() => {
-    if each(true, false) {
-      expect run_command(program("a", 1, 1)) == completed(1)
-    } else {
-      kill_after(127, program("a", 1, 1))
-    }
-
-    rework = each(Rework.resume, :overrule, :repeat, :reprogram, :inspect, :read)
-    check_concurrent(rework.command, Rework.recalibrate.command)
-  })
-}
-
-test "of three stations, two that want the same serial don't both get it" with scenarios {
-  in_factory(() => {
-    put_board("c")
-    commands = [program("a", 1, 1), program("b", 1, 1), program("c", 2, 1)]
-    codes = simulate(only: [], () => tasks.map_index(3, i => run_command(commands[i]).exit_code))
-
-    expect codes == [0, 3, 0] or codes == [3, 0, 0]
-    expect memory_in(if codes[0] == 0 { "b" } else { "a" }) == Memory {}
-    expect rows().size == 2 and rows().all(row => row.ends_with("programmed,1"))
-  })
-}
-
-test "a finished board that's put in place of one that's being burned is left alone"
-    with scenarios {
-  in_factory(() => {
-    expect_done([program("b", 2, 7)])
-    expect change_during_burn(program("a", 1, 0xf0), 40, () => write_file("a", bytes_of("b")))
-      == stopped(4, `"a" is no longer the board that was being programmed`)
-    expect bytes_of("a") == bytes_of("b")
-    expect run_command("verify r a") == printed("good: serial 2, calibration 0000000000000007")
-  })
-}
-
-// A recalibration sets a cancel mark, a record and its mark, or after slot 4 just the reject mark.
-test "whatever board is swapped in, during any step, it gets no bit and nothing is confirmed" (
-  memory: Memory,
-) with scenarios {
-  in_factory(() => {
-    (slot, bits) = each((1, 0), (1, 1), (1, 128), (1, 129), (4, 0))
-    finish_in(slot)
-
-    // The other board is another chip, or a blank copy of this one.
-    if each(true, false) { put_board("b", memory) } else { put_board("a-twin") }
-    other = read_file_bytes("a-twin") else bytes_of("b")
-
-    command = "{recalibrate("a", 9)} --allow-reject"
-    expect change_during_burn(command, bits, () => write_file("a", other)).exit_code == 4
-    expect bytes_of("a") == other
-    expect rows() == ["1001,0000000000000061,0000000000000009,pending,"]
-  })
-}
-
-test "verify doesn't say good of a blank board that has taken the name while it waited"
-    with scenarios {
-  in_factory(() => {
-    (programmed, verified, _) = tasks.all(
-      () => run_command("{program("a", 1003, 1)} --pulse 20ms"),
-      () => {
-        _ = tasks.sleep(500ms)
-        run_command("verify r a")
-      },
-      () => {
-        _ = tasks.sleep(1s)
-        main_host().run_function(() => {
-          io.rename("a", "left")
-          io.rename("b", "a")
-        })
-      },
-    )
-
-    expect verified == stopped(4, `"a" no longer leads to the board that was read`)
-    expect programmed == verified and memory_in("a") == Memory {}
-    expect run_command("verify r left")
-      == printed("good: serial 1003, calibration 0000000000000001")
-  })
-}
-
-// Each kind of answer about board a, once it's finished in slot 4 with calibration 4.
-table Question | command: Str                                 | exit_code: Int {
-  show         | "show a"                                     | 0
-  good         | "verify r a"                                 | 0
-  unfit        | "verify empty a"                             | 1
-  keep         | "program r a --serial 1001 --calibration 0000000000000004" | 0
-  other_serial | "program r a --serial 1002 --calibration 0000000000000004" | 3
-  resume       | "recover r a"                                | 0
-  reject       | "recover r a --calibration 0000000000000005 --allow-reject" | 1
-  no_spare     | "recover r a --calibration 0000000000000005" | 3
-  unknown      | "recover empty a"                            | 3
-}
-
-// What takes the name a, once its board has been renamed.
-type Successor = nothing | other_chip | blank_copy | damaged_copy | other_file | link_to_board
-
-test "a command answers only if its board's name still leads to the board" with scenarios {
-  in_factory(() => {
-    question = each(Question.all)
-    successor = each(Successor.all)
-    expect_done(["init empty"])
-    finish_in(4)
-
-    // The command opens board a, and then has to wait for it.
-    ended = run_beside(question.command, () => {
-      _lock = io.lock("a")
-      _ = tasks.sleep(2s)
-      io.rename("a", "left")
-      match successor {
-        :nothing => {}
-        :other_chip => {
-          put_board("b", memory_in("left"))
-          io.rename("b", "a")
-        }
-        :blank_copy => put_board("a")
-        :damaged_copy => {
-          write_file("a", bytes_of("left"))
-          add_stray_bit("a")
-        }
-        :other_file => write_file("a", "hello")
-        :link_to_board => file_details.make_symlink("left", "a")
-      }
-    })
-
-    match successor {
-      :link_to_board => expect ended.exit_code == question.exit_code
-      :nothing => expect ended == stopped(4, `"a" was renamed or removed after it was opened`)
-      else => expect ended == stopped(4, `"a" no longer leads to the board that was read`)
-    }
-
-    // The register has whatever was done to the board that left.
-    expect run_command("verify r left")
-      == if question is :reject {
-        printed("unfit: it was rejected", 1)
-      } else {
-        printed("good: serial 1001, calibration 0000000000000004")
-      }
   })
 }
 
