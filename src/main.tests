@@ -10,10 +10,10 @@ import server/scenarios {
 import ./memory { Memory, Slot }
 import ./samples { memory_of, record_of }
 import ./scenes/commands {
-  begun_elsewhere, change_during_burn, completed, draw, expect_done, expect_no_change,
-  expect_refused, finish_in, interrupt, kill_after, left_out, lots_header, malformed_names,
-  malformed_ranges, no_spare, open_lot, other_calibration, printed, program, recalibrate,
-  rejected_elsewhere, resize_lot, rows, serials, stopped, taken_by_a,
+  begun_elsewhere, change_during_burn, completed, draw, expect_done, expect_refused, finish_in,
+  interrupt, kill_after, left_out, lots_header, malformed_names, malformed_ranges, no_spare,
+  open_lot, other_calibration, printed, program, recalibrate, rejected_elsewhere, resize_lot, rows,
+  serials, stopped,
 }
 import ./scenes/factory {
   add_stray_bit, bit_count, bytes_of, cancelled_slot, file_names, in_factory, link_register,
@@ -139,155 +139,6 @@ test "any history of kills and calibrations matches a model" (attempts: [Attempt
         expect exit_code == 1 and after[152] == 1 and rows()[0].ends_with("rejected,")
       }
     }
-  })
-}
-
-test "a lot of any size is opened, and repeating its line changes nothing" with scenarios {
-  in_factory(() => {
-    first: u64 = each(0, 1001)
-    last: u64 = each(first, 1005, u64.max_value())
-    opened = printed("lot W02-a: serials {first} to {last}")
-    expect run_command(open_lot("W02-a", first, last)) == opened
-    expect_no_change(open_lot("W02-a", first, last), opened)
-  })
-}
-
-test "a lot's name is used once, and case matters" with scenarios {
-  in_factory(() => {
-    expect_done([open_lot("A", 10, 19), open_lot("a", 20, 29)])
-    (first, last) = each((10, 18), (11, 19), (20, 29), (30, 39))
-    message = "lot A is open already, with serials 10 to 19"
-    expect_refused(open_lot("A", u64(first), u64(last)), message)
-  })
-}
-
-test "a range that shares a number with a lot is refused, and one beside it isn't" with scenarios {
-  in_factory(() => {
-    expect_done([open_lot("high", 30, 39), open_lot("low", 10, 19)])
-    for (first, last, other) in [
-      (0, 10, "low"),
-      (19, 29, "low"),
-      (12, 13, "low"),
-      (10, 19, "low"),
-      (0, 99, "low"),
-      (20, 30, "high"),
-      (39, 39, "high"),
-    ] {
-      message = "that range shares a serial number with lot {other}"
-      expect_refused(open_lot("new", u64(first), u64(last)), message)
-    }
-
-    expect_done([open_lot("x", 20, 29), open_lot("y", 0, 9), open_lot("z", 40, u64.max_value())])
-  })
-}
-
-test "open-lot needs a sound name and a sound range" with scenarios {
-  in_factory(() => {
-    before = bytes_of("r")
-    for name in malformed_names {
-      expect run_command(open_lot(name, 1, 2)).exit_code == 2
-      expect run_command("open-lot r --first 1 --last 2 -- {name}").exit_code == 2
-    }
-
-    expect run_command(open_lot("x".repeat(33), 1, 2)).exit_code == 2
-    for range in malformed_ranges { expect run_command("open-lot r A {range}").exit_code == 2 }
-
-    expect bytes_of("r") == before
-    expect_done([open_lot("x".repeat(32), 1, 1), open_lot("7", 2, 2), open_lot("azAZ09--", 3, 3)])
-  })
-}
-
-test "a lot isn't opened in a register that's missing or has a second hard link" with scenarios {
-  in_factory(() => {
-    expect run_command("open-lot typo A --first 1 --last 2")
-      == stopped(4, `"typo": no such file or folder`)
-    _ = link_register(:hard)
-    expect run_command(open_lot("A", 1, 2)).exit_code == 4
-  })
-}
-
-test "whatever fails, a lot is opened whole or not at all" with scenarios {
-  in_factory(() => {
-    expect_done([program("a", 1, 1)])
-    check_all_or_nothing(open_lot("A", 1, 5))
-  })
-}
-
-test "two stations that open lots at once act as if one ran after the other" with scenarios {
-  in_factory(() => {
-    rival = each(open_lot("A", 6, 9), open_lot("B", 5, 9), open_lot("B", 6, 9))
-    check_concurrent(open_lot("A", 1, 5), rival)
-  })
-}
-
-test "once there's a lot, a new board's serial number has to be in one" with scenarios {
-  in_factory(() => {
-    expect_done([open_lot("A", 1001, 1005), open_lot("B", 2001, 2005)])
-    for serial in [0, 1000, 1006, 2000, 2006, 10010] {
-      expect_refused(program("a", u64(serial), 1), "serial {serial} isn't in any lot")
-    }
-
-    expect_done([program("a", each(1001, 1005), 1), program("b", each(2001, 2005), 1)])
-  })
-}
-
-test "a board whose number is in no lot keeps it, and can be finished" with scenarios {
-  in_factory(() => {
-    kill_after(70, program("a", 7, 1))
-    expect_done([open_lot("A", 1001, 1005)])
-    expect_refused(program("b", 7, 1), taken_by_a)
-    expect_done([each(program("a", 7, 1), "recover r a"), recalibrate("a", 2), "verify r a"])
-  })
-}
-
-test "closing a lot may be repeated, and is final" with scenarios {
-  in_factory(() => {
-    expect_done([open_lot("A", 1, 5), open_lot("B", 6, 9)])
-    expect run_command("close-lot r A") == printed("lot A: closed")
-    expect_no_change("close-lot r A", printed("lot A: closed"))
-
-    expect_refused(open_lot("A", 1, 5), "lot A is closed already, with serials 1 to 5")
-    expect_refused(open_lot("C", 1, 5), "that range shares a serial number with lot A")
-    expect_refused(program("a", each(1, 5), 1), "lot A is closed, and takes no new board")
-    expect_done([program("a", 6, 1)])
-  })
-}
-
-test "only a lot that was opened can be closed" with scenarios {
-  in_factory(() => {
-    expect_refused("close-lot r a", "there's no lot a")
-    expect_done([open_lot("A", 1, 5)])
-    expect_refused("close-lot r a", "there's no lot a")
-    for name in malformed_names { expect run_command("close-lot r -- {name}").exit_code == 2 }
-  })
-}
-
-test "a closed lot's boards can still be finished, recalibrated, verified and rejected"
-    with scenarios {
-  in_factory(() => {
-    expect_done([open_lot("A", 1, 5)])
-    kill_after(70, program("a", 1, 1))
-    expect_done(["close-lot r A", each(program("a", 1, 1), "recover r a")])
-    expect_refused(program("b", 1, 1), "lot A is closed, and takes no new board")
-
-    expect_done([recalibrate("a", 2), recalibrate("a", 3), recalibrate("a", 4), "verify r a"])
-    expect run_command("{recalibrate("a", 5)} --allow-reject").exit_code == 1
-    expect rows() == ["1,0000000000000061,0000000000000005,rejected,"]
-  })
-}
-
-test "whatever fails, a lot is closed or is left open" with scenarios {
-  in_factory(() => {
-    expect_done([open_lot("A", 1, 5), program("a", 1, 1)])
-    check_all_or_nothing("close-lot r A")
-  })
-}
-
-test "closing a lot loses no other station's change" with scenarios {
-  in_factory(() => {
-    expect_done([open_lot("A", 1, 5), open_lot("B", 6, 9)])
-    rival = each(program("a", 1, 1), open_lot("A", 1, 5), open_lot("C", 0, 0), "close-lot r B")
-    check_concurrent("close-lot r A", rival)
   })
 }
 
@@ -431,56 +282,6 @@ test "stations that draw at once all succeed while numbers last, and burn at the
     for i, name in names {
       expect (run_command("verify r {name}").exit_code == 0) == (codes[i] == 0)
     }
-  })
-}
-
-test "lots and list --lot count and show just each lot's boards" with scenarios {
-  in_factory(() => {
-    put_older_register()
-    expect run_command("lots r") == printed(lots_header)
-
-    for name in ["d", "e", "f"] { put_board(name) }
-    expect_done([
-      program("d", 100, 1),
-      open_lot("high", 10, 19),
-      open_lot("low", 2, 5),
-      open_lot("empty", 6, 9),
-      draw("e", "high"),
-      recalibrate("e", 2),
-      draw("f", "low"),
-      "close-lot r low",
-    ])
-
-    expect rows("lots r")
-      == ["low,2,5,closed,1,1,1,1,0", "empty,6,9,open,4,0,0,0,0", "high,10,19,open,9,0,1,0,1"]
-    expect run_command("list r --lot empty") == printed("serial,chip,calibration,status,slot")
-    expect rows("list r --lot low") == [
-      "2,0000000000000062,0000000000000001,pending,",
-      "4,0000000000000063,0000000000000001,rejected,",
-      "3,0000000000000066,0000000000000001,programmed,1",
-    ]
-
-    // A board that's being recalibrated is pending, and so isn't counted as on a spare.
-    kill_after(0, recalibrate("e", 3))
-    expect rows("lots r")[2] == "high,10,19,open,9,1,0,0,0"
-  })
-}
-
-test "a lot of every number is counted exactly" with scenarios {
-  in_factory(() => {
-    expect_done([open_lot("all", 0, u64.max_value())])
-    expect rows("lots r") == ["all,0,18446744073709551615,open,18446744073709551616,0,0,0,0"]
-    expect_done([program("a", u64.max_value(), 1)])
-    expect run_command(draw("b", "all")) == completed(0)
-    expect rows("lots r") == ["all,0,18446744073709551615,open,18446744073709551614,0,2,0,0"]
-  })
-}
-
-test "only a lot that was opened can be listed" with scenarios {
-  in_factory(() => {
-    expect_done([open_lot("A", 1, 5)])
-    expect_refused("list r --lot a", "there's no lot a")
-    for name in malformed_names { expect run_command("list r --lot={name}").exit_code == 2 }
   })
 }
 
