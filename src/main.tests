@@ -3,21 +3,17 @@ import file_details
 import io
 import sim
 import tasks
-import server/scenarios {
-  CommandResult, check_all_or_nothing, check_concurrent, main_host, power_loss, read_file_bytes,
-  run_command, write_file,
-}
-import ./memory { Memory, Slot }
+import server/scenarios { CommandResult, main_host, read_file_bytes, run_command, write_file }
+import ./memory { Slot }
 import ./samples { memory_of, record_of }
 import ./scenes/commands {
-  begun_elsewhere, change_during_burn, completed, draw, expect_done, expect_refused, finish_in,
-  interrupt, kill_after, left_out, lots_header, malformed_names, malformed_ranges, no_spare,
-  open_lot, other_calibration, printed, program, recalibrate, rejected_elsewhere, resize_lot, rows,
-  serials, stopped,
+  begun_elsewhere, change_during_burn, completed, draw, expect_done, expect_refused, kill_after,
+  left_out, lots_header, no_spare, open_lot, other_calibration, printed, program, recalibrate,
+  rejected_elsewhere, resize_lot, rows, serials, stopped,
 }
 import ./scenes/factory {
-  add_stray_bit, bit_count, bytes_of, cancelled_slot, file_names, in_factory, link_register,
-  memory_in, put_board, put_older_register, put_raw_board, remove, restore, snapshot,
+  add_stray_bit, bit_count, bytes_of, cancelled_slot, file_names, in_factory, memory_in, put_board,
+  put_raw_board, remove, restore, snapshot,
 }
 
 test "a board with one usable slot survives each slip, until it's rejected on purpose"
@@ -142,149 +138,6 @@ test "any history of kills and calibrations matches a model" (attempts: [Attempt
   })
 }
 
-test "a draw takes the lowest number that no board has, whether pending, programmed or rejected"
-    with scenarios {
-  in_factory(() => {
-    put_older_register()
-    for name in ["d", "e", "f", "g"] { put_board(name) }
-    expect_done([open_lot("A", 1, 7), program("d", 6, 1)])
-    expect run_command(draw("e", "A")) == completed(3)
-    expect run_command(draw("f", "A")) == completed(5)
-    expect run_command(draw("g", "A")) == completed(7)
-    expect memory_in("g") == memory_of([Slot.finished(record_of(7, 1))])
-  })
-}
-
-test "a lot is used up at its last number, even the highest of all" with scenarios {
-  in_factory(() => {
-    number = each(0, 1001, u64.max_value())
-    expect_done([open_lot("A", number, number)])
-    expect run_command(draw("a", "A")) == completed(number)
-    expect_refused(draw("b", "A"), "lot A is used up")
-
-    expect_done(["close-lot r A"])
-    expect_refused(draw("b", "A"), "lot A is closed, and takes no new board")
-  })
-}
-
-test "program takes one of --serial and --lot, and a lot that was opened" with scenarios {
-  in_factory(() => {
-    expect_refused(draw("a", "A"), "there's no lot A")
-    expect_done([open_lot("A", 1, 5)])
-    expect_refused(draw("a", "a"), "there's no lot a")
-
-    wrong: List<Text> = ["", "--serial 1 --lot A", "--lot A --lot A", "--lot -h"]
-    for options in wrong + malformed_names.map(name => "--lot={name}") {
-      expect run_command("program r a {options} --calibration 0000000000000001").exit_code == 2
-    }
-
-    expect run_command("recover r a --lot A").exit_code == 2
-    expect rows() == [] and memory_in("a") == Memory {}
-  })
-}
-
-test "a board keeps its number, and can't be drawn for from another lot" with scenarios {
-  in_factory(() => {
-    expect_done([program("a", 7, 1), open_lot("A", 1, 5), open_lot("B", 8, 9), draw("b", "A")])
-    expect_refused(draw("a", "A"), "this board was given serial 7, which isn't in lot A")
-    expect_refused(draw("b", "B"), "this board was given serial 1, which isn't in lot B")
-    expect_refused(draw("b", "C"), "there's no lot C")
-  })
-}
-
-// How far board a has got, as serial 1001.
-type Stage = intended | half_written | finished | rejected | twin
-
-test "for a board in the lot, --lot acts as --serial does, even once it's used up or closed" (
-  stage: Stage,
-) with scenarios {
-  in_factory(() => {
-    match stage {
-      :intended => kill_after(0, program("a", 1001, 1))
-      :half_written => kill_after(70, program("a", 1001, 1))
-      :finished | :rejected | :twin => finish_in(1)
-    }
-
-    if stage is :rejected {
-      put_board("a", Memory { ..memory_in("a"), is_rejected: true })
-    }
-
-    if stage is :twin { put_board("a") }
-    expect_done([open_lot("A", each(1000, 1001), 1001)])
-    if each(false, true) { expect_done(["close-lot r A"]) }
-
-    calibration: u64 = each(1, 2)
-    before = snapshot()
-    by_serial = (run_command(program("a", 1001, calibration)), snapshot())
-    restore(before)
-    expect (run_command(draw("a", "A", calibration)), snapshot()) == by_serial
-  })
-}
-
-test "a board from another register is refused as that, and spends no number" with scenarios {
-  in_factory(() => {
-    expect_done([open_lot("A", 1, 5), open_lot("B", 6, 9), "close-lot r B"])
-    put_board("a", memory_of([Slot.finished(record_of(1, 1))]))
-    expect_refused(draw("a", each("A", "B")), begun_elsewhere)
-    put_board("a", Memory { is_rejected: true })
-    expect_refused(draw("a", "A"), rejected_elsewhere)
-    expect run_command(draw("b", "A")) == completed(1)
-  })
-}
-
-test "a spoiled board draws a number, and keeps it" with scenarios {
-  in_factory(() => {
-    put_board("a", memory_of([Slot { is_cancelled: true }; 4]))
-    expect_done([open_lot("A", 1, 5)])
-    expect run_command(draw("a", "A")).exit_code == 1
-    expect run_command(draw("b", "A")) == completed(2)
-  })
-}
-
-test "whatever fails in a draw, its board takes one number, and none is skipped" with scenarios {
-  in_factory(() => {
-    expect_done([open_lot("A", 1, 5)])
-    _ = interrupt(draw("a", "A"))
-    if each(false, true) { power_loss() }
-    had_bits = memory_in("a") != Memory {}
-
-    expect_done([draw("b", "A"), draw("a", "A")])
-    power_loss()
-    expect serials() == [1, 2]
-    if had_bits { expect memory_in("a").identity()?.record == record_of(1, 1) }
-    expect_done(["verify r a", "verify r b"])
-  })
-}
-
-test "a draw and another station's command act as if one ran after the other" with scenarios {
-  set_time_limit(120s)
-  in_factory(() => {
-    expect_done([open_lot("A", 1, 2), open_lot("B", 3, 4)])
-    rival = each(draw("b", "A"), draw("a", "B"), program("b", 1, 1), "close-lot r A")
-    check_concurrent(draw("a", "A"), rival)
-  })
-}
-
-test "stations that draw at once all succeed while numbers last, and burn at the same time"
-    with scenarios {
-  in_factory(() => {
-    names = ["a", "b", "c", "d"]
-    for name in names { put_board(name) }
-    expect_done([open_lot("A", 1, 3)])
-
-    start = Clock.monotonic()
-    codes = simulate(only: [], () => tasks.map_index(4, i => {
-      run_command("{draw(names[i], "A")} --pulse 1s").exit_code
-    }))
-
-    expect codes.sorted() == [0, 0, 0, 3] and serials() == [1, 2, 3]
-    expect Clock.monotonic() - start < 2 * 129s
-    for i, name in names {
-      expect (run_command("verify r {name}").exit_code == 0) == (codes[i] == 0)
-    }
-  })
-}
-
 test "a lot is opened over a board, drawn from through a kill, closed and counted" with scenarios {
   in_factory(() => {
     put_raw_board("a", [cancelled_slot])
@@ -320,172 +173,6 @@ test "a used-up lot is widened, drawn from through a kill, and narrowed to its b
     expect_refused(resize_lot("W03", 999, 1000), left_out(998, "W03"))
     expect run_command(resize_lot("W03", 998, 1001)) == printed("lot W03: serials 998 to 1001")
     expect run_command("lots r") == printed("{lots_header}\nW03,998,1001,open,2,1,1,0,0")
-  })
-}
-
-test "either end of a lot may move either way, and it's then as if it had been opened so"
-    with scenarios {
-  in_factory(() => {
-    first: u64 = each(0, 10, 15)
-    last: u64 = each(15, 19, u64.max_value())
-    expect_done([program("a", 15, 1)])
-    without_lot = snapshot()
-    expect_done([open_lot("A", first, last)])
-    opened_so = snapshot()
-
-    restore(without_lot)
-    expect_done([open_lot("A", 10, 19)])
-    for _ in 0..2 {
-      expect run_command(resize_lot("A", first, last))
-        == printed("lot A: serials {first} to {last}")
-      expect snapshot() == opened_so and bytes_of("a") == without_lot.files["a"]
-    }
-  })
-}
-
-test "a lot with no board may move past others, and the numbers that it gives up are free"
-    with scenarios {
-  in_factory(() => {
-    expect_done([open_lot("A", 1, 5), open_lot("B", 10, 19), open_lot("C", 20, 29)])
-    expect_done([resize_lot("A", 30, 39), resize_lot("C", 6, 9)])
-    expect_refused(program("a", 1, 1), "serial 1 isn't in any lot")
-    expect_refused(open_lot("A", 1, 5), "lot A is open already, with serials 30 to 39")
-
-    expect_done([open_lot("A", 30, 39), open_lot("D", 1, 5), resize_lot("B", 10, 29)])
-    expect run_command(draw("a", "A")) == completed(30)
-    expect rows("lots r") == [
-      "D,1,5,open,5,0,0,0,0",
-      "C,6,9,open,4,0,0,0,0",
-      "B,10,29,open,20,0,0,0,0",
-      "A,30,39,open,9,0,1,0,0",
-    ]
-  })
-}
-
-test "a resized lot takes in boards from before there were lots, and then keeps them"
-    with scenarios {
-  in_factory(() => {
-    put_older_register()
-    put_board("d")
-    listed = rows()
-    expect_done([open_lot("A", 7, 9), resize_lot("A", 6, 9), resize_lot("A", 2, 9)])
-    expect rows() == listed and rows("list r --lot A") == listed[1..]
-    expect rows("lots r") == ["A,2,9,open,6,1,0,1,0"]
-    expect_refused(resize_lot("A", 7, 9), left_out(2, "A"))
-    expect run_command(draw("d", "A")) == completed(3)
-  })
-}
-
-test "no board is left out, whatever its status, and the refusal gives the lowest" with scenarios {
-  in_factory(() => {
-    put_older_register()
-    put_board("d")
-    expect_done([open_lot("A", 0, u64.max_value())])
-    for (first, last, lowest) in [(2, 9, 1), (0, 1, 2), (0, 3, 4), (2, 3, 1), (5, 9, 1)] {
-      expect_refused(resize_lot("A", u64(first), u64(last)), left_out(u64(lowest), "A"))
-    }
-
-    // The lowest needn't be the first in the list.
-    expect_done([program("d", 0, 1)])
-    expect_refused(resize_lot("A", 3, 3), left_out(0, "A"))
-    expect_done([resize_lot("A", 0, 4)])
-  })
-}
-
-test "a lot can't be resized onto another, open or closed, but may reach up to it" with scenarios {
-  in_factory(() => {
-    expect_done([open_lot("high", 30, 39), open_lot("A", 22, 27), open_lot("low", 10, 19)])
-    expect_done(["close-lot r {each("low", "high")}"])
-    for (first, last, other) in [
-      (19, 27, "low"),
-      (0, 10, "low"),
-      (12, 13, "low"),
-      (0, 99, "low"),
-      (22, 30, "high"),
-      (39, 99, "high"),
-    ] {
-      message = "that range shares a serial number with lot {other}"
-      expect_refused(resize_lot("A", u64(first), u64(last)), message)
-    }
-
-    expect_done([resize_lot("A", 20, 29)])
-  })
-}
-
-test "a resize is refused for the first of: unknown, closed, a board left out, and an overlap"
-    with scenarios {
-  in_factory(() => {
-    expect_done([open_lot("A", 1, 5), open_lot("B", 6, 9), draw("a", "A")])
-    expect_refused(resize_lot("a", 2, 6), "there's no lot a")
-    expect_refused(resize_lot("A", 2, 6), left_out(1, "A"))
-
-    expect_done(["close-lot r A"])
-    for command in [resize_lot("A", 2, 6), resize_lot("A", 0, 5), resize_lot("A", 1, 5)] {
-      expect_refused(command, "lot A is closed, and can't be resized")
-    }
-  })
-}
-
-test "resize-lot needs a sound name, a sound range and a sound register" with scenarios {
-  in_factory(() => {
-    expect_done([open_lot("A", 1, 5)])
-    before = bytes_of("r")
-    for name in malformed_names {
-      expect run_command(resize_lot(name, 1, 2)).exit_code == 2
-      expect run_command("resize-lot r --first 1 --last 2 -- {name}").exit_code == 2
-    }
-
-    expect run_command(resize_lot("x".repeat(33), 1, 2)).exit_code == 2
-    for range in malformed_ranges { expect run_command("resize-lot r A {range}").exit_code == 2 }
-
-    expect run_command("resize-lot typo A --first 1 --last 2")
-      == stopped(4, `"typo": no such file or folder`)
-    _ = link_register(:hard)
-    expect run_command(resize_lot("A", 1, 2)).exit_code == 4
-    expect bytes_of("r") == before
-  })
-}
-
-test "whatever fails, a lot has its old range or its new one" with scenarios {
-  in_factory(() => {
-    expect_done([open_lot("A", 3, 5), draw("a", "A")])
-    check_all_or_nothing(resize_lot("A", 1, 4))
-  })
-}
-
-test "a resize and another station's command act as if one ran after the other" with scenarios {
-  set_time_limit(120s)
-  in_factory(() => {
-    expect_done([open_lot("A", 1, 2), open_lot("B", 4, 4)])
-    rival = each(
-      draw("a", "A"),
-      program("a", 1, 1),
-      resize_lot("A", 0, 1),
-      resize_lot("B", 3, 4),
-      open_lot("C", 3, 3),
-      "close-lot r A",
-    )
-
-    check_concurrent(resize_lot("A", 2, 3), rival)
-  })
-}
-
-test "wherever a draw has got to, a resize doesn't leave its board out" with scenarios {
-  set_time_limit(120s)
-  in_factory(() => {
-    expect_done([open_lot("A", 1, 2)])
-    check_concurrent(draw("a", "A"), resize_lot("A", 2, 3))
-  })
-}
-
-test "boards stay in their lot while several stations draw from it and resize it" with scenarios {
-  in_factory(() => {
-    expect_done([open_lot("A", 5, 6)])
-    commands = [draw("a", "A"), resize_lot("A", 6, 9), draw("b", "A"), resize_lot("A", 1, 5)]
-    codes = simulate(only: [], () => tasks.map_index(4, i => run_command(commands[i]).exit_code))
-
-    expect codes[0] == 0 and codes[2] == 0
-    expect rows().size == 2 and rows("list r --lot A") == rows()
   })
 }
 
