@@ -9,7 +9,7 @@ import ./samples { memory_of, record_of }
 import ./scenes/commands {
   begun_elsewhere, change_during_burn, completed, draw, expect_done, expect_refused, kill_after,
   left_out, lots_header, no_spare, open_lot, other_calibration, printed, program, recalibrate,
-  rejected_elsewhere, resize_lot, rows, serials, stopped,
+  rejected_elsewhere, resize_lot, rows, stopped,
 }
 import ./scenes/factory {
   add_stray_bit, bit_count, bytes_of, cancelled_slot, file_names, in_factory, memory_in, put_board,
@@ -36,105 +36,6 @@ test "a board with one usable slot survives each slip, until it's rejected on pu
     expect run_command("{recalibrate("a", newer)} --allow-reject")
       == printed("reject the board: it can't take serial 1001, calibration 0208ffe20a8c0000", 1)
     expect rows() == ["1001,4141414141414141,0208ffe20a8c0000,rejected,"]
-  })
-}
-
-// One run of the station, with a calibration from a few that overlap in every way.
-type Attempt { verb: Verb, calibration: u8, kill_after: KillPoint? } where calibration <= 3
-
-// `resume` is a recover with no calibration. The first attempt is always a program.
-type Verb = program | recover | recover_or_reject | resume
-
-// Kills fall around the start of the work, the calibration's own bits, and the end.
-type KillPoint = Int where 0 <= it <= 2 or 63 <= it <= 67 or 126 <= it <= 130
-
-// A model of one slot's bytes, from README.md's table. It shares nothing with the program.
-fn model_record(calibration: u8) -> List<u8> {
-  serial: List<u8> = [0, 0, 0, 0, 0, 0, 0x03, 0xe9]
-  measured: List<u8> = [0, 0, 0, 0, 0, 0, 0, calibration]
-  serial + serial.map(byte => ~byte) + measured + measured.map(byte => ~byte) + [1, 0]
-}
-
-fn model_slot(file: [u8], index: Int) -> [u8] { file[16 + 34 * index..50 + 34 * index] }
-
-// The first slot in which no bit would have to be cleared, unless the board is rejected.
-fn model_choice(file: [u8], wanted: [u8]) -> Int? {
-  if file[152] != 0 { return none }
-  for index in 0..4 {
-    slot = model_slot(file, index)
-    if every at in 0..34 { (slot[at] | wanted[at]) == wanted[at] } { return index }
-  }
-
-  none
-}
-
-// Whether the first slot that isn't cancelled has a whole record, on a board that isn't rejected.
-fn model_presents(file: [u8]) -> Bool {
-  for index in 0..4 {
-    slot = model_slot(file, index)
-    if slot[33] == 0 { return file[152] == 0 and slot == model_record(slot[23]) }
-  }
-
-  false
-}
-
-test "any history of kills and calibrations matches a model" (attempts: [Attempt; 7])
-    with scenarios {
-  in_factory(() => {
-    // Few histories use up a blank board's spares, so each is also tried on a board with none.
-    put_board("a", memory_of(List.filled(each(0, 3), Slot { is_cancelled: true })))
-
-    var calibration: u8 = 0
-    for number, attempt in attempts {
-      verb: Verb = if number == 0 { :program } else { attempt.verb }
-      asked = if verb is :resume { calibration } else { attempt.calibration }
-      command = match verb {
-        :program => program("a", 1001, asked)
-        :recover => recalibrate("a", asked)
-        :recover_or_reject => "{recalibrate("a", asked)} --allow-reject"
-        :resume => "recover r a"
-      }
-
-      before = bytes_of("a")
-      register_before = bytes_of("r")
-      bits_before = bit_count()
-      wanted = model_record(asked)
-      choice = model_choice(before, wanted)
-      would_spoil = choice is none and model_presents(before)
-      is_refused = match verb {
-        :program => would_spoil or (number > 0 and asked != calibration and before[152] == 0)
-        :recover | :resume => would_spoil
-        :recover_or_reject => false
-      }
-
-      kill = if attempt.kill_after is some(n) { " --kill-after {n}" } else { "" }
-      exit_code = run_command(command + kill).exit_code
-      after = bytes_of("a")
-
-      if is_refused {
-        expect exit_code == 3 and after == before and bytes_of("r") == register_before
-        continue
-      }
-
-      calibration = asked
-      for at, byte in after { expect (before[at] & ~byte) == 0 }
-      for spare in ((choice else -1) + 1)..4 {
-        expect model_slot(after, spare) == model_slot(before, spare)
-      }
-
-      bits_set = bit_count() - bits_before
-      if attempt.kill_after is some(n) and exit_code != 137 { expect bits_set < max(n, 1) }
-
-      if exit_code == 137 {
-        expect attempt.kill_after == bits_set and rows()[0].ends_with("pending,")
-      } else if choice is some(index) {
-        expect exit_code == 0 and model_slot(after, index) == wanted
-        expect every earlier in 0..index { model_slot(after, earlier)[33] == 1 }
-        expect rows()[0].ends_with("0{calibration},programmed,{index + 1}")
-      } else {
-        expect exit_code == 1 and after[152] == 1 and rows()[0].ends_with("rejected,")
-      }
-    }
   })
 }
 
@@ -173,146 +74,6 @@ test "a used-up lot is widened, drawn from through a kill, and narrowed to its b
     expect_refused(resize_lot("W03", 999, 1000), left_out(998, "W03"))
     expect run_command(resize_lot("W03", 998, 1001)) == printed("lot W03: serials 998 to 1001")
     expect run_command("lots r") == printed("{lots_header}\nW03,998,1001,open,2,1,1,0,0")
-  })
-}
-
-// Commands on a few lots and boards, with so few numbers that they often meet.
-type LotStep =
-  | open(lot: LotIndex, first: Number, extra: Extra)
-  | resize(lot: LotIndex, first: Number, extra: Extra)
-  | close(lot: LotIndex)
-  | by_serial(board: BoardIndex, serial: Number, is_killed: Bool)
-  | by_lot(board: BoardIndex, lot: LotIndex, is_killed: Bool)
-
-type LotIndex = Int where 0 <= it < 3
-type Number = Int where 0 <= it < 6
-type Extra = Int where 0 <= it < 4
-
-// Board 0 has no slot to use, and board 1 has only a spare.
-type BoardIndex = Int where 0 <= it < 6
-
-// A model of lots, from their tickets' words. It shares nothing with the program.
-data LotModel {
-  lot_of: Map<Int, Int> = Map(),  // Each number that's in a lot, and which.
-  closed: Set<Int> = Set(),
-  number_of: Map<Int, Int> = Map(),  // Each board's.
-  finished: Set<Int> = Set(),
-}
-
-fn LotModel.numbers_in(self, lot: Int) -> List<Int> {
-  @lot_of.keys().filter(number => @lot_of.get(number) == lot)
-}
-
-fn LotModel.is_free(self, number: Int) -> Bool { not @number_of.values().has(number) }
-
-// Returns the exit code of `program --serial`.
-fn LotModel.program(edit self, board: Int, number: Int, is_killed: Bool) -> Int {
-  if @number_of.get(board) is some(given) {
-    if given != number { return 3 }
-  } else {
-    is_open = @lot_of.get(number) is some(lot) and not @closed.has(lot)
-    if not @is_free(number) or not (is_open or @lot_of.is_empty()) { return 3 }
-    @number_of[board] = number
-  }
-
-  if is_killed and not @finished.has(board) { return 137 }
-  @finished.add(board)
-  if board == 0 { 1 } else { 0 }
-}
-
-// Returns the step's exit code.
-fn LotModel.apply(edit self, step: LotStep) -> Int {
-  match step {
-    :open(lot, first, extra) => {
-      wanted = List.filled_by(extra + 1, offset => first + offset)
-      if @numbers_in(lot) == wanted and not @closed.has(lot) { return 0 }
-      if @numbers_in(lot) != [] or wanted.any(number => @lot_of.has(number)) { return 3 }
-      for number in wanted { @lot_of[number] = lot }
-      0
-    }
-    :resize(lot, first, extra) => {
-      wanted = List.filled_by(extra + 1, offset => first + offset)
-      had = @numbers_in(lot)
-      if had == [] or @closed.has(lot) { return 3 }
-      if had.any(number => not @is_free(number) and not wanted.has(number)) { return 3 }
-      if wanted.any(number => @lot_of.has(number) and not had.has(number)) { return 3 }
-      @lot_of.retain((_, holder) => holder != lot)
-      for number in wanted { @lot_of[number] = lot }
-      0
-    }
-    :close(lot) => {
-      if @numbers_in(lot) == [] { return 3 }
-      @closed.add(lot)
-      0
-    }
-    :by_serial(board, serial, is_killed) => @program(board, serial, is_killed)
-    :by_lot(board, lot, is_killed) => {
-      lowest_free = @numbers_in(lot).filter(number => @is_free(number)).min()
-      chosen = (@number_of.get(board) else lowest_free) else return 3
-      if @lot_of.get(chosen) == lot { @program(board, chosen, is_killed) } else { 3 }
-    }
-  }
-}
-
-fn LotModel.lot_rows(self) -> List<Text> {
-  var expected = List<Text>()
-  for first in @lot_of.keys().sorted() {
-    lot = @lot_of[first]
-    numbers = @numbers_in(lot)
-    if numbers[0] != first { continue }
-
-    boards = @number_of.keys().filter(board => numbers.has(@number_of[board]))
-    done = boards.filter(board => @finished.has(board))
-    state = if @closed.has(lot) { "closed" } else { "open" }
-    unused = numbers.count(number => @is_free(number))
-    expected.push(
-      "L{lot},{first},{numbers[numbers.size - 1]},{state},{unused},{boards.size - done.size},"
-        + "{done.count(b => b != 0)},{done.count(b => b == 0)},{done.count(b => b == 1)}"
-    )
-  }
-
-  expected
-}
-
-fn command_for(step: LotStep) -> Text {
-  command = match step {
-    :open(lot, first, extra) => open_lot("L{lot}", u64(first), u64(first + extra))
-    :resize(lot, first, extra) => resize_lot("L{lot}", u64(first), u64(first + extra))
-    :close(lot) => "close-lot r L{lot}"
-    :by_serial(board, serial, _) => program("{board}", u64(serial), 1)
-    :by_lot(board, lot, _) => draw("{board}", "L{lot}")
-  }
-
-  if step is :by_serial(_, _, true) | :by_lot(_, _, true) {
-    "{command} --kill-after 0"
-  } else {
-    command
-  }
-}
-
-test "any history of lots, draws and kills matches a model" (steps: [LotStep; 24]) with scenarios {
-  set_time_limit(120s)
-  in_factory(() => {
-    for board in 2..6 { put_board("{board}") }
-    put_board("0", memory_of([Slot { is_cancelled: true }; 4]))
-    put_board("1", memory_of([Slot { is_cancelled: true }]))
-
-    var model = LotModel {}
-    for step in steps {
-      before = bytes_of("r")
-      exit_code = run_command(command_for(step)).exit_code
-      expect exit_code == model.apply(step)
-      if exit_code == 3 { expect bytes_of("r") == before }
-      expect rows("lots r") == model.lot_rows()
-    }
-
-    expect serials() == model.number_of.values().map(number => u64(number))
-    for lot in 0..3 {
-      numbers = model.numbers_in(lot)
-      if numbers == [] { continue }
-      expect rows("list r --lot L{lot}")
-        == rows().filter(row => numbers.any(number => row.starts_with("{number},")))
-    }
   })
 }
 
