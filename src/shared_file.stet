@@ -6,20 +6,20 @@
 import io
 import ./place { Place }
 
+// The messages say "swapped" of what an outsider did, and never of the station's own exchange.
 pub type Fault =
   | no_lock(io.Error)
-  | swapped(name: Text)
-  | draft_removed(name: Text)
-  | set_aside(name: Text, hidden: Text)
+  | moved_or_replaced(shown_path: Text)
+  | draft_removed(shown_path: Text)
+  | set_aside(shown_path: Text, hidden_name: Text)  // An outsider's file couldn't be put back.
 
 pub Fault is Shown {
   fn text(self) -> LogLine {
     match self {
       :no_lock(cause) => "{cause.path} can't be locked: {cause.reason}"
-      :swapped(name) => "{name} was moved or swapped during a save"
-      :draft_removed(name) => "{name} had its hidden file removed during a save"
-      :set_aside(name, hidden) =>
-        "{name} was swapped during a save. What was moved in may now be beside it, as {hidden}"
+      :moved_or_replaced(shown_path) => "{shown_path} was moved or swapped during a save"
+      :draft_removed(shown_path) => "{shown_path} had its hidden file removed during a save"
+      :set_aside(shown_path, hidden_name) => "{shown_path} was swapped during a save. What was moved in may now be beside it, as {hidden_name}"
     }
   }
 }
@@ -51,10 +51,10 @@ pub fn take_turn(path: Path, magic: [u8]) -> Turn? {
 // Returns once these contents are on the disk, and `path` has just been seen to lead to them.
 pub fn Turn.save(take self, path: Path, take contents: List<u8>) {
   claim before io.File.write_at(_, at, written) { at == 0 and written == contents }
-  claim if succeeds and contents != @contents { Turn.give_way returned _ }
+  claim if succeeds and contents != @contents { Turn.install_draft returned _ }
 
   // The new file is locked and on the disk before it has the name.
-  claim before Turn.give_way(_, _, _, _) {
+  claim before Turn.install_draft(_, _, _, _) {
     io.File.lock(shared: false) returned _
       and io.File.write_at returned _
       and after io.File.write_at returned _ { io.File.sync returned _ }
@@ -63,10 +63,10 @@ pub fn Turn.save(take self, path: Path, take contents: List<u8>) {
   // Then the name is synced, and last of all it's looked up again.
   claim if succeeds {
     Place.sync returned _
-      and (after Turn.give_way returned _ { Place.sync returned _ })
+      and (after Turn.install_draft returned _ { Place.sync returned _ })
       and after Place.sync returned _ {
-        last Turn.check_name(checked, name) returned _
-          and name == path
+        last Turn.check_name(checked, checked_path) returned _
+          and checked_path == path
           and checked.contents == contents
       }
   }
@@ -83,22 +83,25 @@ pub fn Turn.save(take self, path: Path, take contents: List<u8>) {
 
 // The file is synced all the same, since whoever put it there may not have done that.
 fn Turn.keep(take self, path: Path) -> Turn {
-  @file.sync() catch io.Error { reason: :missing, .. } { fail Fault.swapped(path.display()) }
+  @file.sync() catch io.Error { reason: :missing, .. } {
+    fail Fault.moved_or_replaced(path.display())
+  }
+
   self
 }
 
 // Returns the turn at the new file, which is locked so that no station builds on it while it may
 // still be taken back.
 fn Turn.replace(self, path: Path, place: Place, take contents: List<u8>) -> Turn {
-  name = path.display()
+  shown_path = path.display()
   (file, first_name) = place.create_draft() catch e {
     @check_name(path)
-    if e.reason is :missing { fail Fault.draft_removed(name) }
+    if e.reason is :missing { fail Fault.draft_removed(shown_path) }
     fail e
   }
 
   draft = Turn { file, contents }
-  var hidden = first_name
+  var hidden_name = first_name
 
   {
     lock(draft.file)
@@ -106,18 +109,18 @@ fn Turn.replace(self, path: Path, place: Place, take contents: List<u8>) -> Turn
     draft.file.sync()
 
     // Only under a reserved name can the draft be trusted to stay this station's own.
-    hidden = place.reserve_name(hidden)
-    if not draft.is_file(place.stat(hidden)) { fail Fault.draft_removed(name) }
+    hidden_name = place.reserve_name(hidden_name)
+    if not draft.is_same_file(place.stat(hidden_name)) { fail Fault.draft_removed(shown_path) }
 
     @check_name(path)
-    @give_way(place, hidden, name)
+    @install_draft(place, hidden_name, shown_path)
   } catch e {
-    left = place.stat(hidden) else fail Fault.draft_removed(name)
-    if draft.is_file(left) {
-      place.remove(hidden)
+    left = place.stat(hidden_name) else fail Fault.draft_removed(shown_path)
+    if draft.is_same_file(left) {
+      place.remove(hidden_name)
       @check_name(path)
-    } else if not @is_file(left) {
-      fail Fault.set_aside(name, hidden)
+    } else if not @is_same_file(left) {
+      fail Fault.set_aside(shown_path, hidden_name)
     }
 
     fail e
@@ -127,30 +130,30 @@ fn Turn.replace(self, path: Path, place: Place, take contents: List<u8>) -> Turn
 }
 
 // Puts the hidden file in this one's place. No call can do that only if this one is still there, so
-// the two are swapped, and are swapped back if what came out is anything else.
-fn Turn.give_way(self, place: Place, hidden: Str, name: Str) {
-  if not place.swap(hidden) { return place.overwrite(hidden) }
+// the two are exchanged, and are exchanged back if what came out is anything else.
+fn Turn.install_draft(self, place: Place, hidden_name: Str, shown_path: Str) {
+  if not place.exchange(hidden_name) { return place.overwrite(hidden_name) }
 
-  if not @is_unchanged(place.stat(hidden)) {
-    _ = place.swap(hidden)
+  if not @is_unchanged(place.stat(hidden_name)) {
+    _ = place.exchange(hidden_name)
     place.sync()
-    fail Fault.swapped(name)
+    fail Fault.moved_or_replaced(shown_path)
   }
 
-  place.remove(hidden)
+  place.remove(hidden_name)
 }
 
 fn Turn.check_name(self, path: Path) {
-  if not @is_unchanged(io.stat(path)) { fail Fault.swapped(path.display()) }
+  if not @is_unchanged(io.stat(path)) { fail Fault.moved_or_replaced(path.display()) }
 }
 
-fn Turn.is_file(self, found: io.Stat?) -> Bool {
+fn Turn.is_same_file(self, found: io.Stat?) -> Bool {
   found is some(stat) and stat.is_same_file(@file.stat())
 }
 
 // The bytes are compared too, since a file that has been copied over is still the same file.
 fn Turn.is_unchanged(self, found: io.Stat?) -> Bool {
-  if not @is_file(found) or found?.size != @contents.size { return false }
+  if not @is_same_file(found) or found?.size != @contents.size { return false }
 
   var at = 0
   for chunk in @contents.chunks(1 << 16) {

@@ -369,7 +369,7 @@ fn save_result(register_path: Path, image: Image, intended: Entry) {
     }
   }) catch e {
     match e {
-      NotARegister(_) | shared_file.Fault(:swapped(_)) => fail unconfirmed
+      NotARegister(_) | shared_file.Fault(:moved_or_replaced(_)) => fail unconfirmed
       io.Error(cause) if cause.reason is :missing => fail unconfirmed
       else => fail e
     }
