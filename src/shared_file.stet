@@ -2,7 +2,11 @@
 //
 // The turn is a lock on the file itself. `io.update` locks a hidden file, which anyone may remove,
 // and goes on without the lock if the system refuses it. Nor does a save just rename its file into
-// place, since that would destroy whatever had been moved there.
+// place, since that would destroy whatever an outsider had moved there. So a save:
+// 1. creates a draft under a hidden name, and locks, writes and syncs it,
+// 2. renames it to a reserved name, which no other save uses or removes,
+// 3. exchanges it with the file, and exchanges them back unless what came out is what was read,
+// 4. removes the old file, syncs the folder, and checks that the path leads to the new one.
 import io
 import ./place { Place }
 
@@ -54,7 +58,7 @@ pub fn Turn.save(take self, path: Path, take contents: List<u8>) {
   claim if succeeds and contents != @contents { Turn.install_draft returned _ }
 
   // The new file is locked and on the disk before it has the name.
-  claim before Turn.install_draft(_, _, _, _) {
+  claim before Turn.install_draft(_, _, _, _, _) {
     io.File.lock(shared: false) returned _
       and io.File.write_at returned _
       and after io.File.write_at returned _ { io.File.sync returned _ }
@@ -72,6 +76,7 @@ pub fn Turn.save(take self, path: Path, take contents: List<u8>) {
   }
 
   place = Place.of(path) catch e {
+    // If the path no longer leads to the file, that's the reason to give.
     @check_name(path)
     fail e
   }
@@ -81,7 +86,8 @@ pub fn Turn.save(take self, path: Path, take contents: List<u8>) {
   saved.check_name(path)
 }
 
-// The file is synced all the same, since whoever put it there may not have done that.
+// Saves contents that the file has already. It's synced all the same, since whoever put it there
+// may not have done that.
 fn Turn.keep(take self, path: Path) -> Turn {
   @file.sync() catch io.Error { reason: :missing, .. } {
     fail Fault.moved_or_replaced(path.display())
@@ -93,56 +99,78 @@ fn Turn.keep(take self, path: Path) -> Turn {
 // Returns the turn at the new file, which is locked so that no station builds on it while it may
 // still be taken back.
 fn Turn.replace(self, path: Path, place: Place, take contents: List<u8>) -> Turn {
-  shown_path = path.display()
   (file, first_name) = place.create_draft() catch e {
+    // A draft copies the file's permissions, so :missing may be about either of the two.
     @check_name(path)
-    if e.reason is :missing { fail Fault.draft_removed(shown_path) }
+    if e.reason is :missing { fail Fault.draft_removed(path.display()) }
     fail e
   }
 
   draft = Turn { file, contents }
-  var hidden_name = first_name
+  reserved_name = draft.write_and_reserve(place, first_name) catch e {
+    @abandon_draft(path, place, draft, first_name)
+    fail e
+  }
 
-  {
-    lock(draft.file)
-    draft.file.write_at(0, draft.contents)
-    draft.file.sync()
-
-    // Only under a reserved name can the draft be trusted to stay this station's own.
-    hidden_name = place.reserve_name(hidden_name)
-    if not draft.is_same_file(place.stat(hidden_name)) { fail Fault.draft_removed(shown_path) }
-
-    @check_name(path)
-    @install_draft(place, hidden_name, shown_path)
-  } catch e {
-    left = place.stat(hidden_name) else fail Fault.draft_removed(shown_path)
-    if draft.is_same_file(left) {
-      place.remove(hidden_name)
-      @check_name(path)
-    } else if not @is_same_file(left) {
-      fail Fault.set_aside(shown_path, hidden_name)
-    }
-
+  @install_draft(path, place, draft, reserved_name) catch e {
+    @abandon_draft(path, place, draft, reserved_name)
     fail e
   }
 
   draft
 }
 
-// Puts the hidden file in this one's place. No call can do that only if this one is still there, so
-// the two are exchanged, and are exchanged back if what came out is anything else.
-fn Turn.install_draft(self, place: Place, hidden_name: Str, shown_path: Str) {
-  if not place.exchange(hidden_name) { return place.overwrite(hidden_name) }
-
-  if not @is_unchanged(place.stat(hidden_name)) {
-    _ = place.exchange(hidden_name)
-    place.sync()
-    fail Fault.moved_or_replaced(shown_path)
-  }
-
-  place.remove(hidden_name)
+// Puts a draft's contents on the disk, and returns its reserved name.
+fn Turn.write_and_reserve(self, place: Place, first_name: Str) -> Text {
+  lock(@file)
+  @file.write_at(0, @contents)
+  @file.sync()
+  place.reserve_name(first_name)
 }
 
+// Puts the draft in this file's place. No call can do that only if this file is still there, so the
+// two are exchanged, and are exchanged back if what came out is anything else.
+fn Turn.install_draft(self, path: Path, place: Place, draft: Turn, reserved_name: Str) {
+  // If the draft was removed, another save may have used its first name, and that was renamed.
+  if not draft.is_same_file(place.stat(reserved_name)) { fail Fault.draft_removed(path.display()) }
+
+  // On a disk that can't exchange files, this is the last chance to notice an outsider.
+  @check_name(path)
+  if not place.exchange(reserved_name) { return place.overwrite(reserved_name) }
+
+  if not @is_unchanged(place.stat(reserved_name)) {
+    _ = place.exchange(reserved_name)
+    place.sync()
+    fail Fault.moved_or_replaced(path.display())
+  }
+
+  place.remove(reserved_name)
+}
+
+// Cleans up after a step that failed, going by what has the draft's hidden name now. It fails if
+// that shows a better reason to give than the step's own.
+fn Turn.abandon_draft(self, path: Path, place: Place, draft: Turn, hidden_name: Str) {
+  // If nothing has, someone removed the file, and the step's "no such file" would mislead.
+  found = place.stat(hidden_name) else fail Fault.draft_removed(path.display())
+
+  // The draft never took the file's place, or was exchanged back, so nothing needs it. The step may
+  // have failed only because the file had been moved away.
+  if draft.is_same_file(found) {
+    place.remove(hidden_name)
+    @check_name(path)
+    return
+  }
+
+  // The exchange was made, and what came out is the file that was read. It's left there, since it
+  // may have been copied over, or the step that failed was its removal.
+  if @is_same_file(found) { return }
+
+  // It isn't this station's. It may be an outsider's only copy, which the exchange took out and
+  // couldn't put back, so it's kept, and the operator is told where.
+  fail Fault.set_aside(path.display(), hidden_name)
+}
+
+// Fails unless `path` leads to this very file, with the same contents.
 fn Turn.check_name(self, path: Path) {
   if not @is_unchanged(io.stat(path)) { fail Fault.moved_or_replaced(path.display()) }
 }

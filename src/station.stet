@@ -368,9 +368,15 @@ fn save_result(register_path: Path, image: Image, intended: Entry) {
       panic("a finished board fits the entry that it was burned for")
     }
   }) catch e {
+    // The first three mean that the register with this run's intention has left its name. Whatever
+    // takes its place may give the board's number out again, so the operator has to be told that.
     match e {
-      NotARegister(_) | shared_file.Fault(:moved_or_replaced(_)) => fail unconfirmed
-      io.Error(cause) if cause.reason is :missing => fail unconfirmed
+      NotARegister(_) => fail unconfirmed  // It was damaged, or replaced by something else.
+      io.Error(cause) if cause.reason is :missing => fail unconfirmed  // It was moved away.
+      shared_file.Fault(:moved_or_replaced(_)) => fail unconfirmed  // It left during this save.
+
+      // Any other has its own remedy. After a refused lock or a full disk, for one, the intention
+      // is still there, and repeating the command confirms the board.
       else => fail e
     }
   }
