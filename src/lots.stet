@@ -1,5 +1,6 @@
 // Lots: named ranges of serial numbers, no two of which share a number.
 import bytes { Bytes }
+import cli
 import ./memory { Serial }
 
 pub type LotName = Text
@@ -8,7 +9,15 @@ pub type LotName = Text
       and it.bytes.all(byte => byte is 'a'..='z' | 'A'..='Z' | '0'..='9' | '-'),
     "needs 1 to 32 ASCII letters, digits and hyphens, and can't begin with a hyphen"
 
-// Both `first` and `last` are in the lot.
+// The serial numbers that a lot is to have. The fields' comments are their options' `--help`.
+pub data LotRange {
+  first: u64,  // the lot's lowest serial number
+  last: u64,   // its highest
+} where first <= last, "--first is above --last"
+
+pub LotRange is cli.Cli { first as "--first N", last as "--last M" }
+
+// Both `first` and `last` are in the lot. They aren't a LotRange, which would be saved differently.
 pub data Lot { name: LotName, first: u64, last: u64, is_closed: Bool = false } where first <= last
 
 pub type Lots { pub readonly all: List<Lot> = [] }
@@ -21,6 +30,11 @@ pub Lots is Bytes
 // The spec functions say what NOTES.md asks for, and mustn't call the code that they judge.
 pub spec fn is_in(serial: Serial, lot: Lot) -> Bool { lot.first <= u64(serial) <= lot.last }
 
+// The open lot that has just these numbers.
+pub spec fn lot_over(name: LotName, range: LotRange) -> Lot {
+  Lot { name, first: range.first, last: range.last, is_closed: false }
+}
+
 pub spec fn share_a_number(one: Lot, other: Lot) -> Bool {
   max(one.first, other.first) <= min(one.last, other.last)
 }
@@ -30,6 +44,10 @@ pub proof fn no_two_lots_share_a_number(lots: Lots) {
     lots.all[earlier].last < lots.all[later].first
       and not share_a_number(lots.all[earlier], lots.all[later])
   }
+}
+
+pub fn Lot.new(take name: LotName, range: LotRange) -> Lot {
+  Lot { name, first: range.first, last: range.last }
 }
 
 pub fn Lot.holds(self, serial: Serial) -> Bool { @first <= u64(serial) <= @last }

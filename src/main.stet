@@ -4,7 +4,7 @@ import codec
 import io
 import system
 import ./board { Programmer }
-import ./lots { LotName }
+import ./lots { LotName, LotRange }
 import ./memory { Calibration, Serial }
 import ./register { Numbering, Order, Refusal }
 import ./register_file
@@ -53,11 +53,6 @@ data Listing {
   lot: LotName?,  // print just this lot's boards
 }
 
-data LotRange {
-  first: u64,  // the lot's lowest serial number
-  last: u64,   // its highest
-} where first <= last, "--first is above --last"
-
 data Program {
   serial: u64?,                    // the board's serial number
   lot: LotName?,                   // or the lot to draw one from
@@ -80,7 +75,6 @@ type CalibrationDigits = Text
 
 Command is cli.Cli
 Listing is cli.Cli { lot as "--lot NAME" }
-LotRange is cli.Cli { first as "--first N", last as "--last M" }
 
 Program is cli.Cli {
   serial as "--serial N", lot as "--lot NAME", calibration as "--calibration HEX"
@@ -154,12 +148,12 @@ fn run(command: Command) -> Exit {
     }
     :lots(file) => Console.print(report.lots_text(register_file.load(file.path())))
     :open_lot(file, name, range) => {
-      station.open_lot(file.path(), name, range.first, range.last)
-      Console.print(report.range_text(name, range.first, range.last))
+      station.open_lot(file.path(), name, range)
+      Console.print(report.range_text(name, range))
     }
     :resize_lot(file, name, range) => {
-      station.resize_lot(file.path(), name, range.first, range.last)
-      Console.print(report.range_text(name, range.first, range.last))
+      station.resize_lot(file.path(), name, range)
+      Console.print(report.range_text(name, range))
     }
     :close_lot(file, name) => {
       station.close_lot(file.path(), name)

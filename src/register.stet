@@ -1,7 +1,7 @@
 // The production register: which serial number each chip was given, and how far it has got.
 import bytes { Bytes }
 import ./layout { ChipId, Image }
-import ./lots { Lot, LotName, Lots, is_in, share_a_number }
+import ./lots { Lot, LotName, LotRange, Lots, is_in, lot_over, share_a_number }
 import ./memory {
   Calibration, Identity, Memory, Record, Serial, Slot, SlotIndex, record_never_becomes_another,
 }
@@ -455,26 +455,24 @@ pub fn Register.verdict(self, board: Image) -> Verdict {
 }
 
 // Opening a lot that's open already, with the same numbers, changes nothing.
-pub fn Register.open_lot(edit self, name: LotName, first: u64, last: u64) {
-  require first <= last
-
+pub fn Register.open_lot(edit self, name: LotName, range: LotRange) {
   claim identical(self, Register { ..old self, lots: @lots })
-  claim if succeeds { @lots.all.has(Lot { name, first, last }) }
+  claim if succeeds { @lots.all.has(lot_over(name, range)) }
   claim if fails or (old @lots).named(name) is not none {
     identical(self, old self)
   } else {
-    is_permutation(@lots.all, old @lots.all + [Lot { name, first, last }])
+    is_permutation(@lots.all, old @lots.all + [lot_over(name, range)])
   }
 
   // It's refused just if the name is another lot's or a closed one's, or a number is in a lot.
   claim succeeds
     == if (old @lots).named(name) is some(known) {
-      known == Lot { name, first, last }
+      known == lot_over(name, range)
     } else {
-      every other in old @lots.all { not share_a_number(other, Lot { name, first, last }) }
+      every other in old @lots.all { not share_a_number(other, lot_over(name, range)) }
     }
 
-  lot = Lot { name, first, last }
+  lot = Lot(name, range)
   if @lots.named(name) is some(known) {
     if known == lot { return }
     fail Refusal.name_in_use(known)
@@ -510,27 +508,25 @@ fn Register.lowest_left_out(self, lot: Lot, resized: Lot) -> Serial? {
 }
 
 // Gives an open lot these numbers, in place of those that it had.
-pub fn Register.resize_lot(edit self, name: LotName, first: u64, last: u64) {
-  require first <= last
-
+pub fn Register.resize_lot(edit self, name: LotName, range: LotRange) {
   claim identical(self, Register { ..old self, lots: @lots })
   claim if fails { identical(self, old self) }
-  claim if succeeds { is_resized(old self, self, Lot { name, first, last }) }
+  claim if succeeds { is_resized(old self, self, lot_over(name, range)) }
 
   // It's refused just if the lot is unknown or closed, a board would be left out, or a number is
   // another lot's.
   claim succeeds
     == ((old @lots).named(name) is some(known)
       and not known.is_closed
-      and not leaves_a_board_out(old self, known, Lot { name, first, last })
+      and not leaves_a_board_out(old self, known, lot_over(name, range))
       and every other in old @lots.all {
-        other == known or not share_a_number(other, Lot { name, first, last })
+        other == known or not share_a_number(other, lot_over(name, range))
       })
 
   lot = @lot(name)
   if lot.is_closed { fail Refusal.closed_range(name) }
 
-  resized = Lot { name, first, last }
+  resized = Lot(name, range)
   if @lowest_left_out(lot, resized) is some(serial) { fail Refusal.left_out(serial, name) }
   if @lots.replace(lot, resized) is some(other) { fail Refusal.overlap(other) }
 }

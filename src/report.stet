@@ -1,6 +1,6 @@
 // The wording of what the station prints. People count slots from 1.
 import ./layout { ChipId, Image }
-import ./lots { Lot, LotName }
+import ./lots { Lot, LotName, LotRange }
 import ./memory { Calibration, Memory, Record, Slot }
 import ./register { Refusal, Register, Verdict }
 import ./station { Outcome }
@@ -37,8 +37,8 @@ fn state_text(lot: Lot) -> Str {
   if lot.is_closed { "closed" } else { "open" }
 }
 
-pub fn range_text(name: LotName, first: u64, last: u64) -> Text {
-  "lot {name}: serials {first} to {last}"
+pub fn range_text(name: LotName, range: LotRange) -> Text {
+  "lot {name}: serials {range.first} to {range.last}"
 }
 
 // The lots as CSV, in the order of their numbers. No name has a character that needs quoting.

@@ -5,7 +5,7 @@
 import io
 import ./board { Board, Programmer }
 import ./layout { ChipId, Image }
-import ./lots { Lot, LotName }
+import ./lots { LotName, LotRange, lot_over }
 import ./memory { Calibration, Memory, Record, Serial }
 import ./plan { Decision }
 import ./register {
@@ -100,39 +100,35 @@ pub fn show(board_path: Path) -> Image {
   inspected.image
 }
 
-pub fn open_lot(register_path: Path, name: LotName, first: u64, last: u64) {
-  require first <= last
-
+pub fn open_lot(register_path: Path, name: LotName, range: LotRange) {
   claim before register_file.encode(saved) { keeps_boards_and_lots(saved) }
   claim if succeeds {
     is_last_saved_in(register_path)
       and last register_file.encode(saved) returned _
-      and saved.lots.all.has(Lot { name, first, last })
+      and saved.lots.all.has(lot_over(name, range))
   }
 
-  register_file.update(register_path, (edit register) => register.open_lot(name, first, last))
+  register_file.update(register_path, (edit register) => register.open_lot(name, range))
 }
 
 // The boards are checked and the range is changed in one turn at the register, so no station can
 // draw a number in between.
-pub fn resize_lot(register_path: Path, name: LotName, first: u64, last: u64) {
-  require first <= last
-
+pub fn resize_lot(register_path: Path, name: LotName, range: LotRange) {
   // By the register that was read for this very save, no board changes or leaves its lot.
   claim before register_file.encode(saved) {
     last register_file.decode(_) returned some(was)
       and identical(saved.entries, was.entries)
       and keeps_boards_in_lots(was, saved)
-      and is_resized(was, saved, Lot { name, first, last })
+      and is_resized(was, saved, lot_over(name, range))
   }
 
   claim if succeeds {
     is_last_saved_in(register_path)
       and last register_file.encode(saved) returned _
-      and saved.lots.all.has(Lot { name, first, last })
+      and saved.lots.all.has(lot_over(name, range))
   }
 
-  register_file.update(register_path, (edit register) => register.resize_lot(name, first, last))
+  register_file.update(register_path, (edit register) => register.resize_lot(name, range))
 }
 
 pub fn close_lot(register_path: Path, name: LotName) {

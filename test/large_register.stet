@@ -1,6 +1,7 @@
 // Runs the built program against a register of a large factory's yearly output.
 import exec
 import /src/layout { ChipId, Image }
+import /src/lots { LotRange }
 import /src/memory { Calibration, Memory, Record, Serial }
 import /src/register_file
 
@@ -25,7 +26,7 @@ fn try_lots(station: Setting) {
     "register",
     (edit register) => for number in 1..=lot_count {
       first = u64(number) * 1_000_000
-      register.open_lot("L{number}", first, first + 49)
+      register.open_lot("L{number}", LotRange { first, last: first + 49 })
     },
   )
 
