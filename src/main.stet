@@ -9,7 +9,7 @@ import ./memory { Calibration, Serial }
 import ./register { Numbering, Order, Refusal }
 import ./register_file
 import ./report
-import ./station { Outcome }
+import ./station { Job, Outcome }
 
 // No command can write to a board in any way but one, which can't clear a bit.
 claim never uses files except [
@@ -123,19 +123,18 @@ fn run(command: Command) -> Exit {
   }
 
   // The station is given what the command line says.
-  claim before station.program(_, _, order, _) {
-    command is :program(_, _, options)
-      and order.calibration == calibration_of(options.calibration)
-      and match order.numbering {
-        :serial(serial) => u64(serial) == options.serial
-        :lot(name) => name == options.lot
-      }
-  }
-
-  claim before station.recover(_, _, newer, allow_reject, _) {
-    command is :recover(_, _, options)
-      and newer == options.calibration.map(digits => calibration_of(digits))
-      and allow_reject == options.allow_reject
+  claim before station.carry_out(_, _, job, _) {
+    match job {
+      :program(order) => command is :program(_, _, options)
+        and order.calibration == calibration_of(options.calibration)
+        and match order.numbering {
+          :serial(serial) => u64(serial) == options.serial
+          :lot(name) => name == options.lot
+        }
+      :recover(newer, allow_reject) => command is :recover(_, _, options)
+        and newer == options.calibration.map(digits => calibration_of(digits))
+        and allow_reject == options.allow_reject
+    }
   }
 
   match command {
@@ -161,16 +160,15 @@ fn run(command: Command) -> Exit {
     }
     :program(register, file, options) => {
       calibration = calibration_of(options.calibration)
-      order = Order { numbering: numbering_of(options), calibration }
+      job = Job.program(Order { numbering: numbering_of(options), calibration })
       programmer = Programmer { pulse: options.pulse, kill_after: options.kill_after }
-      return announce(station.program(register.path(), file.path(), order, programmer))
+      return announce(station.carry_out(register.path(), file.path(), job, programmer))
     }
     :recover(register, file, options) => {
       newer = options.calibration.map(digits => calibration_of(digits))
+      job = Job.recover(newer, options.allow_reject)
       programmer = Programmer { pulse: options.pulse, kill_after: options.kill_after }
-      return announce(
-        station.recover(register.path(), file.path(), newer, options.allow_reject, programmer)
-      )
+      return announce(station.carry_out(register.path(), file.path(), job, programmer))
     }
     :verify(register, file) => {
       verdict = station.verify(register.path(), file.path())

@@ -18,7 +18,7 @@ import ./shared_file
 pub data Outcome { decision: Decision, record: Record }
 
 // What a command asks of a board.
-type Job = program(Order) | recover(newer: Calibration?, allow_reject: Bool)
+pub type Job = program(Order) | recover(newer: Calibration?, allow_reject: Bool)
 
 // The record that a run is to burn, and the board's entry as the run saved it.
 data Intention { record: Record, entry: Entry }
@@ -32,43 +32,24 @@ pub Unconfirmed is Shown {
   }
 }
 
-pub fn program(
+// Runs `program` or `recover`.
+pub fn carry_out(
   register_path: Path,
   board_path: Path,
-  order: Order,
-  programmer: Programmer,
-) -> Outcome {
-  claim before finish(_, _, job) { job == :program(order) }
-
-  // No save changes the calibration that the register has for any board.
-  claim before register_file.encode(saved) { keeps_calibrations(saved) }
-
-  var held = board.open(board_path, programmer)
-  outcome = finish(register_path, edit held, :program(order)) catch Refusal(refusal) {
-    board.check_name(board_path, held.image)
-    fail refusal
-  }
-
-  board.check_name(board_path, held.image)
-  outcome
-}
-
-// Finishes the saved intention, with the newer calibration in place of its own if there is one.
-pub fn recover(
-  register_path: Path,
-  board_path: Path,
-  newer: Calibration?,
-  allow_reject: Bool,
+  job: Job,
   programmer: Programmer,
 ) -> Outcome {
   // Until the board is locked, another station may still save a newer intention for it.
   claim before register_file.decode(_) { board.open returned _ }
-  claim before finish(path, _, job) {
-    path == register_path and job == :recover(newer, allow_reject)
-  }
+
+  // The claims of `finish` are about this job and this register.
+  claim before finish(path, _, passed) { path == register_path and passed == job }
+
+  // Neither of `program`'s saves changes the calibration that the register has for any board.
+  claim before register_file.encode(saved) { job is not :program(_) or keeps_calibrations(saved) }
 
   var held = board.open(board_path, programmer)
-  outcome = finish(register_path, edit held, :recover(newer, allow_reject)) catch Refusal(refusal) {
+  outcome = finish(register_path, edit held, job) catch Refusal(refusal) {
     board.check_name(board_path, held.image)
     fail refusal
   }
