@@ -4,12 +4,13 @@ import codec
 import io
 import system
 import ./board { Programmer }
+import ./job { Job, Numbering, Order }
 import ./lots { LotName, LotRange }
 import ./memory { Calibration, Serial }
-import ./register { Numbering, Order, Refusal }
+import ./register { Refusal }
 import ./register_file
 import ./report
-import ./station { Job, Outcome }
+import ./station { Outcome }
 
 // No command can write to a board in any way but one, which can't clear a bit.
 claim never uses files except [

@@ -1,5 +1,6 @@
 // The production register: which serial number each chip was given, and how far it has got.
 import bytes { Bytes }
+import ./job { Job, Order }
 import ./layout { ChipId, Image }
 import ./lots { Lot, LotName, LotRange, Lots, is_in, lot_over, share_a_number }
 import ./memory {
@@ -64,15 +65,6 @@ pub type Register {
 
 pub Register is Bytes { is_saved = true }
 
-// The command that an intention comes from.
-pub type Request = program | recover(allow_reject: Bool)
-
-// Where a board's serial number is to come from.
-pub type Numbering = serial(Serial) | lot(LotName)
-
-// What a command asks for, which the register turns into a record.
-pub data Order { numbering: Numbering, calibration: Calibration }
-
 pub type Refusal =
   | serial_taken(by: ChipId)
   | other_serial(Serial)            // The chip was given this one.
@@ -127,13 +119,29 @@ pub spec fn is_recoverable(register: Register, board: Image) -> Bool {
 }
 
 // Whether the command may give this record to a board that's in the register.
-spec fn is_permitted(register: Register, board: Image, record: Record, request: Request) -> Bool {
-  (request is :recover(_)
+spec fn is_permitted(register: Register, board: Image, record: Record, job: Job) -> Bool {
+  (job is :recover(_, _)
       or board.memory.is_rejected
       or register.entries.get(board.chip)?.record.calibration == record.calibration)
-    and (request is :recover(true)
+    and (job is :recover(_, true)
       or board.memory.identity() is none
       or any slot in board.memory.slots { could_become(slot, record) })
+}
+
+// A chip that's in the register may have the record unless it's another board, another serial
+// number is asked for, or the command may not make the change. A new one may unless it's been used
+// elsewhere, or the number is taken, or the lots don't allow it.
+spec fn may_have(register: Register, board: Image, record: Record, job: Job) -> Bool {
+  if register.entries.has(board.chip) {
+    is_recoverable(register, board)
+      and register.serial_of(board.chip) == record.serial
+      and is_permitted(register, board, record, job)
+  } else {
+    not board.memory.is_rejected
+      and not holds_whole_serial(board.memory)
+      and not is_given(register, record.serial)
+      and may_be_given(register, record.serial)
+  }
 }
 
 pub spec fn is_given(register: Register, serial: Serial) -> Bool { register.owners.has(serial) }
@@ -185,8 +193,17 @@ pub spec fn is_due(register: Register, chip: ChipId, lot: Lot, serial: Serial) -
     }
 }
 
-// Whether this is the record that the order asks for.
-pub spec fn fills(register: Register, chip: ChipId, order: Order, record: Record) -> Bool {
+// Whether this is the record that the job asks for.
+pub spec fn is_asked_for(register: Register, chip: ChipId, job: Job, record: Record) -> Bool {
+  match job {
+    :program(order) => fills(register, chip, order, record)
+    :recover(newer, _) => register.entries.get(chip) is some(entry)
+      and record.serial == entry.record.serial
+      and record.calibration == (newer else entry.record.calibration)
+  }
+}
+
+spec fn fills(register: Register, chip: ChipId, order: Order, record: Record) -> Bool {
   record.calibration == order.calibration and match order.numbering {
     :serial(given) => record.serial == given
     :lot(name) =>
@@ -259,12 +276,12 @@ fn use_elsewhere(memory: Memory) -> Refusal? {
 }
 
 // Returns why this board can't be given this record, or none if it can.
-fn Register.refusal(self, board: Image, record: Record, request: Request) -> Refusal? {
+fn Register.refusal(self, board: Image, record: Record, job: Job) -> Refusal? {
   if @entries.get(board.chip) is some(entry) {
     if entry.record.serial != record.serial { return :other_serial(entry.record.serial) }
     if not entry.could_describe(board.memory) { return :contradicted }
-    if board.memory.is_rejected or request is :recover(true) { return none }
-    if request is :program and entry.record != record {
+    if board.memory.is_rejected or job is :recover(_, true) { return none }
+    if job is :program(_) and entry.record != record {
       return :other_calibration(entry.record.calibration)
     }
 
@@ -282,7 +299,7 @@ fn Register.refusal(self, board: Image, record: Record, request: Request) -> Ref
 }
 
 // Returns the record that the board was last meant to hold.
-pub fn Register.intention_for(self, board: Image) -> Record {
+fn Register.intention_for(self, board: Image) -> Record {
   if @entries.get(board.chip) is some(entry) { return entry.record }
   fail if board.memory.has_whole_serial() { Refusal.begun_elsewhere } else { Refusal.no_intention }
 }
@@ -292,7 +309,6 @@ pub fn Register.lot(self, name: LotName) -> Lot {
 }
 
 // Returns the number that the board has in this lot, or for a new board, the lowest that's free.
-// It isn't taken until it's intended, so do that in the same change to the register.
 fn Register.draw(self, board: Image, name: LotName) -> Serial {
   claim if succeeds {
     @lots.named(name) is some(lot) and is_due(self, board.chip, lot, result)
@@ -326,26 +342,44 @@ fn Register.draw(self, board: Image, name: LotName) -> Serial {
   fail Refusal.used_up(name)
 }
 
-pub fn Register.record_for(self, board: Image, order: Order) -> Record {
-  claim if succeeds { fills(self, board.chip, order, result) }
+fn Register.record_for(self, board: Image, job: Job) -> Record {
+  claim if succeeds { is_asked_for(self, board.chip, job, result) }
 
-  serial = match order.numbering {
-    :serial(given) => given
-    :lot(name) => @draw(board, name)
+  match job {
+    :program(order) => {
+      serial = match order.numbering {
+        :serial(given) => given
+        :lot(name) => @draw(board, name)
+      }
+
+      Record { serial, calibration: order.calibration }
+    }
+    :recover(newer, _) => {
+      saved = @intention_for(board)
+      Record { ..saved, calibration: newer else saved.calibration }
+    }
   }
-
-  Record { serial, calibration: order.calibration }
 }
 
-// Notes that the board should hold this record. A rejected board keeps the record that it has.
-pub fn Register.intend(edit self, board: Image, record: Record, request: Request = :program) {
+// Notes that the board should hold the record that the job asks for, and returns that record. A
+// rejected board's entry keeps the one that it has.
+pub fn Register.intend(edit self, board: Image, job: Job) -> Record {
+  // It's refused just if the job asks for no record that the board may have.
+  claim succeeds == any record: Record {
+    is_asked_for(old self, board.chip, job, record) and may_have(old self, board, record, job)
+  }
+
+  claim if succeeds {
+    is_asked_for(old self, board.chip, job, result) and may_have(old self, board, result, job)
+  }
+
   claim identical(@lots, old @lots)
   claim if fails { identical(self, old self) }
   claim if succeeds {
-    @serial_of(board.chip) == record.serial and accounts_for(self, board)
+    @serial_of(board.chip) == result.serial and accounts_for(self, board)
   }
 
-  claim if succeeds and not board.memory.is_rejected { @entries.get(board.chip)?.record == record }
+  claim if succeeds and not board.memory.is_rejected { @entries.get(board.chip)?.record == result }
 
   // A board is rejected from the moment that its mark is set, whether or not that was confirmed.
   claim if board.memory.is_rejected {
@@ -356,36 +390,22 @@ pub fn Register.intend(edit self, board: Image, record: Record, request: Request
     other == board.chip or @entries.get(other) == (old @entries).get(other)
   }
 
-  // A chip that's in the register is refused just if it's another board, another serial number is
-  // asked for, or the command may not make the change. A new one is refused just if it's been used
-  // elsewhere, or the number is taken, or the lots don't allow it.
-  claim succeeds
-    == if (old @entries).has(board.chip) {
-      is_recoverable(old self, board)
-        and (old self).serial_of(board.chip) == record.serial
-        and is_permitted(old self, board, record, request)
-    } else {
-      not board.memory.is_rejected
-        and not holds_whole_serial(board.memory)
-        and not (old @owners).has(record.serial)
-        and may_be_given(old self, record.serial)
-    }
-
   // The entry is left pending, unless the board shows already that the work is done.
   claim if succeeds {
     is_recoverable(self, board) and @entries.get(board.chip) is some(entry) and match entry.status {
       :pending(_) => true
-      :programmed(slot) => board.memory.identity() == Identity { slot, record }
+      :programmed(slot) => board.memory.identity() == Identity { slot, record: result }
       :rejected => board.memory.is_rejected
     }
   }
 
-  if @refusal(board, record, request) is some(reason) { fail reason }
+  record = @record_for(board, job)
+  if @refusal(board, record, job) is some(reason) { fail reason }
 
   var intended = record, earlier: Identity? = none
   if @entries.get(board.chip) is some(entry) {
     if entry.matches(board.memory) and (entry.status is :rejected or entry.record == record) {
-      return
+      return record
     }
 
     if board.memory.is_rejected { intended = entry.record }
@@ -394,6 +414,7 @@ pub fn Register.intend(edit self, board: Image, record: Record, request: Request
 
   @owners[record.serial] = board.chip
   @entries[board.chip] = Entry { record: intended, status: :pending(earlier) }
+  record
 }
 
 // Notes how the work ended, from what was read back from the board.

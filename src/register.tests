@@ -1,5 +1,5 @@
 import ./memory { slot_count }
-import ./samples { memory_of, record_of }
+import ./samples { memory_of, program, record_of }
 
 const first = record_of(1001, 0xf0)
 const newer = record_of(1001, 0x0f)
@@ -17,7 +17,7 @@ fn Register.status_of(self, chip: u64) -> Status? { @entries.get(ChipId(chip))?.
 // Chip 1 is on its way to `first`.
 fn pending() -> Register {
   var register = Register.new()
-  register.intend(board_of(1), first)
+  _ = register.intend(board_of(1), program(first))
   register
 }
 
@@ -39,38 +39,43 @@ expect rejected().status_of(1) == :rejected
 
 test "a serial number stays with its chip, whatever became of it" {
   var register = each(pending(), programmed(), rejected())
-  expect register.intend(board_of(2), newer) fails :serial_taken(ChipId(1))
-  expect register.intend(board_of(1), record_of(1002, 0xf0)) fails :other_serial(Serial(1001))
+  expect register.intend(board_of(2), program(newer)) fails :serial_taken(ChipId(1))
+  expect register.intend(board_of(1), program(record_of(1002, 0xf0))) fails :other_serial(
+    Serial(1001)
+  )
 }
 
 test "program can't change a calibration, even of a board that has no bit yet" {
   var (register, board) =
     each((pending(), board_of(1)), (programmed(), board_of(1, [Slot.finished(first)])))
 
-  expect register.intend(board, newer, :program) fails :other_calibration(Calibration(0xf0))
-  expect register.intend(board, first, :program) succeeds
-  expect register.intend(board, newer, :recover(false)) succeeds
-  expect register.intend(board, first, :program) fails :other_calibration(Calibration(0x0f))
+  expect register.intend(board, program(newer)) fails :other_calibration(Calibration(0xf0))
+  expect register.intend(board, program(first)) succeeds
+  expect register.intend(board, :recover(newer.calibration, false)) succeeds
+  expect register.intend(board, program(first)) fails :other_calibration(Calibration(0x0f))
 }
 
 test "a board from another register is refused" {
   var register = Register.new()
-  expect register.intend(board_of(1, [Slot.finished(first)]), first) fails :begun_elsewhere
-  expect register.intend(rejected_board(1), first) fails :foreign
+  expect register.intend(board_of(1, [Slot.finished(first)]), program(first)) fails :begun_elsewhere
+  expect register.intend(rejected_board(1), program(first)) fails :foreign
 }
 
 test "a board that presents another serial number than its entry's is refused" {
   var register = pending()
-  expect register.intend(board_of(1, [Slot.finished(record_of(7, 7))]), first) fails :contradicted
+  expect register.intend(
+    board_of(1, [Slot.finished(record_of(7, 7))]),
+    program(first),
+  ) fails :contradicted
 }
 
 test "a blank twin of a finished chip is refused, even during a recalibration" {
   var recalibrating = programmed()
-  recalibrating.intend(board_of(1, [Slot.finished(first)]), newer, :recover(false))
+  _ = recalibrating.intend(board_of(1, [Slot.finished(first)]), :recover(newer.calibration, false))
   expect recalibrating.status_of(1) == :pending(Identity { slot: 0, record: first })
 
   var register = each(programmed(), rejected(), recalibrating)
-  expect register.intend(board_of(1), each(first, newer)) fails :contradicted
+  expect register.intend(board_of(1), program(each(first, newer))) fails :contradicted
 }
 
 // The slots of a board that presents `first` from this one.
@@ -88,7 +93,7 @@ test "a board that lacks a cancel mark that its chip is known to have is refused
   slot = each(1..slot_count)
   var register = programmed_in(slot), twin = finished_in(slot)
   twin[each(0..slot)].is_cancelled = false
-  expect register.intend(board_of(1, twin), first) fails :contradicted
+  expect register.intend(board_of(1, twin), program(first)) fails :contradicted
 }
 
 test "a board that lacks any one bit of its identity is refused, in any slot, after any kills" {
@@ -96,7 +101,7 @@ test "a board that lacks any one bit of its identity is refused, in any slot, af
   board = board_of(1, finished_in(slot))
   var register = programmed_in(slot)
   for kill in 0..each(0..=3) {
-    register.intend(board, record_of(1001, u64(kill)), :recover(true))
+    _ = register.intend(board, :recover(Calibration(u64(kill)), true))
   }
 
   var lacking = [Slot.finished(first); 5]
@@ -109,26 +114,26 @@ test "a board that lacks any one bit of its identity is refused, in any slot, af
     var twin = copy board
     twin.memory.slots[slot] = damaged
     expect register.verdict(twin) == :contradicted
-    expect register.intend(twin, first) fails :contradicted
+    expect register.intend(twin, program(first)) fails :contradicted
   }
 
-  expect register.intend(board, first, :recover(false)) succeeds
+  expect register.intend(board, :recover(first.calibration, false)) succeeds
 }
 
 test "a finished board that has gained a stray bit is pending again" {
   var register = programmed(), damaged = Slot.finished(first)
   damaged.calibration.bits |= 1
-  register.intend(board_of(1, [damaged]), first)
+  _ = register.intend(board_of(1, [damaged]), program(first))
   expect register.status_of(1) is some(:pending(_))
 }
 
 test "asking again for what's finished changes nothing" {
   var register = programmed()
-  register.intend(board_of(1, [Slot.finished(first)]), first)
+  _ = register.intend(board_of(1, [Slot.finished(first)]), program(first))
   expect register == programmed()
 
   register = rejected()
-  register.intend(rejected_board(1), newer)
+  _ = register.intend(rejected_board(1), program(newer))
   expect register == rejected()
 }
 

@@ -1,13 +1,13 @@
 import system { FakeDisk }
 import ./layout { ChipId, Image }
 import ./memory { Memory, Record }
-import ./samples { record_of }
+import ./samples { program, record_of }
 
 with Fs, Disk, FileInfo, FileControl = FakeDisk.new()
 
 fn add_board(chip: u64, record: Record) {
   board = Image { chip: ChipId(chip), memory: Memory {} }
-  update("r", (edit register) => register.intend(board, record))
+  update("r", (edit register) => { _ = register.intend(board, program(record)) })
 }
 
 test "a register reads back" (register: Register) { expect decode(encode(register)) == register }

@@ -4,21 +4,19 @@
 // a register can burn at the same time.
 import io
 import ./board { Board, Programmer }
+import ./job { Job }
 import ./layout { ChipId, Image }
 import ./lots { LotName, LotRange, lot_over }
-import ./memory { Calibration, Memory, Record, Serial }
+import ./memory { Memory, Record, Serial }
 import ./plan { Decision }
 import ./register {
-  Entry, Order, Refusal, Register, Request, Verdict, accounts_for, fills, holds_whole_serial,
-  is_recoverable, is_resized, keeps_boards_in_lots, keeps_lots, may_be_given, stays_recoverable,
+  Entry, Refusal, Register, Verdict, accounts_for, holds_whole_serial, is_asked_for, is_recoverable,
+  is_resized, keeps_boards_in_lots, keeps_lots, may_be_given, stays_recoverable,
 }
 import ./register_file { NotARegister }
 import ./shared_file
 
 pub data Outcome { decision: Decision, record: Record }
-
-// What a command asks of a board.
-pub type Job = program(Order) | recover(newer: Calibration?, allow_reject: Bool)
 
 // The record that a run is to burn, and the board's entry as the run saved it.
 data Intention { record: Record, entry: Entry }
@@ -271,12 +269,8 @@ fn save_intention(register_path: Path, image: Image, job: Job) -> Intention {
   // The record is the one that was asked for. A number that's drawn, or an intention that's taken
   // up again, comes from the register as it was read for this very save.
   claim if succeeds {
-    last register_file.decode(_) returned some(was) and match job {
-      :program(order) => fills(was, image.chip, order, result.record)
-      :recover(newer, _) => was.entries.get(image.chip) is some(entry)
-        and result.record.serial == entry.record.serial
-        and result.record.calibration == (newer else entry.record.calibration)
-    }
+    last register_file.decode(_) returned some(was)
+      and is_asked_for(was, image.chip, job, result.record)
   }
 
   // A new board's number is one that the lots allow.
@@ -298,18 +292,7 @@ fn save_intention(register_path: Path, image: Image, job: Job) -> Intention {
   }
 
   register_file.update(register_path, (edit register) => {
-    (record, request) = match job {
-      :program(order) => (register.record_for(image, order), Request.program)
-      :recover(newer, allow_reject) => {
-        saved = register.intention_for(image)
-        (
-          Record { ..saved, calibration: newer else saved.calibration },
-          Request.recover(allow_reject),
-        )
-      }
-    }
-
-    register.intend(image, record, request)
+    record = register.intend(image, job)
     Intention { record, entry: register.entries[image.chip] }
   })
 }

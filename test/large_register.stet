@@ -1,8 +1,9 @@
 // Runs the built program against a register of a large factory's yearly output.
 import exec
+import /src/job { Order }
 import /src/layout { ChipId, Image }
 import /src/lots { LotRange }
-import /src/memory { Calibration, Memory, Record, Serial }
+import /src/memory { Calibration, Memory, Serial }
 import /src/register_file
 
 const board_count = 500_000
@@ -13,8 +14,10 @@ fn fill_register() {
   register_file.update(
     "register",
     (edit register) => for number in 1..=board_count {
-      record = Record { serial: Serial(u64(number)), calibration: Calibration(~u64(number)) }
-      register.intend(Image { chip: ChipId(~u64(number)), memory: Memory {} }, record)
+      board = Image { chip: ChipId(~u64(number)), memory: Memory {} }
+      calibration = Calibration(~u64(number))
+      order = Order { numbering: :serial(Serial(u64(number))), calibration }
+      _ = register.intend(board, :program(order))
     },
   )
 }
