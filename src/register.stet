@@ -66,23 +66,26 @@ pub type Register {
 pub Register is Bytes { is_saved = true }
 
 pub type Refusal =
-  | serial_taken(by: ChipId)
+  // For a board that's in the register.
   | other_serial(Serial)            // The chip was given this one.
-  | other_calibration(Calibration)  // And this one, which `program` can't change.
+  | outside_lot(Serial, LotName)    // The chip was given a number that isn't in the lot.
+  | contradicted                    // The board can't be the one that its entry describes.
+  | other_calibration(Calibration)  // The chip was given this one, which `program` can't change.
   | no_spare(Calibration)           // The board presents this one, and would have to be rejected.
+  // For one that isn't.
   | no_intention
-  | begun_elsewhere  // The board has a serial number from some other register.
-  | foreign          // It has none, but was rejected under one.
-  | contradicted     // The board can't be the one that its entry describes.
-  | name_in_use(Lot)
-  | overlap(with_lot: LotName)
-  | unknown_lot(LotName)
-  | closed(LotName)
+  | begun_elsewhere     // The board has a serial number from some other register.
+  | rejected_elsewhere  // It has none, but has a reject mark.
+  | closed_to_boards(LotName)
   | used_up(LotName)
+  | serial_taken(by: ChipId)
   | in_no_lot(Serial)
-  | outside_lot(Serial, LotName)  // The chip was given a number that isn't in the lot.
-  | closed_range(LotName)         // A closed lot can't be resized.
-  | left_out(Serial, LotName)     // A board of the lot has a number that the new range lacks.
+  // For a lot.
+  | unknown_lot(LotName)
+  | name_in_use(Lot)
+  | closed_to_resizing(LotName)
+  | left_out(Serial, LotName)  // A board of the lot has a number that the new range lacks.
+  | overlap(with_lot: LotName)
 
 pub type Verdict = good(Identity) | unregistered | pending | rejected | contradicted
 
@@ -269,33 +272,46 @@ fn Entry.matches(self, memory: Memory) -> Bool {
   }
 }
 
+// Returns why this board can't be given this record, or none if it can. The functions that it calls
+// try their reasons in the order that NOTES.md gives.
+fn Register.refusal(self, board: Image, record: Record, job: Job) -> Refusal? {
+  match @entries.get(board.chip) {
+    some(entry) => entry.refusal(board.memory, record, job)
+    none => use_elsewhere(board.memory) else @serial_refusal(record.serial)
+  }
+}
+
+// Returns why the board that has this entry can't be given this record, or none if it can.
+fn Entry.refusal(self, memory: Memory, record: Record, job: Job) -> Refusal? {
+  if @record.serial != record.serial { return :other_serial(@record.serial) }
+  if not @could_describe(memory) { return :contradicted }
+
+  // A rejected board keeps its record whatever is asked for, and is answered as rejected.
+  if job is :program(_) and @record != record and not memory.is_rejected {
+    return :other_calibration(@record.calibration)
+  }
+
+  if memory.identity() is some(shown)
+      and plan.decide(memory, record) is :reject
+      and job is not :recover(_, true) {
+    return :no_spare(shown.record.calibration)
+  }
+
+  none
+}
+
 // Returns why a board that isn't in the register can't be given any number, or none if it can.
 fn use_elsewhere(memory: Memory) -> Refusal? {
   if memory.has_whole_serial() { return :begun_elsewhere }
-  if memory.is_rejected { :foreign } else { none }
+  if memory.is_rejected { :rejected_elsewhere } else { none }
 }
 
-// Returns why this board can't be given this record, or none if it can.
-fn Register.refusal(self, board: Image, record: Record, job: Job) -> Refusal? {
-  if @entries.get(board.chip) is some(entry) {
-    if entry.record.serial != record.serial { return :other_serial(entry.record.serial) }
-    if not entry.could_describe(board.memory) { return :contradicted }
-    if board.memory.is_rejected or job is :recover(_, true) { return none }
-    if job is :program(_) and entry.record != record {
-      return :other_calibration(entry.record.calibration)
-    }
-
-    shown = board.memory.identity() else return none
-    would_spoil = plan.decide(board.memory, record) is :reject
-    return if would_spoil { :no_spare(shown.record.calibration) } else { none }
-  }
-
-  if use_elsewhere(board.memory) is some(reason) { return reason }
-
-  lot = @lots.find(record.serial).map(at => @lots.all[at])
-  if lot is some(holder) and holder.is_closed { return :closed(holder.name) }
-  if @owners.get(record.serial) is some(owner) { return :serial_taken(owner) }
-  if lot is none and not @lots.all.is_empty() { :in_no_lot(record.serial) } else { none }
+// Returns why no new board can be given this number, or none if one can.
+fn Register.serial_refusal(self, serial: Serial) -> Refusal? {
+  lot = @lots.find(serial).map(at => @lots.all[at])
+  if lot is some(holder) and holder.is_closed { return :closed_to_boards(holder.name) }
+  if @owners.get(serial) is some(owner) { return :serial_taken(owner) }
+  if lot is none and not @lots.all.is_empty() { :in_no_lot(serial) } else { none }
 }
 
 // Returns the record that the board was last meant to hold.
@@ -334,7 +350,7 @@ fn Register.draw(self, board: Image, name: LotName) -> Serial {
   }
 
   if use_elsewhere(board.memory) is some(reason) { fail reason }
-  if lot.is_closed { fail Refusal.closed(name) }
+  if lot.is_closed { fail Refusal.closed_to_boards(name) }
   for number in lot.first..=lot.last {
     if not @owners.has(Serial(number)) { return Serial(number) }
   }
@@ -545,7 +561,7 @@ pub fn Register.resize_lot(edit self, name: LotName, range: LotRange) {
       })
 
   lot = @lot(name)
-  if lot.is_closed { fail Refusal.closed_range(name) }
+  if lot.is_closed { fail Refusal.closed_to_resizing(name) }
 
   resized = Lot(name, range)
   if @lowest_left_out(lot, resized) is some(serial) { fail Refusal.left_out(serial, name) }

@@ -40,9 +40,9 @@ expect rejected().status_of(1) == :rejected
 test "a serial number stays with its chip, whatever became of it" {
   var register = each(pending(), programmed(), rejected())
   expect register.intend(board_of(2), program(newer)) fails :serial_taken(ChipId(1))
-  expect register.intend(board_of(1), program(record_of(1002, 0xf0))) fails :other_serial(
-    Serial(1001)
-  )
+
+  renumbered = record_of(1002, 0xf0)
+  expect register.intend(board_of(1), program(renumbered)) fails :other_serial(Serial(1001))
 }
 
 test "program can't change a calibration, even of a board that has no bit yet" {
@@ -58,15 +58,13 @@ test "program can't change a calibration, even of a board that has no bit yet" {
 test "a board from another register is refused" {
   var register = Register.new()
   expect register.intend(board_of(1, [Slot.finished(first)]), program(first)) fails :begun_elsewhere
-  expect register.intend(rejected_board(1), program(first)) fails :foreign
+  expect register.intend(rejected_board(1), program(first)) fails :rejected_elsewhere
 }
 
 test "a board that presents another serial number than its entry's is refused" {
   var register = pending()
-  expect register.intend(
-    board_of(1, [Slot.finished(record_of(7, 7))]),
-    program(first),
-  ) fails :contradicted
+  board = board_of(1, [Slot.finished(record_of(7, 7))])
+  expect register.intend(board, program(first)) fails :contradicted
 }
 
 test "a blank twin of a finished chip is refused, even during a recalibration" {

@@ -87,8 +87,10 @@ pub fn outcome_text(outcome: Outcome) -> Text {
 
 pub fn refusal_text(refusal: Refusal) -> Text {
   match refusal {
-    :serial_taken(owner) => "that serial number belongs to chip {chip_text(owner)}"
     :other_serial(serial) => "this board was given serial {u64(serial)}"
+    :outside_lot(serial, name) =>
+      "this board was given serial {u64(serial)}, which isn't in lot {name}"
+    :contradicted => "this board's bits contradict the register's entry for its chip"
     :other_calibration(calibration) => {
       "this board was given calibration {calibration_text(calibration)}, "
         + "which only recover --calibration changes"
@@ -99,21 +101,19 @@ pub fn refusal_text(refusal: Refusal) -> Text {
     }
     :no_intention => "this board isn't in the register"
     :begun_elsewhere => "this board isn't in the register, and was begun under another register"
-    :foreign => "this board has an identity or a reject mark, but isn't in the register"
-    :contradicted => "this board's bits contradict the register's entry for its chip"
+    :rejected_elsewhere => "this board has an identity or a reject mark, but isn't in the register"
+    :closed_to_boards(name) => "lot {name} is closed, and takes no new board"
+    :used_up(name) => "lot {name} is used up"
+    :serial_taken(owner) => "that serial number belongs to chip {chip_text(owner)}"
+    :in_no_lot(serial) => "serial {u64(serial)} isn't in any lot"
+    :unknown_lot(name) => "there's no lot {name}"
     :name_in_use(lot) => {
       "lot {lot.name} is {state_text(lot)} already, with serials {lot.first} to {lot.last}"
     }
-    :overlap(other) => "that range shares a serial number with lot {other}"
-    :unknown_lot(name) => "there's no lot {name}"
-    :closed(name) => "lot {name} is closed, and takes no new board"
-    :used_up(name) => "lot {name} is used up"
-    :in_no_lot(serial) => "serial {u64(serial)} isn't in any lot"
-    :outside_lot(serial, name) =>
-      "this board was given serial {u64(serial)}, which isn't in lot {name}"
-    :closed_range(name) => "lot {name} is closed, and can't be resized"
+    :closed_to_resizing(name) => "lot {name} is closed, and can't be resized"
     :left_out(serial, name) =>
       "that range leaves out serial {u64(serial)}, which a board in lot {name} was given"
+    :overlap(other) => "that range shares a serial number with lot {other}"
   }
 }
 
