@@ -61,7 +61,7 @@ pub type Register {
   }
 
   // A lot keeps its name and its boards for good, and a closed one never changes.
-  claim every method { keeps_boards_in_lots(old self, self) }
+  claim every method { no_board_leaves_its_lot(old self, self) }
 
 pub Register is Bytes { is_saved = true }
 
@@ -155,7 +155,8 @@ pub spec fn may_be_given(register: Register, serial: Serial) -> Bool {
     or any lot in register.lots.all { is_in(serial, lot) and not lot.is_closed }
 }
 
-pub spec fn keeps_lots(was: Register, now: Register) -> Bool {
+// Whether every lot still has its name and its numbers. It may have been closed, but not reopened.
+pub spec fn ranges_are_unchanged(was: Register, now: Register) -> Bool {
   every lot in was.lots.all {
     now.lots.all.has(lot) or now.lots.all.has(Lot { ..lot, is_closed: true })
   }
@@ -174,7 +175,8 @@ spec fn leaves_a_board_out(register: Register, lot: Lot, later: Lot) -> Bool {
   }
 }
 
-pub spec fn keeps_boards_in_lots(was: Register, now: Register) -> Bool {
+// Whether every lot still has its name and its boards. Only an open one may have another range.
+pub spec fn no_board_leaves_its_lot(was: Register, now: Register) -> Bool {
   every lot in was.lots.all {
     any later in now.lots.all {
       later.name == lot.name

@@ -11,7 +11,7 @@ import ./memory { Memory, Record, Serial }
 import ./plan { Decision }
 import ./register {
   Entry, Refusal, Register, Verdict, accounts_for, holds_whole_serial, is_asked_for, is_recoverable,
-  is_resized, keeps_boards_in_lots, keeps_lots, may_be_given, stays_recoverable,
+  is_resized, no_board_leaves_its_lot, ranges_are_unchanged, may_be_given, stays_recoverable,
 }
 import ./register_file { NotARegister }
 import ./shared_file
@@ -80,7 +80,7 @@ pub fn show(board_path: Path) -> Image {
 }
 
 pub fn open_lot(register_path: Path, name: LotName, range: LotRange) {
-  claim before register_file.encode(saved) { keeps_boards_and_lots(saved) }
+  claim before register_file.encode(saved) { only_opens_or_closes_lots(saved) }
   claim if succeeds {
     is_last_saved_in(register_path)
       and last register_file.encode(saved) returned _
@@ -97,7 +97,7 @@ pub fn resize_lot(register_path: Path, name: LotName, range: LotRange) {
   claim before register_file.encode(saved) {
     last register_file.decode(_) returned some(was)
       and identical(saved.entries, was.entries)
-      and keeps_boards_in_lots(was, saved)
+      and no_board_leaves_its_lot(was, saved)
       and is_resized(was, saved, lot_over(name, range))
   }
 
@@ -111,7 +111,7 @@ pub fn resize_lot(register_path: Path, name: LotName, range: LotRange) {
 }
 
 pub fn close_lot(register_path: Path, name: LotName) {
-  claim before register_file.encode(saved) { keeps_boards_and_lots(saved) }
+  claim before register_file.encode(saved) { only_opens_or_closes_lots(saved) }
   claim if succeeds {
     is_last_saved_in(register_path)
       and last register_file.encode(saved) returned _
@@ -228,10 +228,11 @@ spec fn keeps_what_was_read(saved: Register, chip: ChipId) -> Bool {
     }
 }
 
-spec fn keeps_boards_and_lots(saved: Register) -> Bool {
+// The register has the entries that were just read from the file, and every lot has its range.
+spec fn only_opens_or_closes_lots(saved: Register) -> Bool {
   last register_file.decode(_) returned some(was)
     and identical(saved.entries, was.entries)
-    and keeps_lots(was, saved)
+    and ranges_are_unchanged(was, saved)
 }
 
 spec fn was_listed(chip: ChipId) -> Bool {
