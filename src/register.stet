@@ -8,7 +8,7 @@ import ./memory {
 }
 import ./plan { could_become }
 
-part register/specs, register/proofs
+part register/lot_work, register/refusals, register/specs, register/proofs
 
 pub type Status =
   | pending(earlier: Identity?)  // `earlier` is what the board had when it was last finished.
@@ -67,28 +67,6 @@ pub type Register {
 
 pub Register is Bytes { is_saved = true }
 
-pub type Refusal =
-  // For a board that's in the register.
-  | other_serial(Serial)            // The chip was given this one.
-  | outside_lot(Serial, LotName)    // The chip was given a number that isn't in the lot.
-  | contradicted                    // The board can't be the one that its entry describes.
-  | other_calibration(Calibration)  // The chip was given this one, which `program` can't change.
-  | no_spare(Calibration)           // The board presents this one, and would have to be rejected.
-  // For one that isn't.
-  | no_intention
-  | begun_elsewhere     // The board has a serial number from some other register.
-  | rejected_elsewhere  // It has none, but has a reject mark.
-  | closed_to_boards(LotName)
-  | used_up(LotName)
-  | serial_taken(by: ChipId)
-  | in_no_lot(Serial)
-  // For a lot.
-  | unknown_lot(LotName)
-  | name_in_use(Lot)
-  | closed_to_resizing(LotName)
-  | left_out(Serial, LotName)  // A board of the lot has a number that the new range lacks.
-  | overlap(with_lot: LotName)
-
 pub type Verdict = good(Identity) | unregistered | pending | rejected | contradicted
 
 pub fn Register.new() -> Register { Register { entries: Map(), owners: Map() } }
@@ -125,90 +103,10 @@ fn Entry.matches(self, memory: Memory) -> Bool {
   }
 }
 
-// Returns why this board can't be given this record, or none if it can. The functions that it calls
-// try their reasons in the order that NOTES.md gives.
-fn Register.refusal(self, board: Image, record: Record, job: Job) -> Refusal? {
-  match @entries.get(board.chip) {
-    some(entry) => entry.refusal(board.memory, record, job)
-    none => use_elsewhere(board.memory) else @serial_refusal(record.serial)
-  }
-}
-
-// Returns why the board that has this entry can't be given this record, or none if it can.
-fn Entry.refusal(self, memory: Memory, record: Record, job: Job) -> Refusal? {
-  if @record.serial != record.serial { return :other_serial(@record.serial) }
-  if not @could_describe(memory) { return :contradicted }
-
-  // A rejected board keeps its record whatever is asked for, and is answered as rejected.
-  if job is :program(_) and @record != record and not memory.is_rejected {
-    return :other_calibration(@record.calibration)
-  }
-
-  if memory.identity() is some(shown)
-      and plan.decide(memory, record) is :reject
-      and job is not :recover(_, true) {
-    return :no_spare(shown.record.calibration)
-  }
-
-  none
-}
-
-// Returns why a board that isn't in the register can't be given any number, or none if it can.
-fn use_elsewhere(memory: Memory) -> Refusal? {
-  if memory.has_whole_serial() { return :begun_elsewhere }
-  if memory.is_rejected { :rejected_elsewhere } else { none }
-}
-
-// Returns why no new board can be given this number, or none if one can.
-fn Register.serial_refusal(self, serial: Serial) -> Refusal? {
-  lot = @lots.find(serial).map(at => @lots.all[at])
-  if lot is some(holder) and holder.is_closed { return :closed_to_boards(holder.name) }
-  if @owners.get(serial) is some(owner) { return :serial_taken(owner) }
-  if lot is none and not @lots.all.is_empty() { :in_no_lot(serial) } else { none }
-}
-
 // Returns the record that the board was last meant to hold.
 fn Register.intention_for(self, board: Image) -> Record {
   if @entries.get(board.chip) is some(entry) { return entry.record }
   fail if board.memory.has_whole_serial() { Refusal.begun_elsewhere } else { Refusal.no_intention }
-}
-
-pub fn Register.lot(self, name: LotName) -> Lot {
-  @lots.named(name) else fail Refusal.unknown_lot(name)
-}
-
-// Returns the number that the board has in this lot, or for a new board, the lowest that's free.
-fn Register.draw(self, board: Image, name: LotName) -> Serial {
-  claim if succeeds {
-    @lots.named(name) is some(lot) and is_due(self, board.chip, lot, result)
-  }
-
-  // A known board is refused just if it isn't in the lot. A new one is refused just if it's been
-  // used elsewhere, or the lot is closed or has no number left.
-  claim succeeds
-    == (@lots.named(name) is some(lot)
-      and if @entries.get(board.chip) is some(entry) {
-        is_in(entry.record.serial, lot)
-      } else {
-        not board.memory.is_rejected
-          and not holds_whole_serial(board.memory)
-          and not lot.is_closed
-          and any serial: Serial { is_in(serial, lot) and not is_given(self, serial) }
-      })
-
-  lot = @lot(name)
-  if @serial_of(board.chip) is some(serial) {
-    if not lot.holds(serial) { fail Refusal.outside_lot(serial, name) }
-    return serial
-  }
-
-  if use_elsewhere(board.memory) is some(reason) { fail reason }
-  if lot.is_closed { fail Refusal.closed_to_boards(name) }
-  for number in lot.first..=lot.last {
-    if not @owners.has(Serial(number)) { return Serial(number) }
-  }
-
-  fail Refusal.used_up(name)
 }
 
 fn Register.record_for(self, board: Image, job: Job) -> Record {
@@ -342,90 +240,4 @@ pub fn Register.verdict(self, board: Image) -> Verdict {
     :rejected if entry.matches(board.memory) => :rejected
     else => :contradicted
   }
-}
-
-// Opening a lot that's open already, with the same numbers, changes nothing.
-pub fn Register.open_lot(edit self, name: LotName, range: LotRange) {
-  claim identical(self, Register { ..old self, lots: @lots })
-  claim if succeeds { @lots.all.has(lot_over(name, range)) }
-  claim if fails or (old @lots).named(name) is not none {
-    identical(self, old self)
-  } else {
-    is_permutation(@lots.all, old @lots.all + [lot_over(name, range)])
-  }
-
-  // It's refused just if the name is another lot's or a closed one's, or a number is in a lot.
-  claim succeeds
-    == if (old @lots).named(name) is some(known) {
-      known == lot_over(name, range)
-    } else {
-      every other in old @lots.all { not share_a_number(other, lot_over(name, range)) }
-    }
-
-  lot = Lot(name, range)
-  if @lots.named(name) is some(known) {
-    if known == lot { return }
-    fail Refusal.name_in_use(known)
-  }
-
-  if @lots.add(lot) is some(other) { fail Refusal.overlap(other) }
-}
-
-// Returns the lowest number of a board that's in `lot`, but isn't in `resized`. It looks through
-// the boards and not the numbers, of which a lot may have 2^64.
-fn Register.lowest_left_out(self, lot: Lot, resized: Lot) -> Serial? {
-  claim (result is not none) == leaves_a_board_out(self, lot, resized)
-  claim if result is some(serial) {
-    is_in(serial, lot)
-      and not is_in(serial, resized)
-      and (any _, entry in @entries { entry.record.serial == serial })
-      and every _, entry in @entries {
-        if is_in(entry.record.serial, lot) and not is_in(entry.record.serial, resized) {
-          u64(serial) <= u64(entry.record.serial)
-        }
-      }
-  }
-
-  var lowest: Serial? = none
-  for _, entry in @entries {
-    serial = entry.record.serial
-    if not lot.holds(serial) or resized.holds(serial) { continue }
-    if lowest is some(found) and u64(found) < u64(serial) { continue }
-    lowest = serial
-  }
-
-  lowest
-}
-
-// Gives an open lot these numbers, in place of those that it had.
-pub fn Register.resize_lot(edit self, name: LotName, range: LotRange) {
-  claim identical(self, Register { ..old self, lots: @lots })
-  claim if fails { identical(self, old self) }
-  claim if succeeds { is_resized(old self, self, lot_over(name, range)) }
-
-  // It's refused just if the lot is unknown or closed, a board would be left out, or a number is
-  // another lot's.
-  claim succeeds
-    == ((old @lots).named(name) is some(known)
-      and not known.is_closed
-      and not leaves_a_board_out(old self, known, lot_over(name, range))
-      and every other in old @lots.all {
-        other == known or not share_a_number(other, lot_over(name, range))
-      })
-
-  lot = @lot(name)
-  if lot.is_closed { fail Refusal.closed_to_resizing(name) }
-
-  resized = Lot(name, range)
-  if @lowest_left_out(lot, resized) is some(serial) { fail Refusal.left_out(serial, name) }
-  if @lots.replace(lot, resized) is some(other) { fail Refusal.overlap(other) }
-}
-
-pub fn Register.close_lot(edit self, name: LotName) {
-  claim identical(self, Register { ..old self, lots: @lots })
-  claim succeeds == any lot in old @lots.all { lot.name == name }
-  claim if succeeds { @lots.named(name)?.is_closed == true } else { identical(self, old self) }
-  claim every lot in old @lots.all { lot.name == name or @lots.all.has(lot) }
-
-  if not @lots.close(name) { fail Refusal.unknown_lot(name) }
 }
