@@ -11,15 +11,20 @@ import ./memory { Memory, Record, Serial }
 import ./plan { Decision }
 import ./register {
   Entry, Refusal, Register, Verdict, accounts_for, holds_whole_serial, is_asked_for, is_recoverable,
-  is_resized, no_board_leaves_its_lot, ranges_are_unchanged, may_be_given, stays_recoverable,
+  is_resized, may_be_given, no_board_leaves_its_lot, ranges_are_unchanged, stays_recoverable,
 }
 import ./register_file { NotARegister }
 import ./shared_file
 
 pub data Outcome { decision: Decision, record: Record }
 
-// The record that a run is to burn, and the board's entry as the run saved it.
-data Intention { record: Record, entry: Entry }
+// `record` and `entry.record` differ only for a board that has its reject mark already, and then
+// only in the calibration. Its entry keeps the old one and nothing is burned, but the operator is
+// told which record it can't take.
+data Intention {
+  record: Record,  // What the job asked for.
+  entry: Entry,    // The board's entry, as the run saved it.
+}
 
 // The register no longer has a run's intention, though the board may now hold its serial number.
 pub data Unconfirmed { name: Text, serial: Serial }
@@ -57,7 +62,10 @@ pub fn carry_out(
 }
 
 pub fn verify(register_path: Path, board_path: Path) -> Verdict {
+  // No station can be at work on the board between the two reads.
   claim before register_file.load(_) { board.inspect returned _ }
+
+  // The verdict is the register's, on the bits that were read.
   claim if succeeds {
     last register_file.load(_) returned register
       and any board.inspect(_) returned seen { result == register.verdict(seen.image) }
@@ -70,6 +78,7 @@ pub fn verify(register_path: Path, board_path: Path) -> Verdict {
 }
 
 pub fn show(board_path: Path) -> Image {
+  // What's shown is what was read under the board's lock.
   claim if succeeds {
     any board.inspect(_) returned seen { result == seen.image }
   }
@@ -80,7 +89,10 @@ pub fn show(board_path: Path) -> Image {
 }
 
 pub fn open_lot(register_path: Path, name: LotName, range: LotRange) {
+  // No board's entry changes, and no lot's range.
   claim before register_file.encode(saved) { only_opens_or_closes_lots(saved) }
+
+  // It succeeds only once the lot is saved.
   claim if succeeds {
     is_last_saved_in(register_path)
       and last register_file.encode(saved) returned _
@@ -101,6 +113,7 @@ pub fn resize_lot(register_path: Path, name: LotName, range: LotRange) {
       and is_resized(was, saved, lot_over(name, range))
   }
 
+  // It succeeds only once the lot is saved.
   claim if succeeds {
     is_last_saved_in(register_path)
       and last register_file.encode(saved) returned _
@@ -111,7 +124,10 @@ pub fn resize_lot(register_path: Path, name: LotName, range: LotRange) {
 }
 
 pub fn close_lot(register_path: Path, name: LotName) {
+  // No board's entry changes, and no lot's range.
   claim before register_file.encode(saved) { only_opens_or_closes_lots(saved) }
+
+  // It succeeds only once the lot is saved.
   claim if succeeds {
     is_last_saved_in(register_path)
       and last register_file.encode(saved) returned _
@@ -121,20 +137,33 @@ pub fn close_lot(register_path: Path, name: LotName) {
   register_file.update(register_path, (edit register) => register.close_lot(name))
 }
 
+// Takes a locked board through the three stages. The claims follow them, and end with the answer.
 fn finish(register_path: Path, edit held: Board, job: Job) -> Outcome {
-  // No bit is set until the register has accepted this record for this chip, and has been saved.
+  // The intention. No bit is set until the register has accepted this job for this chip, and has
+  // been saved.
   claim before Board.burn(burned, _) {
     any save_intention(path, image, saved) returned _ {
       path == register_path and image.chip == burned.image.chip and saved == job
     }
   }
 
-  // Nor is any set before the bits that the plan builds on are on the disk.
-  claim before Board.burn(_, _) { Board.settle returned _ }
+  // So a board that's refused hasn't been touched.
+  claim if fails Refusal(_) { Board.burn never called }
 
   // A board that holds a whole serial number gets no bit from a register that didn't list it.
   claim before Board.burn(_, _) {
     not holds_whole_serial(old held.image.memory) or was_listed(old held.image.chip)
+  }
+
+  // The burn. No bit is set before the bits that the plan builds on are on the disk.
+  claim before Board.burn(_, _) { Board.settle returned _ }
+
+  // Every burn is the plan's next step towards the record that was saved, so the plan's rules hold
+  // of the board.
+  claim before Board.burn(burned, target) {
+    every save_intention returned saved {
+      plan.next_step(burned.image.memory, saved.record) == target
+    }
   }
 
   // Whatever the register says, a board that presents an identity is rejected only if this very
@@ -145,17 +174,10 @@ fn finish(register_path: Path, edit held: Board, job: Job) -> Outcome {
       or (old held.image.memory.identity() is none and burned.image.memory.identity() is none)
   }
 
-  // A board that's refused hasn't been touched.
-  claim if fails Refusal(_) { Board.burn never called }
+  // The confirmation. The register hears of the end only once the board's bits are on the disk.
+  claim before save_result(_, _, _) { Board.settle returned _ and Board.burn never failed }
 
-  // Every burn is the plan's next step towards the record that was saved.
-  claim before Board.burn(burned, target) {
-    every save_intention returned saved {
-      plan.next_step(burned.image.memory, saved.record) == target
-    }
-  }
-
-  // The register is told only of bits that were read from the board.
+  // It's told only of bits that were read from the board.
   claim before save_result(_, image, _) {
     image == old held.image or any Board.burn(burned, _) returned _ { burned.image == image }
   }
@@ -165,8 +187,8 @@ fn finish(register_path: Path, edit held: Board, job: Job) -> Outcome {
     last save_intention returned saved and saved.entry == intended
   }
 
-  // The register hears of the end only once the board's bits are on the disk.
-  claim before save_result(_, _, _) { Board.settle returned _ and Board.burn never failed }
+  // The answer. A run succeeds only if the board presents the record or is rejected, and the
+  // register has been saved with that.
   claim if succeeds {
     (held.image.memory.is_rejected or held.image.memory.identity()?.record == result.record)
       and any save_result(path, image, _) returned _ {
@@ -247,28 +269,8 @@ spec fn keeps_calibrations(saved: Register) -> Bool {
 
 // A number is drawn and saved in one turn at the register, so no other station can draw it too.
 fn save_intention(register_path: Path, image: Image, job: Job) -> Intention {
-  claim before register_file.encode(saved) { job is not :program(_) or keeps_calibrations(saved) }
-  claim if succeeds {
-    register_file.update returned _ and Register.intend never failed
-  }
-
-  claim before register_file.encode(saved) { keeps_what_was_read(saved, image.chip) }
-
-  // Unless it's allowed, a board that presents an identity gets no intention that it can't take.
-  claim before register_file.encode(saved) {
-    image.memory.identity() is none
-      or job is :recover(_, true)
-      or (saved.entries.get(image.chip) is some(entry)
-        and plan.decide(image.memory, entry.record) is not :reject)
-  }
-
-  // Nor is one saved that would have a later run burn another register's board.
-  claim before register_file.encode(_) {
-    not holds_whole_serial(image.memory) or was_listed(image.chip)
-  }
-
-  // The record is the one that was asked for. A number that's drawn, or an intention that's taken
-  // up again, comes from the register as it was read for this very save.
+  // Which record. It's the one that was asked for. A number that's drawn, or an intention that's
+  // taken up again, comes from the register as it was read for this very save.
   claim if succeeds {
     last register_file.decode(_) returned some(was)
       and is_asked_for(was, image.chip, job, result.record)
@@ -281,8 +283,32 @@ fn save_intention(register_path: Path, image: Image, job: Job) -> Intention {
       and (was.entries.has(image.chip) or may_be_given(was, serial))
   }
 
+  // What's never saved. No intention would have a later run burn another register's board.
+  claim before register_file.encode(_) {
+    not holds_whole_serial(image.memory) or was_listed(image.chip)
+  }
+
+  // Unless it's allowed, a board that presents an identity gets no intention that it can't take.
+  claim before register_file.encode(saved) {
+    image.memory.identity() is none
+      or job is :recover(_, true)
+      or (saved.entries.get(image.chip) is some(entry)
+        and plan.decide(image.memory, entry.record) is not :reject)
+  }
+
+  // `program` changes no calibration that the register has.
+  claim before register_file.encode(saved) { job is not :program(_) or keeps_calibrations(saved) }
+
+  // No other board's entry changes, and no serial number is freed.
+  claim before register_file.encode(saved) { keeps_what_was_read(saved, image.chip) }
+
+  // What's saved. It succeeds only if the register refused nothing, and the save is over.
+  claim if succeeds {
+    register_file.update returned _ and Register.intend never failed
+  }
+
   // The register that's saved has this very record for the chip, unless the board is rejected, and
-  // so won't be burned.
+  // so won't be burned. The board can be recovered from it.
   claim if succeeds {
     is_last_saved_in(register_path)
       and last register_file.encode(saved) returned _
@@ -301,16 +327,21 @@ fn save_intention(register_path: Path, image: Image, job: Job) -> Intention {
 // Only the station that has a board changes its entry. So if that's no longer `intended`, this is
 // another register, and is left as it is.
 fn save_result(register_path: Path, image: Image, intended: Entry) {
+  // Nothing is saved in a register that lacks the run's intention.
   claim before register_file.encode(_) {
     last register_file.decode(_) returned some(was) and was.entries.get(image.chip) == intended
   }
 
+  // No calibration changes.
+  claim before register_file.encode(saved) { keeps_calibrations(saved) }
+
+  // No other board's entry changes, and no serial number is freed.
+  claim before register_file.encode(saved) { keeps_what_was_read(saved, image.chip) }
+
+  // It succeeds only if the register took the board as finished, and the save is over.
   claim if succeeds {
     register_file.update returned _ and Register.confirm never failed
   }
-
-  claim before register_file.encode(saved) { keeps_calibrations(saved) }
-  claim before register_file.encode(saved) { keeps_what_was_read(saved, image.chip) }
 
   // By the register that's saved, this very board is good, or else is rejected and shows it.
   claim if succeeds {
