@@ -16,6 +16,8 @@ import ./register {
 import ./register_file { NotARegister }
 import ./shared_file
 
+part station/specs, station/proofs
+
 pub data Outcome { decision: Decision, record: Record }
 
 // `record` and `entry.record` differ only for a board that has its reject mark already, and then
@@ -59,82 +61,6 @@ pub fn carry_out(
 
   board.check_name(board_path, held.image)
   outcome
-}
-
-pub fn verify(register_path: Path, board_path: Path) -> Verdict {
-  // No station can be at work on the board between the two reads.
-  claim before register_file.load(_) { board.inspect returned _ }
-
-  // The verdict is the register's, on the bits that were read.
-  claim if succeeds {
-    last register_file.load(_) returned register
-      and any board.inspect(_) returned seen { result == register.verdict(seen.image) }
-  }
-
-  inspected = board.inspect(board_path)
-  verdict = register_file.load(register_path).verdict(inspected.image)
-  board.check_name(board_path, inspected.image)
-  verdict
-}
-
-pub fn show(board_path: Path) -> Image {
-  // What's shown is what was read under the board's lock.
-  claim if succeeds {
-    any board.inspect(_) returned seen { result == seen.image }
-  }
-
-  inspected = board.inspect(board_path)
-  board.check_name(board_path, inspected.image)
-  inspected.image
-}
-
-pub fn open_lot(register_path: Path, name: LotName, range: LotRange) {
-  // No board's entry changes, and no lot's range.
-  claim before register_file.encode(saved) { only_opens_or_closes_lots(saved) }
-
-  // It succeeds only once the lot is saved.
-  claim if succeeds {
-    is_last_saved_in(register_path)
-      and last register_file.encode(saved) returned _
-      and saved.lots.all.has(lot_over(name, range))
-  }
-
-  register_file.update(register_path, (edit register) => register.open_lot(name, range))
-}
-
-// The boards are checked and the range is changed in one turn at the register, so no station can
-// draw a number in between.
-pub fn resize_lot(register_path: Path, name: LotName, range: LotRange) {
-  // By the register that was read for this very save, no board changes or leaves its lot.
-  claim before register_file.encode(saved) {
-    last register_file.decode(_) returned some(was)
-      and identical(saved.entries, was.entries)
-      and no_board_leaves_its_lot(was, saved)
-      and is_resized(was, saved, lot_over(name, range))
-  }
-
-  // It succeeds only once the lot is saved.
-  claim if succeeds {
-    is_last_saved_in(register_path)
-      and last register_file.encode(saved) returned _
-      and saved.lots.all.has(lot_over(name, range))
-  }
-
-  register_file.update(register_path, (edit register) => register.resize_lot(name, range))
-}
-
-pub fn close_lot(register_path: Path, name: LotName) {
-  // No board's entry changes, and no lot's range.
-  claim before register_file.encode(saved) { only_opens_or_closes_lots(saved) }
-
-  // It succeeds only once the lot is saved.
-  claim if succeeds {
-    is_last_saved_in(register_path)
-      and last register_file.encode(saved) returned _
-      and saved.lots.named(name)?.is_closed == true
-  }
-
-  register_file.update(register_path, (edit register) => register.close_lot(name))
 }
 
 // Takes a locked board through the three stages. The claims follow them, and end with the answer.
@@ -219,52 +145,6 @@ fn finish(register_path: Path, edit held: Board, job: Job) -> Outcome {
 
   save_result(register_path, held.image, entry)
   Outcome { decision, record }
-}
-
-// The last file to be read by name was `board_path`, after every wait for a board or the register.
-// It showed the chip that was opened, with just the bits that were inspected or confirmed.
-pub spec fn was_just_found_at(board_path: Path) -> Bool {
-  last io.read(path, _) returned bytes
-    and path == board_path
-    and layout.decode(bytes) is some(found)
-    and (after board.inspect(_) returned inspected { io.read called and inspected.image == found })
-    and (after board.open(_, _) returned opened {
-      io.read called and opened.image.chip == found.chip
-    })
-    and (after save_result(_, image, _) returned _ { io.read called and image == found })
-    and (after save_intention failed _ { io.read called })
-}
-
-spec fn is_last_saved_in(register_path: Path) -> Bool {
-  last register_file.update(path, _) returned _ and path == register_path
-}
-
-// The register is the one that was just read from the file, but for this chip's entry, which still
-// has its serial number. So no save can free a number that a board may hold.
-spec fn keeps_what_was_read(saved: Register, chip: ChipId) -> Bool {
-  last register_file.decode(_) returned some(was)
-    and identical(saved.lots, was.lots)
-    and (if was.entries.has(chip) { saved.serial_of(chip) == was.serial_of(chip) })
-    and every other: ChipId {
-      other == chip or saved.entries.get(other) == was.entries.get(other)
-    }
-}
-
-// The register has the entries that were just read from the file, and every lot has its range.
-spec fn only_opens_or_closes_lots(saved: Register) -> Bool {
-  last register_file.decode(_) returned some(was)
-    and identical(saved.entries, was.entries)
-    and ranges_are_unchanged(was, saved)
-}
-
-spec fn was_listed(chip: ChipId) -> Bool {
-  last register_file.decode(_) returned some(was) and was.entries.has(chip)
-}
-
-spec fn keeps_calibrations(saved: Register) -> Bool {
-  last register_file.decode(_) returned some(was) and every chip, entry in was.entries {
-    saved.entries.get(chip)?.record.calibration == entry.record.calibration
-  }
 }
 
 // A number is drawn and saved in one turn at the register, so no other station can draw it too.
@@ -374,35 +254,78 @@ fn save_result(register_path: Path, image: Image, intended: Entry) {
   }
 }
 
-// `Register.intend` establishes the first two conditions, and this shows that burning keeps them.
-// So `no_serial_is_valid_on_two_boards` applies wherever a station is killed.
-pub proof fn register_accounts_for_a_killed_board(
-  register: Register,
-  image: Image,
-  record: Record,
-  torn: Memory,
-) {
-  require accounts_for(register, image), register.serial_of(image.chip) == record.serial
-  require plan.is_torn_step(image.memory, record, torn)
+pub fn verify(register_path: Path, board_path: Path) -> Verdict {
+  // No station can be at work on the board between the two reads.
+  claim before register_file.load(_) { board.inspect returned _ }
 
-  claim accounts_for(register, Image { chip: image.chip, memory: torn })
+  // The verdict is the register's, on the bits that were read.
+  claim if succeeds {
+    last register_file.load(_) returned register
+      and any board.inspect(_) returned seen { result == register.verdict(seen.image) }
+  }
 
-  plan.kill_never_presents_a_wrong_record(image.memory, record, torn)
+  inspected = board.inspect(board_path)
+  verdict = register_file.load(register_path).verdict(inspected.image)
+  board.check_name(board_path, inspected.image)
+  verdict
 }
 
-// `save_intention` establishes the first two conditions here too. So the next run's `intend`
-// accepts whatever a kill has left, and `confirm` accepts the board that the last step leaves.
-pub proof fn killed_board_can_be_recovered(
-  register: Register,
-  image: Image,
-  record: Record,
-  torn: Memory,
-) {
-  require is_recoverable(register, image), register.serial_of(image.chip) == record.serial
-  require plan.is_torn_step(image.memory, record, torn)
+pub fn show(board_path: Path) -> Image {
+  // What's shown is what was read under the board's lock.
+  claim if succeeds {
+    any board.inspect(_) returned seen { result == seen.image }
+  }
 
-  claim is_recoverable(register, Image { chip: image.chip, memory: torn })
+  inspected = board.inspect(board_path)
+  board.check_name(board_path, inspected.image)
+  inspected.image
+}
 
-  register_accounts_for_a_killed_board(register, image, record, torn)
-  stays_recoverable(register, image, Image { chip: image.chip, memory: torn })
+pub fn open_lot(register_path: Path, name: LotName, range: LotRange) {
+  // No board's entry changes, and no lot's range.
+  claim before register_file.encode(saved) { only_opens_or_closes_lots(saved) }
+
+  // It succeeds only once the lot is saved.
+  claim if succeeds {
+    is_last_saved_in(register_path)
+      and last register_file.encode(saved) returned _
+      and saved.lots.all.has(lot_over(name, range))
+  }
+
+  register_file.update(register_path, (edit register) => register.open_lot(name, range))
+}
+
+// The boards are checked and the range is changed in one turn at the register, so no station can
+// draw a number in between.
+pub fn resize_lot(register_path: Path, name: LotName, range: LotRange) {
+  // By the register that was read for this very save, no board changes or leaves its lot.
+  claim before register_file.encode(saved) {
+    last register_file.decode(_) returned some(was)
+      and identical(saved.entries, was.entries)
+      and no_board_leaves_its_lot(was, saved)
+      and is_resized(was, saved, lot_over(name, range))
+  }
+
+  // It succeeds only once the lot is saved.
+  claim if succeeds {
+    is_last_saved_in(register_path)
+      and last register_file.encode(saved) returned _
+      and saved.lots.all.has(lot_over(name, range))
+  }
+
+  register_file.update(register_path, (edit register) => register.resize_lot(name, range))
+}
+
+pub fn close_lot(register_path: Path, name: LotName) {
+  // No board's entry changes, and no lot's range.
+  claim before register_file.encode(saved) { only_opens_or_closes_lots(saved) }
+
+  // It succeeds only once the lot is saved.
+  claim if succeeds {
+    is_last_saved_in(register_path)
+      and last register_file.encode(saved) returned _
+      and saved.lots.named(name)?.is_closed == true
+  }
+
+  register_file.update(register_path, (edit register) => register.close_lot(name))
 }
