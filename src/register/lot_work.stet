@@ -70,6 +70,7 @@ pub fn Register.open_lot(edit self, name: LotName, range: LotRange) {
 pub fn Register.resize_lot(edit self, name: LotName, range: LotRange) {
   claim identical(self, Register { ..old self, lots: @lots })
   claim if fails { identical(self, old self) }
+  claim if succeeds { @lots.all.has(lot_over(name, range)) }
   claim if succeeds { is_resized(old self, self, lot_over(name, range)) }
 
   // It's refused just if the lot is unknown or closed, a board would be left out, or a number is
