@@ -51,8 +51,6 @@
 - The bits that a listed board must still have are those of the identity that it was last finished
   with, and the cancel marks of the slots before that one. For a rejected board, they're just the
   reject mark, and for one that has never been finished there are none.
-- Chip IDs are taken to be unique. If a board's file is copied while it's blank, and the first is
-  killed before it's confirmed, the copy gets the same serial number, and both can pass `verify`.
 
 **Which reason a refusal gives**
 
@@ -80,9 +78,3 @@ If there are several, it's the first in these lists.
 - The register still has a run's intention only if the board's entry is just as the run saved it,
   status and all. One that's missing or damaged after the burn is reported as a replaced one is.
   That's noticed when the burn is over, and doesn't stop it.
-- `program`, `recover`, `open-lot`, `resize-lot` and `close-lot` stop with exit 4 while the register
-  has a second hard link, even one that a backup made. Symbolic links are fine, and `list`, `lots`
-  and `verify` still work.
-- A command waits as long as another station has its board or is changing the register. If the
-  system refuses a lock only after the burn, the board is left pending, and repeating the command
-  confirms it.

@@ -1,37 +1,115 @@
 # station
-A factory programmer that gives each scooter controller its serial number and calibration, in
-memory whose bits can be set but never cleared. A file stands for each board.
+`station` is a factory programmer. It gives each scooter controller its serial number and
+calibration, in memory whose bits can be set but never cleared. The memory is simulated, and a file
+stands for each board.
 
-The station saves its intention in a production register, writes the record, reads it back, and sets
-a validity mark. After a kill it compares the bits that are there with the intended record, or with
-a newer calibration if you give one. It then completes the slot, cancels it and uses a spare, or
+Such a write can't be undone, and it may be interrupted. So the station first saves its intention in
+a production register, which is a file that lists every board. It then writes the record into one of
+the board's four slots, reads it back, and sets a validity mark. After a kill, it compares the bits
+that are there with the intended record. It then completes the slot, cancels it and uses a spare, or
 rejects the board.
 
-## Running it
-Build it with `stet release -o out/station`, and put out/ on your PATH.
+It's [proved](#whats-proved) that no bit ever has to be cleared, that a partial record is never
+valid, that a spare is used only when it has to be, and that a register never gives one serial
+number to two boards. It's [only tested](#whats-only-tested) that the locks keep several stations
+apart, and that what's saved survives a power cut. Read the [limits](#limits-and-what-to-do) before
+you move, copy or restore a register, or update a station.
+
+## Programming a board
+The station runs on Linux. Build it, and put it on your PATH:
+
+    stet release -o out/station
+    export PATH="$PWD/out:$PATH"
+
+Then, in an empty folder, make a register and a blank board, program the board, and check it. Chip
+IDs are random, so yours will differ from those in all these examples.
 
     $ station init register
     $ station blank a.otp
     chip: 589cbd01c3d64620
-    $ station program register a.otp --serial 1001 --calibration 01f4ffe20a8c0000 --kill-after 70
-    $ station show a.otp
-    chip: 589cbd01c3d64620
+    $ station program register a.otp --serial 1001 --calibration 01f4ffe20a8c0000
+    complete slot 1: serial 1001, calibration 01f4ffe20a8c0000
+    $ station verify register a.otp
+    good: serial 1001, calibration 01f4ffe20a8c0000
+    $ station list register
+    serial,chip,calibration,status,slot
+    1001,589cbd01c3d64620,01f4ffe20a8c0000,programmed,1
+
+A serial number is from 0 to 2^64 - 1, and a calibration is exactly 16 hex digits. It's safe to
+repeat `program`. Several stations may share a register, and they take turns at it and at each board
+by file locks.
+
+## Recovering and recalibrating
+`recover` finishes a board whose programming was interrupted. To try it, `--kill-after N` ends
+`program` or `recover` once it has set N bits, of which a blank board takes 129. Or you can slow
+each bit with `--pulse 50ms`, and kill it yourself. This example goes on from the last one.
+
+    $ station blank b.otp
+    chip: 07e1a4c09b3d52f8
+    $ station program register b.otp --serial 1002 --calibration 01f4ffe20a8c0000 --kill-after 70
+    $ station show b.otp
+    chip: 07e1a4c09b3d52f8
     slot 1: incomplete
     slot 2: blank
     slot 3: blank
     slot 4: blank
     identity: none
-    $ station recover register a.otp --calibration 0208ffe20a8c0000
-    cancel slot 1, use slot 2: serial 1001, calibration 0208ffe20a8c0000
-    $ station verify register a.otp
-    good: serial 1001, calibration 0208ffe20a8c0000
-    $ station list register
-    serial,chip,calibration,status,slot
-    1001,589cbd01c3d64620,0208ffe20a8c0000,programmed,2
+    $ station recover register b.otp --calibration 0208ffe20a8c0000
+    cancel slot 1, use slot 2: serial 1002, calibration 0208ffe20a8c0000
 
-With no `--calibration`, `recover` would have completed slot 1. So would one of `01f4ffe20a8c0001`,
-which has every bit that was written before the kill.
+Here the board was given a newer calibration, which didn't fit the bits in slot 1. With no
+`--calibration`, `recover` would have completed that slot. So would a calibration of
+`01f4ffe20a8c0001`, which has every bit that was written before the kill.
 
+`recover --calibration` also recalibrates a finished board, and nothing else changes a board's
+calibration. So if the register has another one for the board, `program` refuses, and says which.
+
+If a board presents an identity, and no slot can take the intended calibration, `program` and
+`recover` refuse, and say which calibration it presents. Only a `recover` that has `--allow-reject`
+rejects it. If that run is killed first, the board stays pending until it's recovered with the
+option again, or with a calibration that it can take, such as the one that it presents. A board that
+presents nothing is rejected without the option.
+
+## Lots
+A lot is a named range of serial numbers. With one, nobody has to pick the numbers, and stations can
+draw from it at the same time. This example goes on from the last one too.
+
+    $ station open-lot register W02-a --first 1001 --last 1005
+    lot W02-a: serials 1001 to 1005
+    $ station blank c.otp
+    chip: c41f7a9e20b6d835
+    $ station program register c.otp --lot W02-a --calibration 01f4ffe20a8c0000
+    complete slot 1: serial 1003, calibration 01f4ffe20a8c0000
+    $ station resize-lot register W02-a --first 1001 --last 1008
+    lot W02-a: serials 1001 to 1008
+    $ station close-lot register W02-a
+    lot W02-a: closed
+    $ station lots register
+    lot,first,last,state,unused,pending,programmed,rejected,on_spare
+    W02-a,1001,1008,closed,5,0,3,0,1
+
+- A name is 1 to 32 ASCII letters, digits and hyphens, and doesn't begin with a hyphen. Case
+  matters.
+- A lot may have any size, up to all 2^64 numbers. It can't share its name or a number with another
+  lot, open or closed. It's safe to repeat an open lot's `open-lot` line, or any `close-lot`.
+- A board belongs to the lot that holds its number, even if it was numbered first, as 1001 and 1002
+  were here. One whose number is in no lot can still be finished by `--serial` or `recover`.
+- A new board draws the lot's lowest number that no board has been given, and is refused if the lot
+  is used up. A board that's in the register keeps its number, and is refused if that isn't in the
+  lot. So after a kill, repeat the same command.
+- Once a register has any lot, `--serial` gives a new board only a number that's in an open one.
+- `resize-lot` may move either end, up or down, and is safe to repeat. The lot is then as if it had
+  been opened with the new range, and the numbers that it gave up are free for another. It's refused
+  if the lot is closed, or the range leaves out one of its boards, whatever that board's status, or
+  shares a number with another lot. A board that a resize takes in is one of its boards from then
+  on, so a mistyped range can't always be undone.
+- A closed lot takes no new board. Its own can still be finished, recalibrated, rejected and
+  verified.
+- `lots` is in order of first number. `unused` counts the numbers that no board has been given, the
+  next three count boards by their status in `list`, and `on_spare` counts the programmed ones that
+  are past slot 1.
+
+## Commands and exit codes
 | Command | What it does |
 |-|-|
 | `init REGISTER` | Makes an empty register. |
@@ -47,19 +125,6 @@ which has every bit that was written before the kill.
 | `close-lot REGISTER NAME` | Stops the lot taking new boards, for good. |
 | `lots REGISTER` | Prints each lot's counts as CSV. |
 
-It's safe to repeat `program`. Only `recover --calibration` changes a board's calibration, so if the
-register has another one for the board, `program` refuses, and says which.
-
-If a board presents an identity, and no slot can take the intended calibration, `program` and
-`recover` refuse, and say which calibration it presents. Only a `recover` that has `--allow-reject`
-rejects it. If that run is killed first, the board stays pending until it's recovered with the
-option again, or with a calibration that it can take, such as the one that it presents. A board that
-presents nothing is rejected without the option.
-
-A serial number is from 0 to 2^64 - 1, and a calibration is exactly 16 hex digits. To interrupt
-`program` or `recover`, `--kill-after N` ends it once it has set N bits, of which a blank board
-takes 129. Or slow each bit with `--pulse 50ms`, and kill it yourself.
-
 | Exit code | Meaning |
 |-|-|
 | 0 | Done. |
@@ -70,105 +135,79 @@ takes 129. Or slow each bit with `--pulse 50ms`, and kill it yourself.
 | 101 | The output couldn't be written, though the work may be done, or the station has a bug. |
 | 137 | `--kill-after` ended it. |
 
-Just before `program`, `recover`, `verify` or `show` answers, it looks at the board's name again. If
-that's gone, or leads to another board, it prints no answer, and exits with 4. The register has
-whatever was done to the board that left, so verify or recover that under its new name. A swap after
-this last look can't be seen.
+## Limits, and what to do
+### Stations and disks
+- **Older stations can't share a register with this one.** They lock a hidden file instead, and
+  don't wait for this version. Registers from before there were lots still open, but once this
+  version has made or saved a register, even with no lot, a station from that time calls it damaged,
+  and exits with 4. So update all the stations that share a register together.
+- **A station needs file locks and /proc.** The locks are on the register and the board themselves.
+  If the system refuses one, the station exits with 4, and saves nothing more. If that's only after
+  the burn, the board is left pending. Mend the cause, and repeat the command.
+- **Each save rewrites the whole register.** With 500,000 boards in it (24 MB), a save takes about
+  0.2 s and 130 MB of memory. `program` and `recover` save twice, and take about 0.3 to 0.5 s,
+  whether the number is given or drawn. Allow for that when you plan how many stations share one,
+  since a command waits as long as another station is saving the register or has its board.
+- **A register can't be saved while it has a second hard link,** even one that a backup made.
+  `program`, `recover`, `open-lot`, `resize-lot` and `close-lot` exit with 4, though `list`, `lots`
+  and `verify` still work. Remove the link, or use a symbolic one.
 
-If the register no longer has the intention that a run saved, as when a backup was moved over it
-during the burn, `program` and `recover` leave it as it is, print no answer, and exit with 4. The
-message gives the board's serial number, which that register may give out again. So stop the
-stations, and put the right register back and recover the board, or else set the board aside.
+### Copies and second registers
+- **Serial numbers are unique only within one register.** A copy of it, or an old backup, can issue
+  a number again. So run all the stations from one register, and before you go back to a backup, set
+  aside the boards that were programmed since it was made.
+- **Boards are told apart by their chip IDs,** so a copy of a board's file counts as the same board.
+  If it's copied while it's blank, and the first is killed before it's confirmed, the copy gets the
+  same serial number, and both can pass `verify`. Make each board with `blank`, and never by a copy.
+- **A second register can renumber some boards.** A board that isn't in the register is refused if
+  any slot, even a cancelled one, holds a whole serial number: eight bytes followed by their exact
+  inverse. Any other bits on it count as stray. So a board that was killed before its first 64 bits
+  were set, or whose only serial number has gained a stray bit, can still get a new one from another
+  register. It's then in both, and each refuses it for holding another serial number only while it
+  presents that number. So if one register finishes the board, and is killed while recalibrating it,
+  the other can renumber it again. Always recover a board with the register that began it.
 
-Several stations may share a register, and take turns at it and at each board by file locks. Each
-change rewrites the register, so with 500,000 boards in it (24 MB), the next takes about 0.2 s and
-130 MB of memory, whether its number is given or drawn.
+### Swapping a board
+Leave a board in place until its command has ended.
+- **A board is renamed or replaced during a command.** Just before `program`, `recover`, `verify` or
+  `show` answers, it looks at the board's name again. If that's gone, or leads to another board, it
+  prints no answer, and exits with 4. The register has whatever was done to the board that left, so
+  verify or recover that under its new name.
+- **A swap after that last look can't be seen.** If in doubt, run `verify` again.
+- **A board that's copied into the file between one bit's read and its write can be damaged,** or
+  even overwritten with the board that was there. So change boards with `mv`, and not with `cp`.
 
-The locks are on the register and the board themselves. A station that the system refuses one exits
-with 4, and saves nothing. Older stations locked a hidden file instead, and don't wait for this
-version, so update all the stations that share a register together.
-
-Serial numbers are unique within one register, and boards are told apart by their chip IDs. So a
-copy of the register, or an old backup, can issue a number again, and a copy of a board's file
-counts as the same board.
-
-A board that isn't in the register is refused if any slot, even a cancelled one, holds a whole
-serial number: eight bytes followed by their exact inverse. Any other bits on it count as stray. So
-a board that was killed before its first 64 bits were set, or whose only serial number has gained a
-stray bit, can still get a new one from another register.
-
-Such a board is then in two registers, and a register that lists a board refuses it for holding
-another serial number only while the board presents that number. So if one register finishes the
-board, and is killed while recalibrating it, the other can still renumber it.
-
-## Moving a register, and the files beside it
+### Moving a register
 Stop the stations before you move, replace or restore a register. If one is saving it even so, that
 command exits with 4 and sets no further bit. A register that was moved in keeps its contents, and a
-name that was moved away stays free.
+name that was moved away stays free. The four cases below need more from you.
 
-A save writes a new file, swaps that with the register, and swaps them back if what came out isn't
-what it had read. So for a moment there's a hidden file beside the register, or beside the file that
-its link leads to. For a register named `r`, it's one of these. A station needs /proc to find it.
+A save writes a new file, exchanges that with the register, and exchanges them back if what came out
+isn't what it had read. So for a moment there's a hidden file beside the register, or beside the
+file that its link leads to. For a register named `r`, it's one of these.
 
 | File | What it is | If a kill leaves it |
 |-|-|-|
 | `.r.HASH.saving~`, or with `-2` and so on after HASH if that's in use | The new register, as it's written. `init` and `blank` use such a file too. | The next save removes the first. You may remove any. |
-| `.r.HASH-NNNNN.saving~`, with five digits | The new register, and after the swap, the file that it displaced. | No station removes it. You may, unless a register was being moved in. |
+| `.r.HASH-NNNNN.saving~`, with five digits | The new register, and after the exchange, the file that it displaced. | No station removes it. You may, unless a register was being moved in. |
 
-Removing either while stations work can at worst make a command exit with 4, and then repeating it
-works. These cases are beyond the station:
-- **A register is moved in just before the swap, and the station is killed, loses power or meets an
-  error, another move or another save before it has swapped back.** Then `r` may be the old
-  register, and the one that was moved in is the file with five digits, whose removal would lose it.
-  So after moving a register while stations ran, stop them, and check it with `station list`. If
+- **A hidden file is removed while stations work.** At worst, a command exits with 4. Repeat it.
+- **The register loses a run's intention,** as when a backup is moved over it during the burn.
+  `program` and `recover` then leave it as it is, print no answer, and exit with 4. The message
+  gives the board's serial number, which that register may give out again. So stop the stations, and
+  put the right register back and recover the board, or else set the board aside.
+- **A register is moved in just before the exchange, and the station is killed, loses power or meets
+  an error, another move or another save before it has exchanged them back.** Then `r` may be the
+  old register, and the one that was moved in is the file with five digits, whose removal would lose
+  it. So after moving a register while stations ran, stop them, and check it with `station list`. If
   it's the old one, look at the hidden files with `station list` too, and move the right one back.
   Any board that was programmed meanwhile is listed only in the old one, so keep that. The same
   happens if what's moved in at that instant is a symbolic link, which the station may not move
   back. It then exits with 4, and names the hidden file.
-- **The disk can't swap two files,** as NFS and many other network folders can't. There the station
-  checks the register and then renames over it. One that's moved in between those two steps is lost,
-  and one that's moved away is made anew, with exit 0. On such a disk, always stop the stations
-  first, and keep a copy of the register that you move in.
-
-## Lots
-With a lot, nobody has to pick serial numbers, and stations can draw from it at the same time.
-
-    $ station open-lot register W02-a --first 1001 --last 1005
-    lot W02-a: serials 1001 to 1005
-    $ station blank b.otp
-    chip: 07e1a4c09b3d52f8
-    $ station program register b.otp --lot W02-a --calibration 01f4ffe20a8c0000
-    complete slot 1: serial 1002, calibration 01f4ffe20a8c0000
-    $ station resize-lot register W02-a --first 1001 --last 1008
-    lot W02-a: serials 1001 to 1008
-    $ station close-lot register W02-a
-    lot W02-a: closed
-    $ station lots register
-    lot,first,last,state,unused,pending,programmed,rejected,on_spare
-    W02-a,1001,1008,closed,6,0,2,0,1
-
-- A name is 1 to 32 ASCII letters, digits and hyphens, and doesn't begin with a hyphen. Case
-  matters.
-- A lot may have any size, up to all 2^64 numbers. It can't share its name or a number with another
-  lot, open or closed. It's safe to repeat an open lot's `open-lot` line, or any `close-lot`.
-- A board belongs to the lot that holds its number, even if it was numbered first, as 1001 was here.
-- A new board draws the lot's lowest number that no board has been given, and is refused if the lot
-  is used up. A board that's in the register keeps its number, and is refused if that isn't in the
-  lot. So after a kill, repeat the same command.
-- Once a register has any lot, `--serial` gives a new board only a number that's in an open one.
-- `resize-lot` may move either end, up or down, and is safe to repeat. The lot is then as if it had
-  been opened with the new range, and the numbers that it gave up are free for another. It's refused
-  if the lot is closed, or the range leaves out one of its boards, whatever that board's status, or
-  shares a number with another lot.
-- A closed lot takes no new board. Its own can still be finished, recalibrated, rejected and
-  verified.
-- `lots` is in order of first number. `unused` counts the numbers that no board has been given, the
-  next three count boards by their status in `list`, and `on_spare` counts the programmed ones that
-  are past slot 1.
-
-Registers from before there were lots still open. But once this version has made or saved a
-register, even with no lot, an older station calls it damaged, and exits with 4. So update all the
-stations that share a register together.
+- **The disk can't exchange two files,** as NFS and many other network folders can't. There the
+  station checks the register and then renames over it. One that's moved in between those two steps
+  is lost, and one that's moved away is made anew, with exit 0. On such a disk, always stop the
+  stations first, and keep a copy of the register that you move in.
 
 ## A board's file
 It has 153 bytes, and its numbers are big-endian.
@@ -280,6 +319,8 @@ a serial number are also tested whenever it's read. That a board fits its entry 
 checked on every run, which would otherwise end as a bug, with 101.
 
 ## What's only tested
+No proof covers the things below. The tests of each subject are in src/scenes/, which run the whole
+program on a simulated machine, and the scripts in test/ run the built one.
 - Parsing the command line, including a calibration's hex digits and a lot's name, which files
   each command opens, `--kill-after` and `--pulse`, the messages, the exit codes, and that chip IDs
   are random.
@@ -294,10 +335,10 @@ checked on every run, which would otherwise end as a bug, with 101.
   and between draws, openings, resizes and closings. Stations that draw at once all succeed, and
   burn at the same time.
 - That a refused lock or a removed hidden file loses nothing, and that the checks of the register's
-  name and the swap back protect one that's moved or replaced. Simulations remove the hidden files,
-  and move the register in four ways, before each file operation of each command that saves, apart
-  from those in the middle of a record's bits. A script uses strace to refuse real locks, and to
-  hold a real station at the end of its save. No real network folder has been tried.
+  name and the exchange back protect one that's moved or replaced. Simulations remove the hidden
+  files, and move the register in four ways, before each file operation of each command that saves,
+  apart from those in the middle of a record's bits. A script uses strace to refuse real locks, and
+  to hold a real station at the end of its save. No real network folder has been tried.
 - That a lot is opened, resized or closed whole or not at all, and that a killed draw skips no
   number.
 - That what's saved survives a power cut, and that recovery runs to its end, where the board and the
